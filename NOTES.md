@@ -1,0 +1,17 @@
+# Notes
+
+## Open questions about the spec
+- **Does a wave wait for the whole fleet?** The spec says that a wave may not start until some hours after the previous one ends, and that waves are separated "on a host". Each host is planned alone, so one may start its second wave before another has had its first.
+- **Which rule is "the first rule that blocked it"?** The rules are applied in the order deadline, gap, window, blackout, and the one reported is the first that leaves the wave no start. The other reading, the rule broken at the first minute tried, would say "window" for nearly every host.
+- **Does a host keep the waves that fit, if a later one doesn't?** No. It's listed as unplaced and given no start times, so that nobody leaves it half patched by following the plan.
+- **May a wave run from one window into another that touches it?** Yes. Windows that touch or overlap count as one, since the host is open for the whole time.
+- **Whose midnight starts a blackout date?** The host's own. So one team's blackout begins at different moments on hosts with different offsets.
+- **What about daylight saving time?** The spec gives each host one offset, so it holds for the whole plan. Where clocks change during a plan, windows and blackouts after the change are off by that hour.
+
+## Rules that must always hold
+1. Jumping to the next window start gives the same placement as trying every minute in order.
+2. No wave runs outside its host's windows.
+3. No wave overlaps a blackout of its host's team.
+4. Successive waves on a host are at least the gap apart, and all lie between the start and the deadline.
+5. A host is left unplaced only if there's no way to fit its waves, and is reported with the first rule that blocked it.
+6. Every host is in the answer once, either with a start for each wave or as unplaced.
