@@ -1,0 +1,55 @@
+// Sets of minutes, kept as sorted spans so that a search can jump from one span to the next.
+
+// Minutes are counted from a Monday at midnight. The range is some two million years, which leaves
+// room to add any duration to any date.
+pub type Minute = Int where 0 <= it <= 1 << 40
+
+// The minutes from `from` up to, but not including, `until`.
+pub data Span { from: Minute, until: Minute } where from < until
+
+pub spec fn covers(spans: [Span], minute: Int) -> Bool {
+  any span in spans { span.from <= minute < span.until }
+}
+
+pub type Spans { pub readonly items: List<Span> }
+  claim are_in_order(@items)
+
+pub spec fn are_in_order(spans: [Span]) -> Bool {
+  every later in 0..spans.size {
+    every earlier in 0..later { spans[earlier].until < spans[later].from }
+  }
+}
+
+// Sorts the spans, and joins those that touch or overlap.
+pub fn Spans.of(spans: [Span]) -> Spans {
+  // No minute is gained or lost.
+  claim every minute: Int { covers(result.items, minute) == covers(spans, minute) }
+
+  sorted = spans.sorted_by(span => span.from)
+  var items = List<Span>()
+  for at, span in sorted {
+    invariant are_in_order(items)
+    invariant every minute: Int { covers(items, minute) == covers(sorted[..at], minute) }
+    invariant if items.size > 0 { at > 0 and items[items.size - 1].from <= sorted[at - 1].from }
+
+    if items.last() is some(last) and span.from <= last.until {
+      items[items.size - 1] = Span { from: last.from, until: max(last.until, span.until) }
+    } else {
+      items.push(span)
+    }
+  }
+
+  Spans { items }
+}
+
+// Returns the span that has this minute in it, or else the first one after it.
+pub fn Spans.next(self, minute: Int) -> Span? {
+  claim match result {
+    some(found) => @items.has(found)
+      and minute < found.until
+      and every span in @items { span.until <= minute or found.from <= span.from }
+    none => every span in @items { span.until <= minute }
+  }
+
+  @items.get(@items.partition_point(span => span.until <= minute))
+}

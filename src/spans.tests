@@ -1,0 +1,16 @@
+fn spans_of(pairs: [(Minute, Minute)]) -> Spans {
+  Spans.of(pairs.map(((from, until)) => Span { from, until }))
+}
+
+test "spans that touch or overlap are joined, in any order" {
+  joined = spans_of([(30, 40), (0, 10), (10, 20), (32, 35), (21, 25), (30, 40)])
+  expect joined.items.map(span => (span.from, span.until)) == [(0, 20), (21, 25), (30, 40)]
+}
+
+test "the next span is the one that has the minute, or the first after it" {
+  spans = spans_of([(10, 20), (30, 40)])
+  expect spans.next(each(0, 10, 19)) == Span { from: 10, until: 20 }
+  expect spans.next(each(20, 39)) == Span { from: 30, until: 40 }
+  expect spans.next(40) is none
+  expect spans_of([]).next(0) is none
+}
