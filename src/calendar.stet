@@ -1,5 +1,5 @@
-// When a host may be patched, and what a search for a wave's start has to find. All the minutes here
-// are on the host's own clock.
+// When a host may be patched, and what a search for a wave's start has to find. All the minutes
+// here are on the host's own clock.
 import ./spans { Minute, Spans, covers }
 import ./week { Week, is_open }
 

@@ -41,3 +41,17 @@ pub fn Week.of(windows: [Window]) -> Week {
 
   Week { open: Spans.of(open) }
 }
+
+// Returns the next run of open minutes, from this minute on, as (opens, closes). A run stops at the
+// end of the week, so the one after it may open just as it closes.
+pub fn Week.next_open(self, minute: Minute) -> (Int, Int)? {
+  into_week = minute % minutes_per_week
+  monday = minute - into_week
+  if @open.next(into_week) is some(span) {
+    return (max(monday + span.from, minute), monday + span.until)
+  }
+
+  first = try @open.items.first()
+  next_monday = monday + minutes_per_week
+  (next_monday + first.from, next_monday + first.until)
+}
