@@ -13,7 +13,10 @@ data Case { title: Str, calendar: Calendar, duration: Int }
 
 // Windows from 02:00 to 04:00, on the first days of the week.
 fn nightly(days: Size) -> Week {
-  Week.of(List.filled_by(days, day => Window { opens: day * minutes_per_day + 2 * hour, length: 2 * hour }))
+  Week.of(List.filled_by(days, day => Window {
+    opens: day * minutes_per_day + 2 * hour,
+    length: 2 * hour,
+  }))
 }
 
 // Blackouts that last `days` each, one at the start of every `period` days.

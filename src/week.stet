@@ -45,6 +45,13 @@ pub fn Week.of(windows: [Window]) -> Week {
 // Returns the next run of open minutes, from this minute on, as (opens, closes). A run stops at the
 // end of the week, so the one after it may open just as it closes.
 pub fn Week.next_open(self, minute: Minute) -> (Int, Int)? {
+  claim match result {
+    some((opens, closes)) => minute <= opens < closes <= minute + 2 * minutes_per_week
+      and (every closed in minute..opens { not is_open(self, closed) })
+      and every open in opens..closes { is_open(self, open) }
+    none => every closed: Int { not is_open(self, closed) }
+  }
+
   into_week = minute % minutes_per_week
   monday = minute - into_week
   if @open.next(into_week) is some(span) {
