@@ -1,0 +1,114 @@
+// Places a rollout's waves on a host, each as early as the rules allow. Times here are in UTC, and
+// adding a host's offset gives the time on its own clock, which its calendar goes by.
+import time
+import ./calendar { Calendar, Rule, Search, allows, blocks }
+import ./jump
+import ./spans { Minute }
+import ./week { minutes_per_day }
+
+// Any date fits, and is still a Minute after an offset or a length of time is added.
+pub type Instant = Int where minutes_per_day <= it <= 1 << 38
+pub type Length = Int where 0 <= it <= 1 << 38
+
+pub data Wave { name: Text, duration: Length } where duration >= 1
+pub data Rollout { start: Instant, deadline: Instant, gap: Length, waves: List<Wave> }
+pub data Host { name: Text, offset: time.Offset, calendar: Calendar }
+
+// `starts` has a start for each wave, in order, or else for those before the one that's blocked.
+pub data Placement { starts: List<Instant>, blocked_by: Rule? }
+
+pub fn place(rollout: Rollout, host: Host) -> Placement {
+  claim keeps_the_rules(rollout, host, result.starts)
+  claim wastes_no_time(rollout, host, result.starts)
+  claim match result.blocked_by {
+    some(rule) => is_first_to_block(rollout, host, result.starts, rule)
+    none => result.starts.size == rollout.waves.size
+  }
+
+  claim never panics
+  claim terminates
+
+  var starts = List<Instant>(), previous_end: Instant = rollout.start
+  for index, wave in rollout.waves {
+    invariant starts.size == index and previous_end == ready_for(rollout, starts, index)
+    invariant keeps_the_rules(rollout, host, starts) and wastes_no_time(rollout, host, starts)
+
+    earliest = if index == 0 { Int(previous_end) } else { previous_end + rollout.gap }
+    if previous_end + wave.duration > rollout.deadline {
+      return Placement { starts, blocked_by: :deadline }
+    }
+
+    if earliest + wave.duration > rollout.deadline { return Placement { starts, blocked_by: :gap } }
+
+    search = Search {
+      from: earliest + host.offset,
+      deadline: rollout.deadline + host.offset,
+      duration: wave.duration,
+    }
+
+    match jump.first_slot(host.calendar, search) {
+      :starts(local) => {
+        starts.push(local - host.offset)
+        previous_end = local - host.offset + wave.duration
+      }
+      :blocked(rule) => return Placement { starts, blocked_by: rule }
+    }
+  }
+
+  Placement { starts, blocked_by: none }
+}
+
+// These starts for the first waves are between the rollout's start and its deadline, inside the
+// host's windows, clear of its blackouts, and at least the gap apart.
+pub spec fn keeps_the_rules(rollout: Rollout, host: Host, starts: [Instant]) -> Bool {
+  starts.size <= rollout.waves.size and every index, start in starts {
+    duration = rollout.waves[index].duration
+    rollout.start <= start
+      and start + duration <= rollout.deadline
+      and allows(host.calendar, start + host.offset, duration)
+      and (index == 0
+        or starts[index - 1] + rollout.waves[index - 1].duration + rollout.gap <= start)
+  }
+}
+
+// Trying every minute in order finds no earlier start for any of these waves.
+pub spec fn wastes_no_time(rollout: Rollout, host: Host, starts: [Instant]) -> Bool {
+  starts.size <= rollout.waves.size and every index, start in starts {
+    every local in earliest_for(rollout, starts, index) + host.offset..start + host.offset {
+      not allows(host.calendar, local, rollout.waves[index].duration)
+    }
+  }
+}
+
+// `rule` is the first that leaves no start for the wave after these.
+pub spec fn is_first_to_block(rollout: Rollout, host: Host, starts: [Instant], rule: Rule) -> Bool {
+  wave = rollout.waves.get(starts.size) else return false
+  too_late = rollout.deadline - wave.duration + 1
+  earliest = earliest_for(rollout, starts, starts.size)
+  if ready_for(rollout, starts, starts.size) >= too_late { return rule == :deadline }
+  if earliest >= too_late { return rule == :gap }
+  blocks(host.calendar, rule, earliest + host.offset, too_late + host.offset, wave.duration)
+}
+
+// When the wave before this one ends, or for the first, when the rollout starts.
+spec fn ready_for(rollout: Rollout, starts: [Instant], index: Int) -> Int {
+  require 0 <= index <= starts.size <= rollout.waves.size
+
+  if index == 0 { rollout.start } else { starts[index - 1] + rollout.waves[index - 1].duration }
+}
+
+spec fn earliest_for(rollout: Rollout, starts: [Instant], index: Int) -> Int {
+  require 0 <= index <= starts.size <= rollout.waves.size
+
+  ready_for(rollout, starts, index) + if index == 0 { 0 } else { Int(rollout.gap) }
+}
+
+// If there's any way to fit a host's waves, the planner places them all, and none of them later.
+pub proof fn no_plan_is_better(rollout: Rollout, host: Host, other: [Instant]) {
+  require other.size == rollout.waves.size, keeps_the_rules(rollout, host, other)
+  claim place(rollout, host).blocked_by is none
+  claim every index, start in place(rollout, host).starts { start <= other[index] }
+
+  starts = place(rollout, host).starts
+  prove every index in 0..starts.size { starts[index] <= other[index] }
+}
