@@ -1,0 +1,101 @@
+// Reads the JSON file that describes a rollout. Every field is required, and an unknown one is
+// refused, since a misspelled team or list of blackouts would let a wave run during a freeze.
+import json
+import ./calendar { Calendar }
+import ./notation
+import ./plan { Host, Instant, Length, Rollout, Wave }
+import ./spans { Spans }
+import ./week { Week, Window }
+
+pub data Input { rollout: Rollout, hosts: List<Host> }
+
+type BlackoutsByTeam = Map<Text, Frozen<Spans>>
+
+pub fn parse(source: [u8]) -> Input fails json.Error {
+  document = json.parse(source)
+  root = document.root()
+  root.deny_unknown_names(["start", "deadline", "gap", "waves", "blackouts", "hosts"])
+
+  rollout = read_rollout(root)
+  blackouts = read_blackouts(root.at("blackouts"))
+  var names = Set<Text>()
+  Input { rollout, hosts: root.at("hosts").list(f: host => read_host(host, blackouts, edit names)) }
+}
+
+fn read_rollout(root: json.Node) -> Rollout {
+  start = read_instant(root.at("start"))
+  deadline = read_instant(root.at("deadline"))
+  if deadline <= start { fail root.at("deadline").error("must be after the start") }
+
+  gap = read_length(root.at("gap"))
+  var names = Set<Text>()
+  waves = root.at("waves").list(min_items: 1, f: wave => read_wave(wave, edit names))
+  Rollout { start, deadline, gap, waves }
+}
+
+fn read_wave(wave: json.Node, edit names: Set<Text>) -> Wave {
+  wave.deny_unknown_names(["name", "duration"])
+  name = read_new_name(wave.at("name"), edit names)
+  duration = read_length(wave.at("duration"))
+  if duration == 0 { fail wave.at("duration").error("must be at least a minute") }
+  Wave { name, duration }
+}
+
+fn read_blackouts(teams: json.Node) -> BlackoutsByTeam {
+  var blackouts = Map<Text, Frozen<Spans>>()
+  for team in teams.entries() {
+    dates = team.value.list(f: date => {
+      notation.parse_blackout(date.text())
+        else fail date.error("must be a date, or two in order, like 2027-01-15..2027-01-20")
+    })
+
+    blackouts[team.name] = Frozen.of(Spans.of(dates))
+  }
+
+  blackouts
+}
+
+fn read_host(host: json.Node, blackouts_by_team: BlackoutsByTeam, edit names: Set<Text>) -> Host {
+  host.deny_unknown_names(["name", "team", "offset", "windows"])
+  name = read_new_name(host.at("name"), edit names)
+
+  team = host.at("team")
+  blackouts = blackouts_by_team.get(team.text())
+    else fail team.error("must be listed in blackouts, with [] if it has none")
+
+  zone = host.at("offset")
+  offset = notation.parse_offset(zone.text()) else fail zone.error("must be like +05:30 or -08:00")
+  Host { name, offset, calendar: Calendar { week: read_week(host.at("windows")), blackouts } }
+}
+
+fn read_week(list: json.Node) -> Week {
+  var windows = List<Window>()
+  for item in list.items() {
+    windows += notation.parse_windows(item.text())
+      else fail item.error("must be like Sat 22:00-04:00 or Mon-Fri 00:00-24:00")
+  }
+
+  Week.of(windows)
+}
+
+// A name is a column of the output, so a tab or a line break in it could forge a row.
+fn read_new_name(node: json.Node, edit names: Set<Text>) -> Text {
+  name = node.text()
+  if name.is_blank() or name.chars.any(char => char.is_unsafe_to_print()) {
+    fail node.error("can't be blank or have control characters")
+  }
+
+  if names.has(name) { fail node.error("is used twice") }
+  names.add(name)
+  name
+}
+
+fn read_instant(node: json.Node) -> Instant {
+  notation.parse_instant(node.text())
+    else fail node.error("must be a time on a whole minute, like 2027-01-11T09:00:00Z")
+}
+
+fn read_length(node: json.Node) -> Length {
+  notation.parse_length(node.text())
+    else fail node.error("must be a whole number of minutes, like 90m, 12h or 2d")
+}

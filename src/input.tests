@@ -1,0 +1,50 @@
+const sample = """
+  \{"start": "2027-01-11T00:00:00Z", "deadline": "2027-02-01T00:00:00Z", "gap": "12h",
+   "waves": [\{"name": "kernel", "duration": "90m"}, \{"name": "firmware", "duration": "2h"}],
+   "blackouts": \{"pay": ["2027-01-16", "2027-01-20..2027-01-22"], "web": []},
+   "hosts": [
+     \{"name": "db-1", "team": "pay", "offset": "+01:00", "windows": ["Mon-Fri 02:00-04:00"]},
+     \{"name": "web-1", "team": "web", "offset": "-08:00", "windows": []}]}
+  """
+
+test "each host gets its own windows and its team's blackouts" {
+  input = parse(sample)
+  expect input.rollout.deadline - input.rollout.start == 21 * 24 * 60
+  expect input.rollout.gap == 12 * 60
+  expect input.rollout.waves.map(wave => "{wave.name} {wave.duration}")
+    == ["kernel 90", "firmware 120"]
+  expect input.hosts.map(host => "{host.name} {host.offset}") == ["db-1 60", "web-1 -480"]
+  expect input.hosts.map(host => host.calendar.week.open.items.size) == [5, 0]
+  expect input.hosts.map(host => host.calendar.blackouts.items.size) == [2, 0]
+}
+
+// Where the sample is refused, once some of its text is replaced.
+fn refused_at(text: Str, replacement: Str) -> Text {
+  _ = parse(sample.replace(text, replacement)) catch e { return e.path }
+  "nowhere"
+}
+
+test refused_at {
+  "2027-02-01", "2027-01-11"                        => "deadline"
+  "11T00:00:00", "11T00:00:30"                      => "start"
+  "12h", "-12h"                                     => "gap"
+  `"gap": "12h",`, ""                               => "gap"
+  "90m", "0m"                                       => "waves[0].duration"
+  "firmware", "kernel"                              => "waves[1].name"
+  `"blackouts"`, `"blackout"`                       => "blackout"
+  "2027-01-22", "2027-01-19"                        => "blackouts.pay[1]"
+  `"team": "pay"`, `"team": "Pay"`                  => "hosts[0].team"
+  "+01:00", "CET"                                   => "hosts[0].offset"
+  "Mon-Fri", "Weekdays"                             => "hosts[0].windows[0]"
+  `"windows": []`, `"windows": [], "blackouts": []` => "hosts[1].blackouts"
+  "web-1", "db-1"                                   => "hosts[1].name"
+  "web-1", " "                                      => "hosts[1].name"
+  "web-1", `web\t1`                                 => "hosts[1].name"
+}
+
+test "a team can't be listed twice, which would lose some of its blackouts" {
+  expect parse(sample.replace(`"web": []`, `"web": [], "pay": []`)) fails json.Error {
+    cause: :duplicate_name,
+    ..,
+  }
+}
