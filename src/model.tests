@@ -1,0 +1,191 @@
+// Compares the whole path from JSON to rows with a model that's written from the spec, and shares
+// no code with the planner. It marks each minute as open or blacked out, and tries them in order.
+import sim
+import time
+import ./input
+import ./report
+
+const day = 24 * 60
+const day_names: [Str; 7] = ["Mon", "Tue", "Wed", "Thu", "Fri", "Sat", "Sun"]
+
+// Minutes and days are counted from Monday 2027-02-01. A plan lies in the second to fifth weeks.
+const days_marked = 43
+const origin_seconds = 1_801_440_000
+
+data ModelWindow { first_day: Int, days: Int, opens: Int, length: Int }
+data ModelBlackout { first_day: Int, last_day: Int }
+data ModelHost { offset: Int, team: Int, windows: List<ModelWindow> }
+
+data World {
+  start: Int,
+  deadline: Int,
+  gap: Int,
+  durations: List<Int>,
+  teams: List<List<ModelBlackout>>,
+  hosts: List<ModelHost>,
+}
+
+// A multiple of three hours, or a minute more, so that edges often meet or just miss.
+fn near_grid(steps: Int) -> Int { Sim.below(steps) * 180 + Sim.below(2) }
+
+fn any_window() -> ModelWindow {
+  if Sim.below(6) == 0 {
+    return ModelWindow { first_day: Sim.below(7), days: 1 + Sim.below(7), opens: 0, length: day }
+  }
+
+  ModelWindow {
+    first_day: Sim.below(7),
+    days: 1 + Sim.below(3),
+    opens: near_grid(8),
+    length: max(near_grid(5), 1),
+  }
+}
+
+fn any_blackout() -> ModelBlackout {
+  first_day = 5 + Sim.below(20)
+  ModelBlackout { first_day, last_day: first_day + sim.one_of([0, 0, 1, 9]) }
+}
+
+fn any_world() -> World {
+  start = 7 * day + near_grid(56)
+  World {
+    start,
+    deadline: start + 1 + near_grid(sim.one_of([8, 160, 160])),
+    gap: near_grid(sim.one_of([1, 4, 40])),
+    durations: List.filled_by(1 + Sim.below(3), _ => max(near_grid(sim.one_of([2, 3, 12])), 1)),
+    teams: List.filled_by(2, _ => List.filled_by(Sim.below(5), _ => any_blackout())),
+    hosts: List.filled_by(3, _ => ModelHost {
+      offset: sim.one_of([0, 180, -180, 345, -720, 840]),
+      team: Sim.below(2),
+      windows: List.filled_by(Sim.below(4), _ => any_window()),
+    }),
+  }
+}
+
+fn clock_text(minutes: Int) -> Text { "{(minutes / 60).zero_pad(2)}:{(minutes % 60).zero_pad(2)}" }
+
+fn offset_text(offset: Int) -> Text {
+  if offset == 0 {
+    "Z"
+  } else if offset < 0 {
+    "-{clock_text(-offset)}"
+  } else {
+    "+{clock_text(offset)}"
+  }
+}
+
+fn date_text(days: Int) -> Text {
+  "{time.date(Moment.from_seconds(origin_seconds + days * 86_400))}"
+}
+
+fn time_text(minute: Int, offset: Int) -> Text {
+  local = minute + offset
+  "{date_text(local / day)}T{clock_text(local % day)}:00{offset_text(offset)}"
+}
+
+fn window_json(window: ModelWindow) -> Text {
+  days = "{day_names[window.first_day]}-{day_names[(window.first_day + window.days - 1) % 7]}"
+  closes = if window.length == day { day } else { (window.opens + window.length) % day }
+  "\"{days} {clock_text(window.opens)}-{clock_text(closes)}\""
+}
+
+fn World.json(self) -> Text {
+  var waves = List<Text>(), teams = List<Text>(), hosts = List<Text>()
+  for index, duration in @durations {
+    waves.push("\{\"name\":\"w{index}\",\"duration\":\"{duration}m\"}")
+  }
+
+  for index, team in @teams {
+    dates =
+      team.map(blackout => "\"{date_text(blackout.first_day)}..{date_text(blackout.last_day)}\"")
+    teams.push("\"t{index}\":[{dates.join(",")}]")
+  }
+
+  for index, host in @hosts {
+    hosts.push(
+      "\{\"name\":\"h{index}\",\"team\":\"t{host.team}\",\"offset\":\"{offset_text(host.offset)}\","
+        + "\"windows\":[{host.windows.map(window => window_json(window)).join(",")}]}"
+    )
+  }
+
+  "\{\"start\":\"{time_text(@start, 60)}\",\"deadline\":\"{time_text(@deadline, 0)}\",\"gap\":\"{@gap}m\","
+    + "\"waves\":[{waves.join(",")}],\"blackouts\":\{{teams.join(",")}},\"hosts\":[{hosts.join(",")}]}"
+}
+
+// For each minute in UTC, whether it's in a window, and whether it's also clear of blackouts.
+fn World.marks(self, host: ModelHost) -> (List<Bool>, List<Bool>) {
+  var open = List.filled(days_marked * day, false)
+  for date in 1..days_marked - 3 {
+    for window in host.windows {
+      if (date - window.first_day).floor_mod(7) >= window.days { continue }
+      opens = date * day + window.opens - host.offset
+      open[opens..opens + window.length].fill(true)
+    }
+  }
+
+  var free = copy open
+  for blackout in @teams[host.team] {
+    free[blackout.first_day * day - host.offset..(blackout.last_day + 1) * day - host.offset].fill(
+      false
+    )
+  }
+
+  (open, free)
+}
+
+fn first_run(marks: [Bool], from: Int, deadline: Int, duration: Int) -> Int? {
+  var run = 0
+  for minute in from..deadline {
+    run = if marks[minute] { run + 1 } else { 0 }
+    if run == duration { return minute + 1 - duration }
+  }
+
+  none
+}
+
+// The rows for a host, without an unplaced one's explanation.
+fn World.rows(self, number: Int, host: ModelHost) -> List<Text> {
+  (open, free) = @marks(host)
+  var rows = List<Text>(), end = @start
+  for index, duration in @durations {
+    from = if index == 0 { end } else { end + @gap }
+    start = first_run(free, from, @deadline, duration) else {
+      rule = if end + duration > @deadline {
+        "deadline"
+      } else if from + duration > @deadline {
+        "gap"
+      } else if first_run(open, from, @deadline, duration) is none {
+        "window"
+      } else {
+        "blackout"
+      }
+
+      return ["unplaced\th{number}\tw{index}\t{rule}"]
+    }
+
+    end = start + duration
+    rows.push(
+      "placed\th{number}\tw{index}\t{time_text(start, host.offset)}\t{time_text(end, host.offset)}"
+    )
+  }
+
+  rows
+}
+
+test "the plan matches a minute-by-minute model" (_seed: u64) {
+  world = any_world()
+  source = world.json()
+  trace(source)
+
+  given = input.parse(source)
+  var output = List<u8>()
+  unplaced = report.write_plan(given.rollout, given.hosts, rows => output.extend(rows))
+  printed = output.utf8_lossy()
+  actual = printed.lines()
+    .map(row => "{if row.starts_with("unplaced") { row.cut_last('\t').0 } else { row }}")
+
+  var expected = List<Text>()
+  for number, host in world.hosts { expected += world.rows(number, host) }
+  expect actual == expected.sorted_by(row => row.starts_with("unplaced"))
+  expect unplaced == expected.count(row => row.starts_with("unplaced"))
+}
