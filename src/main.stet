@@ -31,7 +31,8 @@ fn main() -> u8 {
   }
 
   if unplaced == 0 { return 0 }
-  complain(1, "{unplaced} of {given.hosts.size.with_noun("host", "hosts")} couldn't be placed")
+  fleet = given.hosts.size.with_noun("host", "hosts")
+  complain(1, "{unplaced.with_commas()} of {fleet} couldn't be placed")
 }
 
 fn read_input(file: cli.File?) -> input.Input {

@@ -37,6 +37,7 @@ for deadline in 2028-07-01T00:00:00Z 9999-12-31T23:59:00Z; do
   [ "$code" = 1 ] || { echo "expected exit code 1, but got $code: $(cat err)"; exit 1; }
   [ "$(grep -c '^placed' "$deadline.out")" = $((18000 * 12)) ]
   [ "$(grep -c '^unplaced.*no window' "$deadline.out")" = 2000 ]
+  grep -qF "2,000 of 20,000 hosts" err
 done
 
 # Waves go as early as they can, so a later deadline moves none of them.
