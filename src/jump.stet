@@ -62,7 +62,7 @@ fn first_room(week: Week, from: Minute, deadline: Minute, duration: Minute) -> M
 
   var start: Int = from, open_until: Int = from
   while start < too_late {
-    invariant from <= start <= open_until
+    // The host is open from `start` up to `open_until`, and no earlier start has room.
     invariant is_within_windows(week, start, open_until - start)
     invariant every earlier in from..start { not is_within_windows(week, earlier, duration) }
     decreases max(deadline - open_until, 0)

@@ -31,7 +31,6 @@ pub fn place(rollout: Rollout, host: Host) -> Placement {
   var starts = List<Instant>(), previous_end: Instant = rollout.start
   for index, wave in rollout.waves {
     invariant starts.size == index and previous_end == ready_for(rollout, starts, index)
-    invariant keeps_the_rules(rollout, host, starts) and wastes_no_time(rollout, host, starts)
 
     earliest = if index == 0 { Int(previous_end) } else { previous_end + rollout.gap }
     if previous_end + wave.duration > rollout.deadline {

@@ -13,6 +13,7 @@ pub fn first_slot(calendar: Calendar, search: Search) -> Slot {
 
   var rule = Rule.window
   for start in search.from..search.deadline - search.duration + 1 {
+    // `rule` is what blocks the starts that have been tried so far.
     invariant blocks(calendar, rule, search.from, start, search.duration)
 
     end = start + search.duration

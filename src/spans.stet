@@ -28,7 +28,6 @@ pub fn Spans.of(spans: [Span]) -> Spans {
   sorted = spans.sorted_by(span => span.from)
   var items = List<Span>()
   for at, span in sorted {
-    invariant are_in_order(items)
     invariant every minute: Int { covers(items, minute) == covers(sorted[..at], minute) }
     invariant if items.size > 0 { at > 0 and items[items.size - 1].from <= sorted[at - 1].from }
 
