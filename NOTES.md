@@ -15,3 +15,15 @@
 4. Successive waves on a host are at least the gap apart, and all lie between the start and the deadline.
 5. A host is left unplaced only if there's no way to fit its waves, and is reported with the first rule that blocked it.
 6. Every host is in the answer once, either with a start for each wave or as unplaced.
+
+## Other rules
+- The first wave doesn't wait for the gap.
+- Hosts don't compete: any number of them may be patched at the same time.
+- Rows follow the order of the hosts in the input.
+- Names are compared exactly. Two hosts or two waves can't share one, and theirs can't be blank or have control characters.
+- The deadline has to be after the start, and there has to be a wave. A wave takes at least a minute, and the gap may be `0m`.
+- A window that opens and closes at the same time is refused, since it could mean no time or a whole day.
+- A range of days may cross the weekend, as `Fri-Mon` does, and days' names may be in any case.
+- A host with no windows is accepted, and listed as unplaced.
+- A time whose local date would be outside the years 0 to 9999 is printed in UTC.
+- Only the first mistake in the input is reported, and then no plan is printed.
