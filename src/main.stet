@@ -5,7 +5,7 @@ import io
 import json
 import system
 import ./input
-import ./report
+import ./output
 
 // Places patch waves in each host's maintenance windows, and lists the hosts that don't fit.
 data Options {
@@ -25,7 +25,7 @@ fn main() -> u8 {
 
   var unplaced = 0
   io.with_stdout(add => {
-    unplaced = report.write_plan(given.rollout, given.hosts, add)
+    unplaced = output.write_plan(given.rollout, given.hosts, add)
   }) catch e {
     return complain(3, "the plan is incomplete: {e}")
   }

@@ -8,6 +8,10 @@ import ./week { Window, minutes_per_day }
 const days_before_1970 = 719_533
 const minutes_before_1970 = days_before_1970 * minutes_per_day
 
+// The first minute of the year 0, and the last one of 9999. RFC 3339 has no others.
+pub const first_instant = 5 * minutes_per_day
+pub const last_instant = (days_before_1970 + 2_932_897) * minutes_per_day - 1
+
 const day_names: [Str; 7] = ["mon", "tue", "wed", "thu", "fri", "sat", "sun"]
 
 // Reads an RFC 3339 time on a whole minute, such as "2027-01-11T09:00:00+01:00".

@@ -14,6 +14,9 @@ test "a time is written as it was read" {
   expect format_instant(instant("2027-01-01T02:00:00Z"), -330) == "2026-12-31T20:30:00-05:30"
 }
 
+expect instant("0000-01-01T00:00:00Z") == first_instant
+expect instant("9999-12-31T23:59:00Z") == last_instant
+
 test parse_length {
   "90m"   => 90
   "1h30m" => 90

@@ -21,7 +21,7 @@ pub fn write_plan<E>(rollout: Rollout, hosts: [Host], add: fn([u8]) fails E) -> 
   unplaced.size
 }
 
-fn placed_rows(rollout: Rollout, host: Host, starts: [Instant]) -> Text {
+pub fn placed_rows(rollout: Rollout, host: Host, starts: [Instant]) -> Text {
   var rows = ""
   for index, start in starts {
     wave = rollout.waves[index]
@@ -35,7 +35,7 @@ fn placed_rows(rollout: Rollout, host: Host, starts: [Instant]) -> Text {
 
 // `starts` are those of the waves that would fit. They aren't offered, since following them would
 // leave the host half patched.
-fn unplaced_row(rollout: Rollout, host: Host, starts: [Instant], rule: Rule) -> Text {
+pub fn unplaced_row(rollout: Rollout, host: Host, starts: [Instant], rule: Rule) -> Text {
   blocked = rollout.waves[starts.size]
   var row = "unplaced\t{host.name}\t{blocked.name}\t{rule.name}\t{explanation(rule)}"
   if starts.last() is some(start) {
@@ -47,7 +47,7 @@ fn unplaced_row(rollout: Rollout, host: Host, starts: [Instant], rule: Rule) -> 
   row + "\n"
 }
 
-table explanation(rule: Rule) -> Str {
+pub table explanation(rule: Rule) -> Str {
   :deadline => "it's longer than the time that's left"
   :gap      => "the gap leaves too little time for it"
   :window   => "no window that's left has room for it"

@@ -1,0 +1,45 @@
+import sim
+import ./plan { Host, Wave }
+import ./samples { calendar_of, day }
+
+fn any_name() -> Text {
+  "é-".repeat(sim.one_of([0, 1, 8, 19, 50])) + "x".repeat(1 + Sim.below(3))
+}
+
+// A rollout near the first date, near the last one or in between, which may outlast the table.
+fn any_rollout() -> Rollout {
+  length = sim.one_of([1, 3, 400, most_days + 300]) * day
+  first = notation.first_instant
+  start = sim.one_of([first, first + 740_000 * day + 7, notation.last_instant - length])
+  waves = List.filled_by(1 + Sim.below(4), _ => {
+    Wave { name: any_name(), duration: 1 + Sim.below(200) }
+  })
+
+  Rollout { start, deadline: start + length, gap: 0, waves }
+}
+
+fn any_start(rollout: Rollout, wave: Wave) -> Instant {
+  room = rollout.deadline - wave.duration - rollout.start
+  rollout.start + sim.one_of([0, room, Sim.below(room)])
+}
+
+test "rows are the same as the plain ones" (_seed: u64) {
+  rollout = any_rollout()
+  tables = Tables.of(rollout)
+  var rows = Rows(), expected = ""
+  for _ in 0..4 {
+    offset = sim.one_of([0, 60, -1, 345, -1439, 1439])
+    host = Host { name: any_name(), offset, calendar: calendar_of([]) }
+    starts = rollout.waves.map(wave => any_start(rollout, wave))
+    rows.add_placed(tables, host.name, offset, starts)
+    expected.add(report.placed_rows(rollout, host, starts))
+
+    wave = Sim.below(starts.size)
+    rule = sim.one_of(Rule.all)
+    previous = starts[..wave].last()
+    rows.add_unplaced(tables, host.name, Unplaced { offset, wave, rule, previous })
+    expected.add(report.unplaced_row(rollout, host, starts[..wave], rule))
+  }
+
+  expect rows.text().utf8_lossy() == expected
+}
