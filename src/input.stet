@@ -7,9 +7,9 @@ import ./plan { Host, Instant, Length, Rollout, Wave }
 import ./spans { Spans }
 import ./week { Week, Window }
 
-pub data Input { rollout: Rollout, hosts: List<Host> }
+pub data Input { rollout: Rollout, blackouts: BlackoutsByTeam, hosts: List<Host> }
 
-type BlackoutsByTeam = Map<Text, Frozen<Spans>>
+pub type BlackoutsByTeam = Map<Text, Frozen<Spans>>
 
 pub fn parse(source: [u8]) -> Input fails json.Error {
   document = json.parse(source)
@@ -19,7 +19,15 @@ pub fn parse(source: [u8]) -> Input fails json.Error {
   rollout = read_rollout(root)
   blackouts = read_blackouts(root.at("blackouts"))
   var names = Set<Text>()
-  Input { rollout, hosts: root.at("hosts").list(f: host => read_host(host, blackouts, edit names)) }
+  hosts = root.at("hosts").list(f: host => read_host(host, blackouts, edit names))
+  Input { rollout, blackouts, hosts }
+}
+
+// Reads one item of the list of hosts. Whether another has the same name is left to the caller.
+pub fn parse_host(source: [u8], blackouts: BlackoutsByTeam) -> Host fails json.Error {
+  document = json.parse(source)
+  var names = Set<Text>()
+  read_host(document.root(), blackouts, edit names)
 }
 
 fn read_rollout(root: json.Node) -> Rollout {
@@ -79,12 +87,13 @@ fn read_week(list: json.Node) -> Week {
 }
 
 // A name is a column of the output, so a tab or a line break in it could forge a row.
+pub fn is_usable_name(name: Str) -> Bool {
+  not name.is_blank() and not name.chars.any(char => char.is_unsafe_to_print())
+}
+
 fn read_new_name(node: json.Node, edit names: Set<Text>) -> Text {
   name = node.text()
-  if name.is_blank() or name.chars.any(char => char.is_unsafe_to_print()) {
-    fail node.error("can't be blank or have control characters")
-  }
-
+  if not is_usable_name(name) { fail node.error("can't be blank or have control characters") }
   if names.has(name) { fail node.error("is used twice") }
   names.add(name)
   name

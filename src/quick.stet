@@ -14,7 +14,12 @@ const most_days = 2048
 const days_per_load = 56
 
 // A team's blackouts, with a bit for each day from `first_day` on that any of them touches.
-pub type Blackouts { spans: Frozen<Spans>, first_day: Int, day_count: Size, bits: List<u8> }
+pub type Blackouts {
+  pub readonly spans: Frozen<Spans>,
+  first_day: Int,
+  day_count: Size,
+  bits: List<u8>,
+}
 
 // Makes the table for the days from `from` to `until`, on any host's clock.
 pub fn Blackouts.of(spans: Frozen<Spans>, from: Minute, until: Minute) -> Blackouts {

@@ -1,8 +1,7 @@
 import sim
-import ./calendar { Calendar }
 import ./plan { Host, Placement, Wave }
 import ./runs { Hours, Windows, days_between, most_windows }
-import ./samples { calendar_of, day, hour }
+import ./samples { calendar_for, calendar_of, day, hour }
 
 // A time on a grid of three hours, or a minute to either side, so that edges often meet.
 fn near_grid(steps: Int) -> Minute { max(Sim.below(steps) * 3 * hour + Sim.below(3) - 1, 0) }
@@ -15,25 +14,13 @@ fn any_hours(steps: Int) -> Hours {
   Hours { days, opens: u16(opens), closes: u16(opens + max(near_grid(steps), 1)) }
 }
 
-fn calendar_for(windows: Windows, blackouts: [(Minute, Minute)]) -> Calendar {
-  var each_day = List<(Minute, Minute)>()
-  for hours in windows.items[..windows.count] {
-    for weekday in 0..7 {
-      if (hours.days >> (8 * weekday)) & 1 == 0 { continue }
-      each_day.push((weekday * day + hours.opens, hours.closes - hours.opens))
-    }
-  }
-
-  calendar_of(each_day, blackouts)
-}
-
 fn expect_same_plan(
   rollout: Rollout,
   offset: time.Offset,
   windows: Windows,
   blackouts: [(Minute, Minute)],
 ) {
-  calendar = calendar_for(windows, blackouts)
+  calendar = calendar_for(windows, calendar_of([], blackouts).blackouts)
   var runs = Runs(), starts = List<Instant>.filled(rollout.waves.size, rollout.start)
 
   // The lanes are used again for each host, so these start with another's runs in them.

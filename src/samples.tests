@@ -1,5 +1,6 @@
 // Calendars that several modules' tests use.
 import ./calendar { Calendar }
+import ./runs { Windows }
 import ./spans { Minute, Span, Spans }
 import ./week { Week, Window }
 
@@ -12,4 +13,17 @@ pub fn calendar_of(windows: [(Minute, Minute)], blackouts: [(Minute, Minute)] = 
     week: Week.of(windows.map(((opens, length)) => Window { opens, length })),
     blackouts: Frozen.of(Spans.of(blackouts.map(((from, until)) => Span { from, until }))),
   }
+}
+
+// The plain calendar for windows as the quick reader gives them.
+pub fn calendar_for(windows: Windows, blackouts: Frozen<Spans>) -> Calendar {
+  var each_day = List<(Minute, Minute)>()
+  for hours in windows.items[..windows.count] {
+    for weekday in 0..7 {
+      if (hours.days >> (8 * weekday)) & 1 == 0 { continue }
+      each_day.push((weekday * day + hours.opens, hours.closes - hours.opens))
+    }
+  }
+
+  Calendar { week: calendar_of(each_day).week, blackouts }
 }
