@@ -1,0 +1,122 @@
+// Finds the list of hosts without reading it, and reads the rest of the input.
+//
+// The searches here are only right for valid JSON. That's enough, since all that's outside the list
+// is then parsed, and so is all that's inside it.
+import json
+import ./input { Input }
+import ./source { Source }
+
+// `rest` has no hosts. They're between `from` and `until`, inside the list's brackets.
+pub data Outline { rest: Input, from: Size, until: Size }
+
+const field_count = 6
+
+// Returns none if there's a mistake outside the list, or if its name is written with an escape.
+// Each end of the input is read `first_look` bytes deep, and then further until the list is seen.
+pub fn Outline.of(source: Source, first_look: Size = 128 * 1024) -> Outline? {
+  require first_look > 0
+
+  size = source.size()
+  if size > json.max_size { return none }
+  (from, fields_before) = try look(size, first_look, depth => find_opening(source.read(0, depth)))
+  tail_size = try look(size - from, first_look, depth => {
+    depth - (try find_closing(source.read(size - depth, size), field_count - 1 - fields_before))
+  })
+
+  until = size - tail_size
+  rest = input.parse(source.read(0, from) + source.read(until, size)) catch json.Error(_) {
+    return none
+  }
+
+  Outline { rest, from, until }
+}
+
+fn look<T: Plain, E>(size: Size, first_look: Size, find: fn(Size) -> T? fails E) -> T? {
+  var depth = min(first_look, size)
+  loop {
+    if find(depth) is some(found) { return found }
+    if depth == size { return none }
+    depth = min(2 * depth, size)
+  }
+}
+
+// Returns where the list's items begin, and how many fields come before it.
+fn find_opening(head: [u8]) -> (Size, Size)? {
+  var at: Size = 0, depth = 0, commas: Size = 0, is_hosts = false
+  while at < head.size {
+    match head[at] {
+      '"' => {
+        is_hosts = head[at..].starts_with(`"hosts"`)
+        at = try closing_quote(head, at)
+      }
+      '[' if depth == 1 and is_hosts => return (at + 1, commas)
+      '[' | '{' => depth += 1
+      ']' | '}' => depth -= 1
+      ',' if depth == 1 => commas += 1
+      else => {}
+    }
+
+    at += 1
+  }
+
+  none
+}
+
+// Returns where the list's closing bracket is, by going back over the fields that follow it.
+fn find_closing(tail: [u8], fields_after: Int) -> Size? {
+  var depth = 0, commas = 0, is_in_string = false
+  for at, byte in reverse tail {
+    if byte == '"' {
+      // A quote that opens a string never has a backslash before it, and one inside always has.
+      is_in_string = not is_in_string or tail[..at].ends_with(`\`)
+    } else if not is_in_string {
+      match byte {
+        ']' if depth == 1 and commas == fields_after => return at
+        ']' | '}' => depth += 1
+        '[' | '{' => depth -= 1
+        ',' if depth == 1 => commas += 1
+        else => {}
+      }
+    }
+  }
+
+  none
+}
+
+fn closing_quote(text: [u8], opening: Size) -> Size? {
+  var at = opening + 1
+  while at < text.size {
+    if text[at] == '"' { return at }
+    at += if text[at] == '\\' { 2 } else { 1 }
+  }
+
+  none
+}
+
+// Returns where the host that begins at `from` ends. It has no objects inside it.
+pub fn find_host_end(text: [u8], from: Size) -> Size? {
+  if text.get(from) != '{' { return none }
+  var at = from + 1
+  while at < text.size {
+    if text[at] == '}' { return at + 1 }
+    if text[at] == '"' { at = try closing_quote(text, at) }
+    at += 1
+  }
+
+  none
+}
+
+const space = ascii_set(" \t\r\n")
+
+// Returns where the first host from `from` on begins, in text from anywhere inside the list.
+//
+// That's a brace, a quote and the start of a field's name. If the brace were in a string, the quote
+// would end that string, and no letter or backslash could follow it.
+pub fn find_host(text: [u8], from: Size) -> Size? {
+  var at = from
+  loop {
+    brace = at + (try text[at..].find('{'))
+    at = text.skip(brace + 1, space)
+    if text.get(at) == '"' and (try text.get(at + 1)) is 'a'..='z' | '\\' { return brace }
+  }
+}
