@@ -4,8 +4,11 @@ import cli
 import io
 import json
 import system
+import ./fleet
 import ./input
 import ./output
+import ./report
+import ./source { Source }
 
 // Places patch waves in each host's maintenance windows, and lists the hosts that don't fit.
 data Options {
@@ -16,28 +19,46 @@ Options is cli.Cli { file as "FILE" }
 
 fn main() -> u8 {
   options = cli.read<Options>("rollout") catch e { return cli.report(e) }
-  given = read_input(options.file) catch failure {
-    return match failure {
+  run(options.file) catch failure {
+    match failure {
       io.Error(e) => complain(2, "{e}")
       json.Error(e) => complain(2, describe(e))
     }
   }
-
-  var unplaced = 0
-  io.with_stdout(add => {
-    unplaced = output.write_plan(given.rollout, given.hosts, add)
-  }) catch e {
-    return complain(3, "the plan is incomplete: {e}")
-  }
-
-  if unplaced == 0 { return 0 }
-  fleet = given.hosts.size.with_noun("host", "hosts")
-  complain(1, "{unplaced.with_commas()} of {fleet} couldn't be placed")
 }
 
-fn read_input(file: cli.File?) -> input.Input {
-  reader = io.reader_or_stdin(file?.path())
-  input.parse(reader.read_all())
+// Fails only before anything is printed.
+fn run(file: cli.File?) -> u8 {
+  source = Source.open(file?.path())
+  checked = fleet.check(source) else return run_plainly(source.read_all())
+  unplaced = output.write_plan(source, checked, rows => io.write_stdout(rows)) catch e {
+    return report_lost_output(e)
+  }
+
+  summarize(unplaced, checked.host_count)
+}
+
+// The plain reader says what the first mistake is, and takes any input that the quick one doesn't.
+fn run_plainly(text: [u8]) -> u8 {
+  given = input.parse(text)
+  var unplaced = 0
+  io.with_stdout(add => {
+    unplaced = report.write_plan(given.rollout, given.hosts, add)
+  }) catch e {
+    return report_lost_output(e)
+  }
+
+  summarize(unplaced, given.hosts.size)
+}
+
+// If the reader has gone away, as `head` does, the tool ends quietly with SIGPIPE's code.
+fn report_lost_output(e: io.Error) -> u8 {
+  if e.reason is :closed { 141 } else { complain(3, "the plan is incomplete: {e}") }
+}
+
+fn summarize(unplaced: Int, hosts: Size) -> u8 {
+  if unplaced == 0 { return 0 }
+  complain(1, "{unplaced.with_commas()} of {hosts.with_noun("host", "hosts")} couldn't be placed")
 }
 
 // An error's own text hides the names in its path, such as a team's, which the engineer needs.

@@ -2,8 +2,11 @@
 // no code with the planner. It marks each minute as open or blacked out, and tries them in order.
 import sim
 import time
+import ./fleet
 import ./input
+import ./output as quick_output
 import ./report
+import ./source { Source }
 
 const day = 24 * 60
 const day_names: [Str; 7] = ["Mon", "Tue", "Wed", "Thu", "Fri", "Sat", "Sun"]
@@ -188,4 +191,11 @@ test "the plan matches a minute-by-minute model" (_seed: u64) {
   for number, host in world.hosts { expected += world.rows(number, host) }
   expect actual == expected.sorted_by(row => row.starts_with("unplaced"))
   expect unplaced == expected.count(row => row.starts_with("unplaced"))
+
+  // The quick path prints what the plain one did, whether or not each host is in its own piece.
+  bytes = Source.memory(source.bytes)
+  checked = try fleet.check(bytes, sim.one_of([1, fleet.rows_per_piece_bytes]))
+  var quick = List<u8>()
+  expect quick_output.write_plan(bytes, checked, rows => quick.extend(rows)) == unplaced
+  expect quick.utf8_lossy() == printed
 }

@@ -1,31 +1,72 @@
-// Plans the hosts and prints their rows, a buffer at a time.
-import ./plan { Host, Rollout }
-import ./rows { Rows, Tables, Unplaced }
-
-const buffer_size = 256 * 1024
+// Reads the hosts again, plans them and prints their rows, a piece at a time.
+import io
+import ./entry { Entry }
+import ./fleet { Fleet }
+import ./pieces { Piece, Reader, Unreadable }
+import ./plan { Host, Instant }
+import ./quick
+import ./rows { Rows, Unplaced }
+import ./runs { Runs }
+import ./source { Source }
 
 // Does what report.write_plan does.
-pub fn write_plan<E>(rollout: Rollout, hosts: [Host], add: fn([u8]) fails E) -> Size {
-  tables = Tables.of(rollout)
-  var placed = Rows(), unplaced = Rows(), count: Size = 0
-  for host in hosts {
-    placement = plan.place(rollout, host)
-    starts = placement.starts
-    if placement.blocked_by is some(rule) {
-      why = Unplaced { offset: host.offset, wave: starts.size, rule, previous: starts.last() }
-      unplaced.add_unplaced(tables, host.name, why)
-      count += 1
-    } else {
-      placed.add_placed(tables, host.name, host.offset, starts)
-    }
-
-    if placed.size >= buffer_size {
-      add(placed.text())
-      placed.clear()
-    }
+pub fn write_plan(source: Source, fleet: Fleet, write: fn([u8]) fails io.Error) -> Size {
+  var reader = Reader(), planner = Planner.new(fleet)
+  for piece in fleet.pieces {
+    reader.load(source, fleet.list, piece)
+    planner.plan(fleet, reader) catch Unreadable(_) { fail source.changed() }
+    write(planner.placed.text())
   }
 
-  add(placed.text())
-  add(unplaced.text())
-  count
+  write(planner.unplaced.text())
+  planner.unplaced_count
+}
+
+// What's used again for each piece.
+type Planner {
+  runs: Runs,
+  starts: List<Instant>,
+  placed: Rows,
+  unplaced: Rows,
+  unplaced_count: Size = 0,
+}
+
+fn Planner.new(fleet: Fleet) -> Planner {
+  starts = List.filled(fleet.rollout.waves.size, fleet.rollout.start)
+  Planner { runs: Runs(), starts, placed: Rows(), unplaced: Rows() }
+}
+
+simd fn Planner.plan(edit self, fleet: Fleet, reader: Reader) {
+  @placed.clear()
+  reader.each_host(fleet.teams, (text, host) => match host {
+    :usual(entry) => @plan_usual(fleet, text[entry.name_from..][..entry.name_size], entry)
+    :rare(plain) => @plan_rare(fleet, plain)
+  })
+}
+
+inline fn Planner.plan_usual(edit self, fleet: Fleet, name: [u8], entry: Entry) {
+  @runs.set(entry.windows)
+  offset = entry.offset
+  blackouts = fleet.teams.blackouts(entry.team)
+  if quick.place(fleet.rollout, offset, @runs, blackouts, edit @starts) is some((wave, rule)) {
+    @set_aside(fleet, name, Unplaced { offset, wave, rule, previous: @starts[..wave].last() })
+  } else {
+    @placed.add_placed(fleet.tables, name, offset, @starts)
+  }
+}
+
+fn Planner.plan_rare(edit self, fleet: Fleet, host: Host) {
+  placement = plan.place(fleet.rollout, host)
+  starts = placement.starts
+  if placement.blocked_by is some(rule) {
+    why = Unplaced { offset: host.offset, wave: starts.size, rule, previous: starts.last() }
+    @set_aside(fleet, host.name, why)
+  } else {
+    @placed.add_placed(fleet.tables, host.name, host.offset, starts)
+  }
+}
+
+fn Planner.set_aside(edit self, fleet: Fleet, name: [u8], why: Unplaced) {
+  @unplaced.add_unplaced(fleet.tables, name, why)
+  @unplaced_count += 1
 }

@@ -82,20 +82,23 @@ fn Reader.cut(edit self, end: Size, is_last: Bool) {
 
 fn Reader.checksum(self) -> u32 { crc.crc32c(0, @text[@start..@end]) }
 
-// Passes each host of the piece to `usual`, with the padded text that its name is in. One that
-// entry.stet doesn't take is read by input.stet, and passed to `rare`.
-pub inline fn Reader.each_host(self, teams: Teams, usual: fn([u8], Entry), rare: fn(Host)) {
+// A host that entry.stet doesn't take is `rare`, and is read by input.stet.
+pub type Found = usual(read Entry) | rare(read Host)
+
+// Passes on each host of the piece, with the padded text that an entry's name is in.
+pub inline fn Reader.each_host(self, teams: Teams, add: fn([u8], Found)) {
   text = @text[..@end + padding]
   var entry = Entry {}, at = skip_space(text, @start)
 
   // Each host has a comma after it, apart from the last of the whole list.
   while at < @end {
     if read_entry(text, at, teams, edit entry) is some(end) {
-      usual(text, entry)
+      add(text, :usual(entry))
       at = end
     } else {
       end = find_host_end(text[..@end], at) else fail Unreadable {}
-      rare(read_rare_host(text[at..end], teams))
+      host = read_rare_host(text[at..end], teams)
+      add(text, :rare(host))
       at = end
     }
 

@@ -16,22 +16,21 @@ fn names_in(hosts: Str, piece_size: Size) -> List<Text> {
   found = Outline.of(source) else panic("only the hosts can be wrong")
   teams = Teams.of(found.rest.rollout, found.rest.blackouts, 0)
   list = HostList { from: found.from, until: found.until, piece_size }
-  var reader = Reader(), usual = List<Text>(), rare = List<Text>(), bytes = 0
+  var reader = Reader(), names = List<Text>(), bytes = 0
   for number in 0..list.piece_count() {
     piece = reader.find(source, list, number)
-    reader.each_host(teams, (_, _) => {}, _ => {})
+    reader.each_host(teams, (_, _) => {})
     bytes += piece.size
 
     reader.load(source, list, piece)
-    reader.each_host(
-      teams,
-      (text, entry) => usual.push(text[entry.name_from..][..entry.name_size].utf8_lossy()),
-      host => rare.push(host.name),
-    )
+    reader.each_host(teams, (text, host) => names.push(match host {
+      :usual(entry) => text[entry.name_from..][..entry.name_size].utf8_lossy()
+      :rare(plain) => plain.name
+    }))
   }
 
   expect bytes == hosts.size
-  usual + rare
+  names
 }
 
 test "every host is read once, wherever the list is cut" {
@@ -39,7 +38,7 @@ test "every host is read once, wherever the list is cut" {
   wide = " ".repeat(3 * first_overlap)
   hosts = [host("a"), host("}, \{"), host(`\"`), host(long), host("b", wide), wide + host("c")]
   size = each(1, 2, 7, 60, 61, 62, 63, 64, 65, 700, 100_000)
-  expect names_in("\n{hosts.join(",")}{wide}", size) == ["a", "}, \{", long, "b", "c", "\""]
+  expect names_in("\n{hosts.join(",")}{wide}", size) == ["a", "}, \{", "\"", long, "b", "c"]
   expect names_in(each("", " \n "), size).is_empty()
 }
 
