@@ -1,5 +1,6 @@
 // Checks the whole input a piece at a time, since nothing may be printed if there's a mistake in
 // it. No host is kept. They're read again as the plan is printed.
+import ./fingerprints { Batch, Fingerprint, bucket_count, find_repeats }
 import ./outline { Outline }
 import ./padded
 import ./pieces { HostList, Piece, Reader, Unreadable }
@@ -20,48 +21,119 @@ pub data Fleet {
 
 // Pieces are sized so that their rows take about this much. Fewer writes would be quicker, but the
 // rows have to stay in the processor's cache until they're written.
-pub const rows_per_piece_bytes = 384 * 1024
+const rows_per_piece_bytes = 384 * 1024
 
 // These only size the pieces.
 const usual_host_bytes = 140
 const usual_name_bytes = 25
 const largest_piece = 128 * 1024
 
+// Names are fingerprinted in batches of pieces, each about this large.
+const batch_bytes = 1024 * 1024
+
+// Tests make these small. `kept_bits` masks each name's hash, so that different names match.
+pub data Sizes {
+  rows_per_piece: Size = rows_per_piece_bytes,
+  batch: Size = batch_bytes,
+  kept_bits: u64 = u64.max_value(),
+}
+
 // Returns none if the input has to go to the plain reader, which is nearly always for a mistake.
-pub fn check(source: Source, rows_bytes: Size = rows_per_piece_bytes) -> Fleet? {
+pub fn check(source: Source, sizes: Sizes = Sizes {}) -> Fleet? {
   Outline { rest, from, until } = try Outline.of(source)
   rollout = rest.rollout
   tables = Tables.of(rollout)
-  teams = Teams.of(rollout, rest.blackouts, u64(Random.below(1 << 62)))
+  seed = u64(Random.below(1 << 62))
+  teams = Teams.of(rollout, rest.blackouts, seed)
 
-  hosts = rows_bytes / (tables.bytes_per_host + rollout.waves.size * usual_name_bytes)
+  hosts = sizes.rows_per_piece / (tables.bytes_per_host + rollout.waves.size * usual_name_bytes)
   list = HostList { from, until, piece_size: min(max(hosts, 1) * usual_host_bytes, largest_piece) }
-  var reader = Reader(), pieces = List<Piece>(), names = Set<List<u8>>(), host_count: Size = 0
-  for number in 0..list.piece_count() {
-    pieces.push(reader.find(source, list, number))
-    host_count += each_name(
-      reader,
-      teams,
-      (text, at, size) => names.add(text[at..][..size]),
-    ) catch Unreadable(_) {
-      return none
-    }
+  survey = Survey {
+    list,
+    teams,
+    seed,
+    kept_bits: sizes.kept_bits,
+    pieces_per_batch: max(sizes.batch / list.piece_size, 1),
   }
 
-  if names.size < host_count { return none }
-  Fleet { rollout, teams, tables, list, pieces, host_count }
+  (pieces, host_count) = survey.check_hosts(source) catch Unreadable(_) { return none }
+  Fleet { rollout, teams: survey.teams, tables, list, pieces, host_count }
 }
 
-// Passes on each name in the reader's piece, as a place in padded text, and returns their number.
-inline fn each_name(reader: Reader, teams: Teams, add: fn([u8], Size, Size)) -> Size {
-  var count: Size = 0
-  reader.each_host(teams, (text, host) => {
-    count += 1
-    match host {
-      :usual(entry) => add(text, entry.name_from, entry.name_size)
-      :rare(plain) => add(padded.of(plain.name), 0, plain.name.size)
-    }
-  })
+type Survey { list: HostList, teams: Teams, seed: u64, kept_bits: u64, pieces_per_batch: Size }
 
-  count
+// Returns the pieces and the number of hosts.
+fn Survey.check_hosts(self, source: Source) -> (List<Piece>, Size) {
+  numbers = List.filled_by(@list.piece_count().ceil_div(@pieces_per_batch), number => number)
+  var pieces = List<Piece>(), batches = List<Batch>()
+  for (found, batch) in take numbers.map(number => @read_batch(source, number)) {
+    pieces.append(found)
+    batches.push(batch)
+  }
+
+  if not are_end_to_end(pieces, @list) { fail Unreadable {} }
+  @compare_names(source, pieces, find_repeats(batches, 0, bucket_count))
+  (pieces, batches.sum(batch => batch.size()))
+}
+
+fn Survey.read_batch(self, source: Source, batch: Size) -> (List<Piece>, Batch) {
+  var reader = Reader(), pieces = List<Piece>(), fingerprints = List<Fingerprint>()
+  first = batch * @pieces_per_batch
+  for number in first..min(first + @pieces_per_batch, @list.piece_count()) {
+    pieces.push(reader.find(source, @list, number))
+    @add_fingerprints(reader, edit fingerprints)
+  }
+
+  (pieces, Batch.of(fingerprints))
+}
+
+simd fn Survey.add_fingerprints(self, reader: Reader, edit fingerprints: List<Fingerprint>) {
+  each_name(reader, @teams, (text, at, size) => fingerprints.push(@fingerprint(text, at, size)))
+}
+
+inline fn Survey.fingerprint(self, text: [u8], at: Size, size: Size) -> Fingerprint {
+  Fingerprint.of(padded.hash(text, at, size, @seed) & @kept_bits)
+}
+
+// This is false only if the file changed while it was being read, which could hide a host.
+fn are_end_to_end(pieces: [Piece], list: HostList) -> Bool {
+  var end = list.from
+  for piece in pieces {
+    if piece.size > 0 and piece.from != end { return false }
+    end += piece.size
+  }
+
+  end == list.until
+}
+
+// Reads the batches that have a repeated fingerprint again, and fails if a name is used twice.
+fn Survey.compare_names(self, source: Source, pieces: [Piece], repeats: [(Size, Fingerprint)]) {
+  suspects = Set.of(repeats.map(repeat => repeat.1))
+  var reader = Reader(), names = Set<List<u8>>()
+  for batch in Set.of(repeats.map(repeat => repeat.0)) {
+    for piece in pieces.chunk_up_to(batch, @pieces_per_batch) {
+      reader.load(source, @list, piece)
+      @add_suspects(reader, suspects, edit names)
+    }
+  }
+}
+
+simd fn Survey.add_suspects(
+  self,
+  reader: Reader,
+  suspects: Set<Fingerprint>,
+  edit names: Set<List<u8>>,
+) {
+  each_name(reader, @teams, (text, at, size) => if suspects.has(@fingerprint(text, at, size)) {
+    if names.has(text[at..][..size]) { fail Unreadable {} }
+    names.add(text[at..][..size])
+  })
+}
+
+// Passes on each name in the reader's piece, as a place in padded text.
+inline fn each_name(reader: Reader, teams: Teams, add: fn([u8], Size, Size) fails Unreadable) {
+  reader.each_host(teams, (text, host) => match host {
+    :usual(entry) => add(text, entry.name_from, entry.name_size)
+    :rare(plain) => add(padded.of(plain.name), 0, plain.name.size)
+  })
 }

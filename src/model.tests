@@ -194,7 +194,7 @@ test "the plan matches a minute-by-minute model" (_seed: u64) {
 
   // The quick path prints what the plain one did, whether or not each host is in its own piece.
   bytes = Source.memory(source.bytes)
-  checked = try fleet.check(bytes, sim.one_of([1, fleet.rows_per_piece_bytes]))
+  checked = try fleet.check(bytes, sim.one_of([fleet.Sizes {}, fleet.Sizes { rows_per_piece: 1 }]))
   var quick = List<u8>()
   expect quick_output.write_plan(bytes, checked, rows => quick.extend(rows)) == unplaced
   expect quick.utf8_lossy() == printed

@@ -86,7 +86,7 @@ fn Reader.checksum(self) -> u32 { crc.crc32c(0, @text[@start..@end]) }
 pub type Found = usual(read Entry) | rare(read Host)
 
 // Passes on each host of the piece, with the padded text that an entry's name is in.
-pub inline fn Reader.each_host(self, teams: Teams, add: fn([u8], Found)) {
+pub inline fn Reader.each_host(self, teams: Teams, add: fn([u8], Found) fails Unreadable) {
   text = @text[..@end + padding]
   var entry = Entry {}, at = skip_space(text, @start)
 

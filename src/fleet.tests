@@ -1,0 +1,33 @@
+fn fleet_of(names: [Text]) -> Source {
+  hosts = names.map(name => {
+    "\{\"name\": \"{name}\", \"team\": \"pay\", \"offset\": \"Z\", \"windows\": []}"
+  })
+
+  text = """
+    \{"start": "2027-01-11T00:00:00Z", "deadline": "2027-02-01T00:00:00Z", "gap": "1h",
+     "waves": [\{"name": "kernel", "duration": "90m"}], "blackouts": \{"pay": []},
+     "hosts": [{hosts.join(",")}]}
+    """
+
+  :memory(text.bytes)
+}
+
+// With few bits kept, many different names share a fingerprint.
+fn each_size() -> Sizes {
+  Sizes {
+    rows_per_piece: 1,
+    batch: each(1, 400, 1 << 20),
+    kept_bits: each(0, 3 << 55, u64.max_value()),
+  }
+}
+
+test "names that only share a fingerprint are accepted" {
+  names = List.filled_by(20, number => "{"long-".repeat(number)}{number % 2}")
+  expect check(fleet_of(names), each_size())?.host_count == 20
+}
+
+test "a name that's used twice is refused, however it's spelled" {
+  var names = List.filled_by(20, number => "a-{number}")
+  names[each(0, 8, 19)] = each("a-7", `\u0061-7`)
+  expect check(fleet_of(names), each_size()) is none
+}
