@@ -1,5 +1,6 @@
 // Checks the whole input a piece at a time, since nothing may be printed if there's a mistake in
 // it. No host is kept. They're read again as the plan is printed.
+import cores
 import ./fingerprints { Batch, Fingerprint, bucket_count, find_repeats }
 import ./outline { Outline }
 import ./padded
@@ -66,13 +67,20 @@ type Survey { list: HostList, teams: Teams, seed: u64, kept_bits: u64, pieces_pe
 fn Survey.check_hosts(self, source: Source) -> (List<Piece>, Size) {
   numbers = List.filled_by(@list.piece_count().ceil_div(@pieces_per_batch), number => number)
   var pieces = List<Piece>(), batches = List<Batch>()
-  for (found, batch) in take numbers.map(number => @read_batch(source, number)) {
+  for (found, batch) in take cores.map(numbers, number => @read_batch(source, number)) {
     pieces.append(found)
     batches.push(batch)
   }
 
   if not are_end_to_end(pieces, @list) { fail Unreadable {} }
-  @compare_names(source, pieces, find_repeats(batches, 0, bucket_count))
+
+  // Each share is a range of buckets.
+  shares = min(batches.size, 16)
+  repeats = cores.map(numbers[..shares], share => {
+    find_repeats(batches, bucket_count * share / shares, bucket_count * (share + 1) / shares)
+  })
+
+  @compare_names(source, pieces, repeats.flatten())
   (pieces, batches.sum(batch => batch.size()))
 }
 

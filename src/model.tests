@@ -175,6 +175,14 @@ fn World.rows(self, number: Int, host: ModelHost) -> List<Text> {
   rows
 }
 
+locked port Printed = Output { add, text }
+
+type Output { bytes: List<u8> = [] }
+
+fn Output.add(edit self, rows: [u8]) { @bytes.extend(rows) }
+
+fn Output.text(self) -> Text { @bytes.utf8_lossy() }
+
 test "the plan matches a minute-by-minute model" (_seed: u64) {
   world = any_world()
   source = world.json()
@@ -195,7 +203,8 @@ test "the plan matches a minute-by-minute model" (_seed: u64) {
   // The quick path prints what the plain one did, whether or not each host is in its own piece.
   bytes = Source.memory(source.bytes)
   checked = try fleet.check(bytes, sim.one_of([fleet.Sizes {}, fleet.Sizes { rows_per_piece: 1 }]))
-  var quick = List<u8>()
-  expect quick_output.write_plan(bytes, checked, rows => quick.extend(rows)) == unplaced
-  expect quick.utf8_lossy() == printed
+  with Printed = Output {} {
+    expect quick_output.write_plan(bytes, checked, rows => Printed.add(rows)) == unplaced
+    expect Printed.text() == printed
+  }
 }

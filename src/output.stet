@@ -1,4 +1,5 @@
 // Reads the hosts again, plans them and prints their rows, a piece at a time.
+import cores
 import io
 import ./entry { Entry }
 import ./fleet { Fleet }
@@ -8,18 +9,41 @@ import ./quick
 import ./rows { Rows, Unplaced }
 import ./runs { Runs }
 import ./source { Source }
+import ./turns
+
+// The unplaced hosts' rows, which come after all the others.
+locked port Last = LastRows { add, take_all }
+
+type LastRows { rows: List<u8> = [], count: Size = 0 }
+
+fn LastRows.add(edit self, rows: [u8], count: Size) {
+  @rows.extend(rows)
+  @count += count
+}
+
+fn LastRows.take_all(edit self) -> (List<u8>, Size) { (@rows.take(), @count) }
 
 // Does what report.write_plan does.
-pub fn write_plan(source: Source, fleet: Fleet, write: fn([u8]) fails io.Error) -> Size {
-  var reader = Reader(), planner = Planner.new(fleet)
-  for piece in fleet.pieces {
-    reader.load(source, fleet.list, piece)
-    planner.plan(fleet, reader) catch Unreadable(_) { fail source.changed() }
-    write(planner.placed.text())
-  }
+pub fn write_plan(source: Source, fleet: Fleet, write: concurrent fn([u8]) fails io.Error) -> Size {
+  with Last = LastRows {} {
+    turns.run(
+      fleet.pieces.size,
+      cores.count(),
+      () => (Reader(), Planner.new(fleet)),
+      (edit state, number) => {
+        state.0.load(source, fleet.list, fleet.pieces[number])
+        state.1.plan(fleet, state.0) catch Unreadable(_) { fail source.changed() }
+      },
+      (edit state) => {
+        write(state.1.placed.text())
+        Last.add(state.1.unplaced.text(), state.1.unplaced_count)
+      },
+    )
 
-  write(planner.unplaced.text())
-  planner.unplaced_count
+    (rows, count) = Last.take_all()
+    write(rows)
+    count
+  }
 }
 
 // What's used again for each piece.
@@ -38,6 +62,8 @@ fn Planner.new(fleet: Fleet) -> Planner {
 
 simd fn Planner.plan(edit self, fleet: Fleet, reader: Reader) {
   @placed.clear()
+  @unplaced.clear()
+  @unplaced_count = 0
   reader.each_host(fleet.teams, (text, host) => match host {
     :usual(entry) => @plan_usual(fleet, text[entry.name_from..][..entry.name_size], entry)
     :rare(plain) => @plan_rare(fleet, plain)
