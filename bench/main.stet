@@ -1,10 +1,7 @@
-// Times the two jumping searches against the per-minute scan, on searches that cross most of a
-// year.
+// Times the jumping search against the per-minute scan, on searches that cross most of a year.
 import extra/timing
 import /src/calendar { Calendar, Search }
 import /src/jump
-import /src/quick { Blackouts }
-import /src/runs { Hours, Runs, Windows, days_between }
 import /src/scan
 import /src/spans { Span, Spans }
 import /src/week { Week, Window, minutes_per_day }
@@ -12,7 +9,7 @@ import /src/week { Week, Window, minutes_per_day }
 const hour = 60
 const year = 365 * minutes_per_day
 
-data Case { title: Str, nights: Size, blackouts: Frozen<Spans>, duration: Int }
+data Case { title: Str, calendar: Calendar, duration: Int }
 
 // Windows from 02:00 to 04:00, on the first days of the week.
 fn nightly(days: Size) -> Week {
@@ -20,13 +17,6 @@ fn nightly(days: Size) -> Week {
     opens: day * minutes_per_day + 2 * hour,
     length: 2 * hour,
   }))
-}
-
-fn nightly_runs(days: Size) -> Runs {
-  var windows = Windows { count: 1 }, runs = Runs()
-  windows.items[0] = Hours { days: days_between(0, days - 1), opens: 2 * hour, closes: 4 * hour }
-  runs.set(windows)
-  runs
 }
 
 // Blackouts that last `days` each, one at the start of every `period` days.
@@ -41,20 +31,17 @@ fn cases() -> List<Case> {
   [
     Case {
       title: "Nightly windows, after a freeze of nine months",
-      nights: 7,
-      blackouts: blackouts(1, days: 270, period: 0),
+      calendar: Calendar { week: nightly(7), blackouts: blackouts(1, days: 270, period: 0) },
       duration: 90,
     },
     Case {
       title: "A weekly window, blacked out 50 weeks running",
-      nights: 1,
-      blackouts: blackouts(50, days: 1, period: 7),
+      calendar: Calendar { week: nightly(1), blackouts: blackouts(50, days: 1, period: 7) },
       duration: 90,
     },
     Case {
       title: "A wave that's longer than every window",
-      nights: 7,
-      blackouts: blackouts(0, days: 1, period: 7),
+      calendar: Calendar { week: nightly(7), blackouts: blackouts(0, days: 1, period: 7) },
       duration: 3 * hour,
     },
   ]
@@ -62,17 +49,13 @@ fn cases() -> List<Case> {
 
 fn main() {
   for case in cases() {
-    calendar = Calendar { week: nightly(case.nights), blackouts: case.blackouts }
-    runs = nightly_runs(case.nights)
-    table = Blackouts.of(case.blackouts, 0, year)
     searches = timing.inputs(List.filled_by(7, day => {
       Search { from: day * minutes_per_day, deadline: year, duration: case.duration }
     }))
 
     report = timing.run(timing.Options { rounds: 20 }, (edit bench) => {
-      bench.time("scan", searches, search => scan.first_slot(calendar, search))
-      bench.time("jump", searches, search => jump.first_slot(calendar, search))
-      bench.time("quick", searches, search => quick.first_slot(runs, table, search))
+      bench.time("scan", searches, search => scan.first_slot(case.calendar, search))
+      bench.time("jump", searches, search => jump.first_slot(case.calendar, search))
     })
 
     Console.print("{case.title}\n{report.comparison_text("scan")}")

@@ -13,7 +13,7 @@ const rollout = """
 
 fn sample_teams(seed: u64) -> Teams {
   given = input.parse(rollout)
-  Teams.of(given.rollout, given.blackouts, seed)
+  Teams.of(given.blackouts, seed)
 }
 
 // Returns whether the host was read, and expects that the plain reader then reads the same one.
@@ -22,7 +22,7 @@ fn is_read(source: [u8], teams: Teams) -> Bool {
   var entry = Entry {}
   end = read_entry(text, 0, teams, edit entry) else return false
   plain = input.parse_host(source[..end], teams.by_name)
-  calendar = calendar_for(entry.windows, teams.blackouts(entry.team).spans)
+  calendar = calendar_for(entry.windows, teams.by_name.values()[entry.team])
   name = text[entry.name_from..][..entry.name_size].utf8_lossy()
   expect Host { name, offset: entry.offset, calendar } == plain
   true

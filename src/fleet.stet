@@ -6,6 +6,7 @@ import ./outline { Outline }
 import ./padded
 import ./pieces { HostList, Piece, Reader, Unreadable }
 import ./plan { Rollout }
+import ./quick { Blackouts }
 import ./rows { Tables }
 import ./source { Source }
 import ./teams { Teams }
@@ -14,6 +15,7 @@ import ./teams { Teams }
 pub data Fleet {
   rollout: Rollout,
   teams: Teams,
+  blackouts: Blackouts,
   tables: Tables,
   list: HostList,
   pieces: List<Piece>,
@@ -44,8 +46,9 @@ pub fn check(source: Source, sizes: Sizes = Sizes {}) -> Fleet? {
   Outline { rest, from, until } = try Outline.of(source)
   rollout = rest.rollout
   tables = Tables.of(rollout)
+  blackouts = Blackouts.of(rollout, rest.blackouts.values())
   seed = u64(Random.below(1 << 62))
-  teams = Teams.of(rollout, rest.blackouts, seed)
+  teams = Teams.of(rest.blackouts, seed)
 
   hosts = sizes.rows_per_piece / (tables.bytes_per_host + rollout.waves.size * usual_name_bytes)
   list = HostList { from, until, piece_size: min(max(hosts, 1) * usual_host_bytes, largest_piece) }
@@ -58,7 +61,7 @@ pub fn check(source: Source, sizes: Sizes = Sizes {}) -> Fleet? {
   }
 
   (pieces, host_count) = survey.check_hosts(source) catch Unreadable(_) { return none }
-  Fleet { rollout, teams: survey.teams, tables, list, pieces, host_count }
+  Fleet { rollout, teams: survey.teams, blackouts, tables, list, pieces, host_count }
 }
 
 type Survey { list: HostList, teams: Teams, seed: u64, kept_bits: u64, pieces_per_batch: Size }

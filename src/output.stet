@@ -1,13 +1,14 @@
 // Reads the hosts again, plans them and prints their rows, a piece at a time.
 import cores
+import hint
 import io
+import time
 import ./entry { Entry }
 import ./fleet { Fleet }
 import ./pieces { Piece, Reader, Unreadable }
 import ./plan { Host, Instant }
-import ./quick
+import ./quick { Group, group_size }
 import ./rows { Rows, Unplaced }
-import ./runs { Runs }
 import ./source { Source }
 import ./turns
 
@@ -29,7 +30,7 @@ pub fn write_plan(source: Source, fleet: Fleet, write: concurrent fn([u8]) fails
     turns.run(
       fleet.pieces.size,
       cores.count(),
-      () => (Reader(), Planner.new(fleet)),
+      () => (Reader(), Planner {}),
       (edit state, number) => {
         state.0.load(source, fleet.list, fleet.pieces[number])
         state.1.plan(fleet, state.0) catch Unreadable(_) { fail source.changed() }
@@ -46,39 +47,63 @@ pub fn write_plan(source: Source, fleet: Fleet, write: concurrent fn([u8]) fails
   }
 }
 
-// What's used again for each piece.
+// What's used again for each piece. `waiting` has the rest of what's known of the group's hosts.
 type Planner {
-  runs: Runs,
-  starts: List<Instant>,
-  placed: Rows,
-  unplaced: Rows,
+  group: Group = Group(),
+  waiting: List<Waiting> = [],
+  placed: Rows = Rows(),
+  unplaced: Rows = Rows(),
   unplaced_count: Size = 0,
 }
 
-fn Planner.new(fleet: Fleet) -> Planner {
-  starts = List.filled(fleet.rollout.waves.size, fleet.rollout.start)
-  Planner { runs: Runs(), starts, placed: Rows(), unplaced: Rows() }
-}
+type Waiting { name_from: Size, name_size: Size, offset: time.Offset }
 
 simd fn Planner.plan(edit self, fleet: Fleet, reader: Reader) {
   @placed.clear()
   @unplaced.clear()
   @unplaced_count = 0
   reader.each_host(fleet.teams, (text, host) => match host {
-    :usual(entry) => @plan_usual(fleet, text[entry.name_from..][..entry.name_size], entry)
-    :rare(plain) => @plan_rare(fleet, plain)
+    :usual(entry) => {
+      if @group.size() == group_size { @plan_group(fleet, text) }
+      @group.add(fleet.rollout, entry.team, entry.offset, entry.windows)
+      @waiting.push(Waiting {
+        name_from: entry.name_from,
+        name_size: entry.name_size,
+        offset: entry.offset,
+      })
+    }
+    :rare(plain) => {
+      @plan_group(fleet, text)
+      @plan_rare(fleet, plain)
+    }
   })
+
+  @plan_group(fleet, reader.text)
 }
 
-inline fn Planner.plan_usual(edit self, fleet: Fleet, name: [u8], entry: Entry) {
-  @runs.set(entry.windows)
-  offset = entry.offset
-  blackouts = fleet.teams.blackouts(entry.team)
-  if quick.place(fleet.rollout, offset, @runs, blackouts, edit @starts) is some((wave, rule)) {
-    @set_aside(fleet, name, Unplaced { offset, wave, rule, previous: @starts[..wave].last() })
-  } else {
-    @placed.add_placed(fleet.tables, name, offset, @starts)
+simd fn Planner.plan_group(edit self, fleet: Fleet, text: [u8]) {
+  hint.no_inline()
+  @group.place(fleet.rollout, fleet.blackouts)
+  for number, host in @waiting {
+    name = text[host.name_from..][..host.name_size]
+    starts = @group.starts_of(fleet.rollout, number)
+    if @group.blocked_at(number) is some(blocked) {
+      why = Unplaced {
+        offset: host.offset,
+        wave: blocked.wave,
+        rule: blocked.rule,
+        previous: starts.last(),
+      }
+
+      @unplaced.add_unplaced(fleet.tables, name, why)
+      @unplaced_count += 1
+    } else {
+      @placed.add_placed(fleet.tables, name, host.offset, starts)
+    }
   }
+
+  @group.clear()
+  @waiting.clear()
 }
 
 fn Planner.plan_rare(edit self, fleet: Fleet, host: Host) {

@@ -22,7 +22,12 @@ pub data Piece { from: Size, size: Size, checksum: u32 }
 pub data Unreadable {}
 
 // Holds one piece at a time, from `start` up to `end` in `text`, with zeros after it.
-pub type Reader { text: List<u8> = [], start: Size = 0, end: Size = 0, is_last: Bool = false }
+pub type Reader {
+  pub readonly text: List<u8> = [],
+  start: Size = 0,
+  end: Size = 0,
+  is_last: Bool = false,
+}
 
 pub fn Reader.new() -> Reader { Reader {} }
 

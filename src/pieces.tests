@@ -14,7 +14,7 @@ fn host(name: Str, space: Str = "") -> Text {
 fn names_in(hosts: Str, piece_size: Size) -> List<Text> {
   source = Source.memory("{before}{hosts}]}".bytes)
   found = Outline.of(source) else panic("only the hosts can be wrong")
-  teams = Teams.of(found.rest.rollout, found.rest.blackouts, 0)
+  teams = Teams.of(found.rest.blackouts, 0)
   list = HostList { from: found.from, until: found.until, piece_size }
   var reader = Reader(), names = List<Text>(), bytes = 0
   for number in 0..list.piece_count() {

@@ -1,94 +1,225 @@
-// Places a host's waves as plan.stet does, with the same jumps, but with tables that make each jump
-// a few instructions and with nothing allocated.
+// Places waves as plan.stet does, by the same jumps, for a group of hosts at once.
+//
+// One host's jumps each wait for the last, and whether one meets a blackout can't be predicted. So
+// each round here makes one jump for every host that needs it, with no branch on how it went.
+import hint
 import time
-import ./calendar { Rule, Search, Slot }
+import ./calendar { Rule }
 import ./plan { Instant, Rollout }
-import ./runs { Runs }
+import ./runs { Fortnight, Runs, Windows }
 import ./spans { Minute, Spans }
 import ./week { minutes_per_day }
 
-// A team's table covers this many days at most. For later ones, its spans are searched.
+// The table of blackouts covers this many days at most. For later ones, a team's spans are
+// searched.
 const most_days = 2048
 
-// One load from the table has at least this many days.
+// How many days of one load from the table are looked at.
 const days_per_load = 56
 
-// A team's blackouts, with a bit for each day from `first_day` on that any of them touches.
+// Every team's blackouts. For each team in turn, `bits` has `stride` bytes, with a bit for each day
+// from `first_midnight` on.
 pub type Blackouts {
-  pub readonly spans: Frozen<Spans>,
-  first_day: Int,
-  day_count: Size,
+  spans: List<Frozen<Spans>>,
+  first_midnight: Minute,
+  minute_count: u32,
+  stride: u16,
   bits: List<u8>,
 }
 
-// Makes the table for the days from `from` to `until`, on any host's clock.
-pub fn Blackouts.of(spans: Frozen<Spans>, from: Minute, until: Minute) -> Blackouts {
-  first_day = from / minutes_per_day - 1
-  day_count = (until / minutes_per_day + 2 - first_day).clamp(0, most_days)
-  var bits = List.filled(day_count / 8 + 8, u8(0))
-  for span in spans.items {
-    first = max(span.from / minutes_per_day - first_day, 0)
-    for day in first..min(span.until.ceil_div(minutes_per_day) - first_day, day_count) {
-      bits[day / 8] |= u8(1) << (day % 8)
-    }
-  }
+pub fn Blackouts.of(rollout: Rollout, take spans: List<Frozen<Spans>>) -> Blackouts {
+  require spans.all(team => are_whole_days(team.value))
 
-  Blackouts { spans, first_day, day_count, bits }
-}
-
-// Returns false if a blackout is on one of the wave's days, or if the table doesn't say.
-inline fn Blackouts.are_known_clear(self, start: Minute, duration: Minute) -> Bool {
-  require duration >= 1
-
-  first = start / minutes_per_day - @first_day
-  last = (start + duration - 1) / minutes_per_day - @first_day
-  if first < 0 or last >= @day_count or last - first >= days_per_load { return false }
-  (@bits.load_le64(first / 8) >> (first % 8)).trailing_zeros() > last - first
-}
-
-// Does what jump.first_slot does.
-pub inline fn first_slot(runs: Runs, blackouts: Blackouts, search: Search) -> Slot {
-  var from = search.from, rule = Rule.window
-  loop {
-    start = runs.next_room(from, search.duration) else return :blocked(rule)
-    if start + search.duration > search.deadline { return :blocked(rule) }
-    if blackouts.are_known_clear(start, search.duration) { return :starts(start) }
-
-    blackout = blackouts.spans.next(start) else return :starts(start)
-    if start + search.duration <= blackout.from { return :starts(start) }
-    rule = :blackout
-    from = blackout.until
-  }
-}
-
-// Fills `starts` as plan.place does. If a wave is blocked, returns its number and the rule, and
-// only the starts before it are set.
-pub inline fn place(
-  rollout: Rollout,
-  offset: time.Offset,
-  runs: Runs,
-  blackouts: Blackouts,
-  edit starts: [Instant],
-) -> (Size, Rule)? {
-  require starts.size == rollout.waves.size
-
-  deadline = rollout.deadline + offset
-  var ready = rollout.start + offset, from = ready
-  for index, wave in rollout.waves {
-    duration = wave.duration
-    if from + duration > deadline {
-      return (index, if ready + duration > deadline { :deadline } else { :gap })
-    }
-
-    match first_slot(runs, blackouts, Search { from, deadline, duration }) {
-      :starts(start) => {
-        starts[index] = start - offset
-        ready = start + duration
-        from = ready + rollout.gap
+  // A host's clock is within a day of UTC.
+  first_day = rollout.start / minutes_per_day - 1
+  day_count = (rollout.deadline / minutes_per_day + 2 - first_day).clamp(0, most_days)
+  stride = day_count / 8 + 8
+  var bits = List.filled(spans.size * stride, u8(0))
+  for number, team in spans {
+    for span in team.items {
+      first = max(span.from / minutes_per_day - first_day, 0)
+      for day in first..min(span.until / minutes_per_day - first_day, 8 * stride) {
+        bits[number * stride + day / 8] |= u8(1) << (day % 8)
       }
-      :blocked(rule) => return (index, rule)
     }
   }
 
-  none
+  Blackouts {
+    spans,
+    first_midnight: first_day * minutes_per_day,
+    minute_count: u32(day_count * minutes_per_day),
+    stride: u16(stride),
+    bits,
+  }
+}
+
+fn are_whole_days(spans: Spans) -> Bool {
+  spans.items.all(span => span.from % minutes_per_day == 0 and span.until % minutes_per_day == 0)
+}
+
+// Returns whether a wave overlaps a blackout, and if it does, a minute by which that blackout
+// either ends or is still going on.
+inline fn Blackouts.overlap(self, team: u32, start: Minute, duration: Minute) -> (Bool, Int) {
+  since = start - @first_midnight
+  if not (0 <= since < @minute_count) or duration > longest_in_table {
+    hint.cold_path()
+    blackout = @spans[team].next(start) else return (false, start)
+    return (start + duration > blackout.from, blackout.until)
+  }
+
+  day = since / minutes_per_day
+  days = (@bits.load_le64(Int(team) * @stride + day / 8) >> (day % 8)) & ((1 << days_per_load) - 1)
+  midnight = @first_midnight + day * minutes_per_day
+
+  // Adding 1 at the first day that's blacked out carries to the first clear day after it.
+  clear_days = days.trailing_zeros()
+  until_days = (days + (days & (0 -% days))).trailing_zeros()
+  (
+    start + duration > midnight + clear_days * minutes_per_day,
+    midnight + until_days * minutes_per_day,
+  )
+}
+
+const longest_in_table = (days_per_load - 1) * minutes_per_day
+
+// With more, their runs and starts wouldn't fit in the fastest cache.
+pub const group_size = 128
+
+// `from` is on the host's clock, and is where the search for its next start goes on.
+type Member {
+  runs: Fortnight,
+  team: u32,
+  offset: time.Offset,
+  from: Minute,
+  is_unblocked: Bool = true,
+}
+
+// The wave that didn't fit, and the first rule that blocked it.
+pub data Blocked { wave: Size, rule: Rule }
+
+// Hosts are numbered as they're added. `starts` has room for all of each one's waves in turn.
+pub type Group {
+  members: List<Member> = [],
+  runs: Runs = Runs(),
+  starts: List<Instant> = [],
+  blocked: List<Blocked?> = [],
+}
+
+pub fn Group.new() -> Group { Group {} }
+
+pub fn Group.size(self) -> Size { @members.size }
+
+pub fn Group.clear(edit self) {
+  @members.clear()
+  @runs.clear()
+  @blocked.clear()
+}
+
+pub inline fn Group.add(
+  edit self,
+  rollout: Rollout,
+  team: Size,
+  offset: time.Offset,
+  windows: Windows,
+) {
+  require @size() < group_size
+
+  runs = @runs.add(windows)
+  @members.push(Member { runs, team: u32(team), offset, from: rollout.start + offset })
+  @blocked.push(none)
+}
+
+// Some of a group's hosts, which are the first `count` numbers.
+data Hosts { numbers: [u8; 256] = [0; 256], count: Size = 0 } where count <= group_size
+
+pub fn Group.place(edit self, rollout: Rollout, blackouts: Blackouts) {
+  @starts.grow_to(@members.size * rollout.waves.size, rollout.start)
+  var waiting = Hosts {}
+  for wave in 0..rollout.waves.size {
+    var count: Size = 0
+    for host, member in @members {
+      waiting.numbers[count] = u8(host)
+      count += Int(member.is_unblocked)
+    }
+
+    waiting.count = count
+    var is_first_round = true
+    while waiting.count > 0 {
+      @jump_to_windows(rollout, wave, is_first_round, edit waiting)
+      @jump_past_blackouts(rollout, wave, blackouts, edit waiting)
+      is_first_round = false
+    }
+  }
+}
+
+// Moves each host on to where a window has room, and drops those for which that's too late.
+simd fn Group.jump_to_windows(
+  edit self,
+  rollout: Rollout,
+  wave: Size,
+  is_first_round: Bool,
+  edit waiting: Hosts,
+) {
+  duration = rollout.waves[wave].duration
+  latest = rollout.deadline - duration
+  var kept: u8 = 0
+  for at in 0..waiting.count {
+    host = waiting.numbers[at]
+    edit member = @members[host]
+    if @runs.next_room(member.runs, member.from, duration) is some(start)
+        and start <= latest + member.offset {
+      member.from = start
+      waiting.numbers[kept] = host
+      kept += 1
+    } else {
+      hint.cold_path()
+      rule = if is_first_round { first_rule(rollout, wave, member) } else { Rule.blackout }
+      @blocked[host] = Blocked { wave, rule }
+      member.is_unblocked = false
+    }
+  }
+
+  waiting.count = kept
+}
+
+// Places the wave on each host where no blackout overlaps it, and moves the rest past the blackout.
+simd fn Group.jump_past_blackouts(
+  edit self,
+  rollout: Rollout,
+  wave: Size,
+  blackouts: Blackouts,
+  edit waiting: Hosts,
+) {
+  duration = rollout.waves[wave].duration
+  var kept: u8 = 0
+  for at in 0..waiting.count {
+    host = waiting.numbers[at]
+    edit member = @members[host]
+    start = member.from
+    (is_overlap, until) = blackouts.overlap(member.team, start, duration)
+    after_gap = start + duration + rollout.gap
+    member.from = after_gap + ((until - after_gap) & -Int(is_overlap))
+    @starts[host * rollout.waves.size + wave] = start - member.offset
+    waiting.numbers[kept] = host
+    kept += u8(Int(is_overlap))
+  }
+
+  waiting.count = kept
+}
+
+// The rule that blocks a wave for which no window has room.
+fn first_rule(rollout: Rollout, wave: Size, member: Member) -> Rule {
+  earliest_end = member.from - member.offset + rollout.waves[wave].duration
+  gap = if wave == 0 { 0 } else { Int(rollout.gap) }
+  if earliest_end - gap > rollout.deadline { return :deadline }
+  if earliest_end > rollout.deadline { :gap } else { :window }
+}
+
+// Once the group is placed, these say what plan.place would for a host.
+pub inline fn Group.blocked_at(self, host: Size) -> Blocked? { @blocked[host] }
+
+pub inline fn Group.starts_of(self, rollout: Rollout, host: Size) -> [Instant] {
+  from self
+
+  @starts[host * rollout.waves.size..][..@blocked[host]?.wave else rollout.waves.size]
 }

@@ -14,50 +14,63 @@ fn any_hours(steps: Int) -> Hours {
   Hours { days, opens: u16(opens), closes: u16(opens + max(near_grid(steps), 1)) }
 }
 
-fn expect_same_plan(
-  rollout: Rollout,
-  offset: time.Offset,
-  windows: Windows,
-  blackouts: [(Minute, Minute)],
-) {
-  calendar = calendar_for(windows, calendar_of([], blackouts).blackouts)
-  var runs = Runs(), starts = List<Instant>.filled(rollout.waves.size, rollout.start)
+data Sample { team: Size, offset: time.Offset, windows: Windows }
 
-  // The lanes are used again for each host, so these start with another's runs in them.
-  var hourly = Windows { count: most_windows }
+// Each blackout is its first day and the day after its last.
+fn team_of(blackouts: [(Int, Int)]) -> Frozen<Spans> {
+  calendar_of(
+    [],
+    blackouts.map(((from, until)) => (Minute(from * day), Minute(until * day))),
+  ).blackouts
+}
+
+fn expect_same_plans(rollout: Rollout, teams: List<Frozen<Spans>>, hosts: [Sample]) {
+  blackouts = Blackouts.of(rollout, teams)
+
+  // A group is used again and again, so this one starts with another host's runs in it.
+  var group = Group(), hourly = Windows { count: most_windows }
   for at, edit hours in hourly.items {
     hours = Hours { days: days_between(0, 6), opens: u16(at * hour), closes: u16(at * hour + 30) }
   }
 
-  runs.set(hourly)
-  runs.set(windows)
-  table = Blackouts.of(calendar.blackouts, rollout.start, rollout.deadline)
-  placement = match place(rollout, offset, runs, table, edit starts) {
-    some((wave, rule)) => Placement { starts: starts[..wave], blocked_by: rule }
-    none => Placement { starts, blocked_by: none }
-  }
+  group.add(rollout, 0, 0, hourly)
+  group.place(rollout, blackouts)
+  group.clear()
 
-  expect placement == plan.place(rollout, Host { name: "db", offset, calendar })
+  for host in hosts { group.add(rollout, host.team, host.offset, host.windows) }
+  group.place(rollout, blackouts)
+  for number, host in hosts {
+    calendar = calendar_for(host.windows, teams[host.team])
+    expect Placement {
+      starts: group.starts_of(rollout, number),
+      blocked_by: group.blocked_at(number)?.rule,
+    } == plan.place(rollout, Host { name: "db", offset: host.offset, calendar })
+  }
 }
 
-test "hosts are placed as the proved planner places them" (_seed: u64) {
+fn any_host() -> Sample {
   var windows = Windows { count: Sim.below(most_windows + 1) }
   steps = sim.one_of([1, 2, 4, 8, 9])
   for edit hours in windows.items { hours = any_hours(sim.one_of([steps, steps, 2])) }
+  Sample { team: Sim.below(2), offset: sim.one_of([0, 180, -180, 345, -1439, 1439]), windows }
+}
 
-  start = day + near_grid(100)
-  blackouts = List.filled_by(Sim.below(8), _ => {
-    from = Minute(Sim.below(40) * day + sim.one_of([0, 0, near_grid(8)]))
-    (from, Minute(from + sim.one_of([day, day, 9 * day, 1 + near_grid(8)])))
-  })
+fn any_team() -> Frozen<Spans> {
+  team_of(List.filled_by(Sim.below(8), _ => {
+    from = Sim.below(40)
+    (from, from + sim.one_of([1, 1, 1, 2, 9, 70]))
+  }))
+}
 
+test "hosts are placed as the proved planner places them" (_seed: u64) {
   waves = List.filled_by(1 + Sim.below(5), _ => {
     Wave { name: "w", duration: max(near_grid(sim.one_of([1, 2, 3, 12, 70])), 1) }
   })
 
-  deadline = start + 1 + near_grid(sim.one_of([8, 200, 800]))
+  start = day + near_grid(100)
+  deadline = start + 1 + near_grid(sim.one_of([8, 200, 1200]))
   rollout = Rollout { start, deadline, gap: near_grid(sim.one_of([1, 4, 60])), waves }
-  expect_same_plan(rollout, sim.one_of([0, 180, -180, 345, -1439, 1439]), windows, blackouts)
+  expect_same_plans(rollout, [any_team(), any_team()], List.filled_by(6, _ => any_host()))
 }
 
 fn always_open() -> Windows {
@@ -67,10 +80,11 @@ fn always_open() -> Windows {
 }
 
 test "a blackout is seen at the table's end, past it, and late in a very long wave" {
-  duration = each(hour, 3 * day, days_per_load * day, 70 * day)
+  duration = each(hour, 3 * day, longest_in_table, longest_in_table + day, 70 * day)
   waves: List<Wave> = [Wave { name: "a", duration: 1 }, Wave { name: "b", duration }]
   gap = each(7 * day, (most_days - 3) * day, (most_days - 2) * day, (most_days + 90) * day)
   rollout = Rollout { start: 7 * day, deadline: 2 * most_days * day, gap, waves }
   last_day = (rollout.start + gap + duration) / day
-  expect_same_plan(rollout, 0, always_open(), [(last_day * day, (last_day + 1) * day)])
+  host = Sample { team: 0, offset: 0, windows: always_open() }
+  expect_same_plans(rollout, [team_of([(last_day, last_day + 1)])], [host])
 }

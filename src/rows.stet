@@ -8,6 +8,7 @@ import ./calendar { Rule }
 import ./notation
 import ./plan { Instant, Length, Rollout }
 import ./report
+import ./spans { Minute }
 import ./week { minutes_per_day }
 
 const block_size = 32
@@ -21,12 +22,17 @@ const clocks: List<u64> = List.filled_by(minutes_per_day, minute => {
   "{(minute / 60).zero_pad(2)}:{(minute % 60).zero_pad(2)}:00".bytes.load_le64(0)
 })
 
-// Some text, with room after it to read a whole block.
-type Part { padded: List<u8>, size: Size }
+// Some text, as its first block and the rest, which is nearly always empty.
+type Part { block: [u8; block_size], block_used: u8, rest: List<u8> } where block_used <= block_size
 
 fn Part.of(text: Str) -> Part {
-  Part { padded: concat([text, [u8(0); block_size]]), size: text.size }
+  used = min(text.size, block_size)
+  var block = [u8(0); block_size]
+  block[..used].copy_from(text.bytes[..used])
+  Part { block, block_used: u8(used), rest: text.bytes[used..] }
 }
+
+fn Part.size(self) -> Size { @block_used + @rest.size }
 
 // How a wave is named in a row's column, and in the reason that the next wave doesn't fit.
 type WaveParts { column: Part, as_previous: Part, duration: Length }
@@ -37,7 +43,8 @@ pub type Tables {
   waves: List<WaveParts>,
   reasons: List<Part>,
   dates: List<[u8; 16]>,
-  first_midnight: Int,
+  first_midnight: Minute,
+  minute_count: u32,
   pub readonly bytes_per_host: Size,  // the most that a host's rows take, apart from its name
 }
 
@@ -60,19 +67,22 @@ pub fn Tables.of(rollout: Rollout) -> Tables {
   Tables {
     waves,
     reasons: Rule.all.map(rule => Part.of("{rule.name}\t{report.explanation(rule)}")),
+    minute_count: u32(dates.size * minutes_per_day),
     dates,
     first_midnight: first_day * minutes_per_day,
-    bytes_per_host: waves.sum(wave => "placed\t".size + wave.column.size + 2 * (longest_time + 1)),
+    bytes_per_host: waves.sum(
+      wave => "placed\t".size + wave.column.size() + 2 * (longest_time + 1)
+    ),
   }
 }
 
 // An offset, and how it's written after a time.
-type Zone { offset: time.Offset, text: u64, size: Size }
+type Zone { offset: time.Offset, text: u64, size: u8 } where size <= 6
 
 inline fn Zone.of(offset: time.Offset) -> Zone {
   if offset == 0 { return Zone { offset, text: 'Z', size: 1 } }
   sign: u64 = if offset < 0 { '-' } else { '+' }
-  Zone { offset, text: sign | (clocks[offset.abs()] <<% 8), size: "+01:00".size }
+  Zone { offset, text: sign | ((clocks[offset.abs()] & 0xff_ffff_ffff) << 8), size: 6 }
 }
 
 // Rows that are waiting to be written. They're the first `size` bytes of `buffer`.
@@ -94,22 +104,39 @@ pub inline fn Rows.add_placed(
 ) {
   require starts.size == tables.waves.size
 
-  if starts.is_empty() { return }
   @make_room(tables.bytes_per_host + starts.size * name.size)
-  edit out = @buffer[@size..]
-  zone = Zone.of(offset)
+  @size += put_placed(edit @buffer[@size..], tables, name, Zone.of(offset), starts)
+}
 
-  // Every row begins as the first one does.
-  head_size = put_exactly(edit out, put_exactly(edit out, 0, "placed\t"), name)
-  var at: Size = 0
-  for index, wave in tables.waves {
-    if index > 0 { repeat_head(edit out, at, head_size) }
-    at = put(edit out, at + head_size, wave.column)
-    at = put_time(edit out, at, tables, starts[index], zone, '\t')
-    at = put_time(edit out, at, tables, starts[index] + wave.duration, zone, '\n')
+inline fn put_placed(
+  edit out: [u8],
+  tables: Tables,
+  name: [u8],
+  zone: Zone,
+  starts: [Instant],
+) -> Size {
+  require starts.size == tables.waves.size
+
+  // Every row begins with the same `head_size` bytes.
+  var head = [u8(0); 2 * block_size], at: Size = 0
+  head_size = "placed\t".size + name.size
+  is_long = head_size > head.size
+  if not is_long {
+    _ = put_exactly(edit head, put_exactly(edit head, 0, "placed\t"), name)
   }
 
-  @size += at
+  for index, wave in tables.waves {
+    out[at..][..head.size].copy_from(head)
+    if is_long {
+      hint.cold_path()
+      _ = put_exactly(edit out, put_exactly(edit out, at, "placed\t"), name)
+    }
+
+    at = put(edit out, at + head_size, wave.column)
+    at = put_times(edit out, at, tables, starts[index], wave.duration, zone)
+  }
+
+  at
 }
 
 // A host whose wave number `wave` is blocked. The one before it, if any, could start at `previous`.
@@ -123,9 +150,9 @@ pub fn Rows.add_unplaced(edit self, tables: Tables, name: [u8], host: Unplaced) 
   @make_room(
     "unplaced\t)\n".size
       + name.size
-      + column.size
-      + reason.size
-      + before.as_previous.size
+      + column.size()
+      + reason.size()
+      + before.as_previous.size()
       + longest_time
   )
 
@@ -153,22 +180,31 @@ inline fn put_exactly(edit out: [u8], at: Size, text: [u8]) -> Size {
 }
 
 inline fn put(edit out: [u8], at: Size, part: Part) -> Size {
-  var done: Size = 0
-  loop {
-    out[at + done..][..block_size].copy_from(part.padded[done..][..block_size])
-    done += block_size
-    if done >= part.size { return at + part.size }
-  }
+  out[at..][..block_size].copy_from(part.block)
+  if part.rest.is_empty() { return at + part.block_used }
+  hint.cold_path()
+  put_exactly(edit out, at + block_size, part.rest)
 }
 
-inline fn repeat_head(edit out: [u8], at: Size, size: Size) {
-  var done: Size = 0
-  loop {
-    out.copy32(done, at + done)
-    out.copy32(done + block_size, at + done + block_size)
-    done += 2 * block_size
-    if done >= size { return }
+// Writes a wave's start and end, and finishes the row.
+inline fn put_times(
+  edit out: [u8],
+  at: Size,
+  tables: Tables,
+  start: Instant,
+  duration: Length,
+  zone: Zone,
+) -> Size {
+  minutes = start + zone.offset - tables.first_midnight
+  if minutes < 0 or minutes + duration >= tables.minute_count {
+    hint.cold_path()
+    middle = put_far_time(edit out, at, start, zone.offset, '\t')
+    return put_far_time(edit out, middle, start + duration, zone.offset, '\n')
   }
+
+  edit text = out[at..][..2 * block_size]
+  size = put_near_time(edit text, tables, u32(minutes), zone, '\t')
+  at + size + put_near_time(edit text[size..], tables, u32(minutes + duration), zone, '\n')
 }
 
 inline fn put_time(
@@ -180,18 +216,28 @@ inline fn put_time(
   after: u8,
 ) -> Size {
   minutes = instant + zone.offset - tables.first_midnight
-  if not (0 <= minutes < tables.dates.size * minutes_per_day) {
-    hint.cold_path()
+  if not (0 <= minutes < tables.minute_count) {
     return put_far_time(edit out, at, instant, zone.offset, after)
   }
 
-  edit text = out[at..][..block_size]
-  text[..16].copy_from(tables.dates[minutes / minutes_per_day])
-  text.store_le64("YYYY-MM-DDT".size, clocks[minutes % minutes_per_day])
+  at + put_near_time(edit out[at..], tables, u32(minutes), zone, after)
+}
+
+// Writes a time that's in the table, and the byte after it. Returns their size.
+inline fn put_near_time(
+  edit out: [u8],
+  tables: Tables,
+  minutes: u32,
+  zone: Zone,
+  after: u8,
+) -> Size {
+  require out.size >= block_size
+
   zone_at = "YYYY-MM-DDTHH:MM:00".size
-  text.store_le64(zone_at, zone.text)
-  text[zone_at + zone.size] = after
-  at + zone_at + zone.size + 1
+  out[..16].copy_from(tables.dates[minutes / minutes_per_day])
+  out.store_le64("YYYY-MM-DDT".size, clocks[minutes % minutes_per_day])
+  out.store_le64(zone_at, zone.text | (u64(after) << (8 * zone.size)))
+  zone_at + zone.size + 1
 }
 
 fn put_far_time(

@@ -22,16 +22,38 @@ pub data Windows {
   count: Size = 0,
 } where count <= most_windows
 
-// The runs of open minutes in a week, in order, with windows that touch or overlap joined. The last
-// may run on into the next week. Lanes that aren't used close at 0, so nothing fits in them.
-pub type Runs { opens: [i16; 64] = [0; 64], closes: [i16; 64] = [0; 64], is_short: Bool = true }
+// Runs of open minutes, in order, counted from Monday at midnight. Windows that touch or overlap
+// are one run. A lane that isn't used has no length, so nothing fits in it.
+type Lanes { opens: [i16; 16], closes: [i16; 16] }
 
-// Nearly every host has few enough runs for one vector.
-const short_lanes = 16
+// The runs of some hosts. `opens` and `closes` are room to work out one host's week.
+pub type Runs { lanes: List<Lanes> = [], opens: [i16; 64] = [0; 64], closes: [i16; 64] = [0; 64] }
+
+// Which of those lanes have a host's runs for two weeks. Nearly every host needs one item for each.
+pub type Fortnight { from: u32, until: u32 }
 
 pub fn Runs.new() -> Runs { Runs {} }
 
-pub inline fn Runs.set(edit self, windows: Windows) {
+pub fn Runs.clear(edit self) { @lanes.clear() }
+
+pub inline fn Runs.add(edit self, windows: Windows) -> Fortnight {
+  count = @join(windows)
+  from = @lanes.size
+  for shift in [i16(0), i16(minutes_per_week)] {
+    for first in 0..count by 16 {
+      var lanes = Lanes { opens: [0; 16], closes: [0; 16] }
+      for k in 0..16 { lanes.opens[k] = @opens[first..][..16][k] +% shift }
+      for k in 0..16 { lanes.closes[k] = @closes[first..][..16][k] +% shift }
+      @lanes.push(lanes)
+    }
+  }
+
+  Fortnight { from: u32(from), until: u32(@lanes.size) }
+}
+
+// Sets `opens` and `closes` to a week's runs, and returns their number. The last may run on into
+// the next week. No number here reaches 22,000, so a week can be added to any.
+inline fn Runs.join(edit self, windows: Windows) -> Size {
   // Each window's bit in a day's byte is its rank by opening time, so the bits are in time order.
   var by_rank = windows.items, openings: u64 = 0, closes = 0
   for index, hours in windows.items[..windows.count] {
@@ -49,7 +71,6 @@ pub inline fn Runs.set(edit self, windows: Windows) {
 
   @closes = [0; 64]
   @closes[0] = i16(closes)
-  @opens[0] = 0
   var last = 0
   while openings != 0 {
     bit = masks.first_set_bit(openings)
@@ -65,30 +86,35 @@ pub inline fn Runs.set(edit self, windows: Windows) {
   }
 
   if closes >= minutes_per_week { @closes[last] = i16(minutes_per_week + Int(@closes[0])) }
-  @is_short = last < short_lanes
+  last + 1
 }
 
 // Returns the first start at which a run has room for a wave, or none if no run ever has.
-pub inline fn Runs.next_room(self, from: Minute, duration: Minute) -> Int? {
+pub inline fn Runs.next_room(self, host: Fortnight, from: Minute, duration: Minute) -> Minute? {
   require duration >= 1
 
   // A host that's open for a whole week never closes.
   needed = i16(min(duration, minutes_per_week))
-  into_week = from % minutes_per_week
-  ends = i16(into_week) + needed
+  into_week = i16(from % minutes_per_week)
+  var at: Size = host.from
+  loop {
+    pair = @lanes[at..][..2]
+    var spare = [i16(0); 32]
+    for k in 0..16 {
+      spare[k] = pair[0].closes[k] -% max(pair[0].opens[k], into_week)
+    }
 
-  var long_enough = u64(masks.bitmask_x16(k => @closes[k] -% @opens[k] >= needed))
-  var late_enough = u64(masks.bitmask_x16(k => @closes[k] >= ends))
-  if not @is_short {
-    long_enough = masks.bitmask_x64(k => @closes[k] -% @opens[k] >= needed)
-    late_enough = masks.bitmask_x64(k => @closes[k] >= ends)
+    for k in 0..16 {
+      spare[16 + k] = pair[1].closes[k] -% max(pair[1].opens[k], into_week)
+    }
+
+    fits = masks.bitmask_x32(k => spare[k] >= needed)
+    if fits != 0 {
+      lane = fits.trailing_zeros()
+      return from + max(Int(pair[lane / 16].opens[lane % 16]) - into_week, 0)
+    }
+
+    at += 2
+    if at >= host.until { return none }
   }
-
-  if long_enough == 0 { return none }
-
-  // If none is left this week, it's the first of next week's.
-  left = long_enough & late_enough
-  is_next_week = Int(left == 0)
-  lane = masks.first_set_bit(left | (long_enough * u64(is_next_week)))
-  max(from, from - into_week + is_next_week * minutes_per_week + @opens[lane])
 }

@@ -1,13 +1,12 @@
 // Finds a team by its name, where that lies in the input.
 import ./input { BlackoutsByTeam }
 import ./padded
-import ./plan { Rollout }
-import ./quick { Blackouts }
 
 // `head` is the name's first block, which is all of nearly every name.
-type Team { head: [u64; 4], name: Text, blackouts: Blackouts }
+type Team { head: [u64; 4], name: Text }
 
-// A hash table. A slot holds a team's number plus one, or 0 if it's free.
+// Teams are numbered in the order of `by_name`. The rest is a hash table. A slot holds a team's
+// number plus one, or 0 if it's free.
 pub type Teams {
   pub readonly by_name: BlackoutsByTeam,
   list: List<Team>,
@@ -15,13 +14,12 @@ pub type Teams {
   seed: u64,
 }
 
-pub fn Teams.of(rollout: Rollout, take by_name: BlackoutsByTeam, seed: u64) -> Teams {
+pub fn Teams.of(take by_name: BlackoutsByTeam, seed: u64) -> Teams {
   // With this many free slots, the first one tried is nearly always right.
   var slots = List.filled(8 << u64(by_name.size).bit_width(), u32(0)), list = List<Team>()
-  for name, spans in by_name {
+  for name, _ in by_name {
     text = padded.of(name)
-    blackouts = Blackouts.of(spans, rollout.start, rollout.deadline)
-    list.push(Team { head: padded.block(text, 0, name.size), name, blackouts })
+    list.push(Team { head: padded.block(text, 0, name.size), name })
 
     var slot = Int(padded.hash(text, 0, name.size, seed) & u64(slots.size - 1))
     while slots[slot] != 0 { slot = (slot + 1) & (slots.size - 1) }
@@ -47,5 +45,3 @@ pub inline fn Teams.find(self, text: [u8], from: Size, size: Size) -> Size? {
     slot = (slot + 1) & (@slots.size - 1)
   }
 }
-
-pub fn Teams.blackouts(self, number: Size) -> read Blackouts { @list[number].blackouts }
