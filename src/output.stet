@@ -1,32 +1,21 @@
-// Reads the hosts again, plans them and prints their rows, a piece at a time.
+// Reads the hosts again, plans them and prints their rows, a piece at a time and on several cores.
 import cores
 import hint
 import io
 import time
-import ./entry { Entry }
+import ./calendar { Rule }
 import ./fleet { Fleet }
-import ./pieces { Piece, Reader, Unreadable }
-import ./plan { Host, Instant }
+import ./pieces { Reader, Unreadable }
+import ./plan { Instant }
 import ./quick { Group, group_size }
-import ./rows { Rows, Unplaced }
+import ./rows { Rows, Tables, Unplaced }
 import ./source { Source }
 import ./turns
-
-// The unplaced hosts' rows, which come after all the others.
-locked port Last = LastRows { add, take_all }
-
-type LastRows { rows: List<u8> = [], count: Size = 0 }
-
-fn LastRows.add(edit self, rows: [u8], count: Size) {
-  @rows.extend(rows)
-  @count += count
-}
-
-fn LastRows.take_all(edit self) -> (List<u8>, Size) { (@rows.take(), @count) }
+import ./unplaced { Packed }
 
 // Does what report.write_plan does.
 pub fn write_plan(source: Source, fleet: Fleet, write: concurrent fn([u8]) fails io.Error) -> Size {
-  with Last = LastRows {} {
+  with Later = Blocks {} {
     turns.run(
       fleet.pieces.size,
       cores.count(),
@@ -36,45 +25,64 @@ pub fn write_plan(source: Source, fleet: Fleet, write: concurrent fn([u8]) fails
         state.1.plan(fleet, state.0) catch Unreadable(_) { fail source.changed() }
       },
       (edit state) => {
-        write(state.1.placed.text())
-        Last.add(state.1.unplaced.text(), state.1.unplaced_count)
+        Later.add(state.1.results.unplaced)
+        write(state.1.results.placed.text())
       },
     )
 
-    (rows, count) = Last.take_all()
-    write(rows)
-    count
+    blocks = Later.take_all()
+    turns.run(
+      blocks.size,
+      cores.count(),
+      () => Rows(),
+      (edit rows, number) => {
+        rows.clear()
+        blocks[number].each((name, host) => rows.add_unplaced(fleet.tables, name, host))
+      },
+      (edit rows) => write(rows.text()),
+    )
+
+    blocks.sum(block => block.count)
   }
 }
 
-// What's used again for each piece. `waiting` has the rest of what's known of the group's hosts.
-type Planner {
-  group: Group = Group(),
-  waiting: List<Waiting> = [],
-  placed: Rows = Rows(),
-  unplaced: Rows = Rows(),
-  unplaced_count: Size = 0,
+// The unplaced hosts so far, in order. Each block's rows will be one write.
+locked port Later = Blocks { add, take_all }
+
+type Blocks { list: List<Packed> = [] }
+
+const block_bytes = 30 * 1024
+
+fn Blocks.add(edit self, hosts: Packed) {
+  if hosts.count == 0 { return }
+  if edit @list.last() is some(last) and last.size() + hosts.size() <= block_bytes {
+    last.add_all(hosts)
+  } else {
+    @list.push(hosts)
+  }
 }
+
+fn Blocks.take_all(edit self) -> List<Packed> { @list.take() }
+
+// What a core uses again for each piece. `waiting` has what printing needs of the group's hosts.
+type Planner { group: Group = Group(), waiting: List<Waiting> = [], results: Results = Results {} }
 
 type Waiting { name_from: Size, name_size: Size, offset: time.Offset }
 
 simd fn Planner.plan(edit self, fleet: Fleet, reader: Reader) {
-  @placed.clear()
-  @unplaced.clear()
-  @unplaced_count = 0
+  @results.placed.clear()
+  @results.unplaced.clear()
   reader.each_host(fleet.teams, (text, host) => match host {
     :usual(entry) => {
       if @group.size() == group_size { @plan_group(fleet, text) }
-      @group.add(fleet.rollout, entry.team, entry.offset, entry.windows)
-      @waiting.push(Waiting {
-        name_from: entry.name_from,
-        name_size: entry.name_size,
-        offset: entry.offset,
-      })
+      offset = entry.offset
+      @group.add(fleet.rollout, entry.team, offset, entry.windows)
+      @waiting.push(Waiting { name_from: entry.name_from, name_size: entry.name_size, offset })
     }
     :rare(plain) => {
       @plan_group(fleet, text)
-      @plan_rare(fleet, plain)
+      placement = plan.place(fleet.rollout, plain)
+      @results.add(fleet.tables, plain.name, plain.offset, placement.starts, placement.blocked_by)
     }
   })
 
@@ -83,41 +91,32 @@ simd fn Planner.plan(edit self, fleet: Fleet, reader: Reader) {
 
 simd fn Planner.plan_group(edit self, fleet: Fleet, text: [u8]) {
   hint.no_inline()
+  if @waiting.is_empty() { return }
   @group.place(fleet.rollout, fleet.blackouts)
   for number, host in @waiting {
     name = text[host.name_from..][..host.name_size]
     starts = @group.starts_of(fleet.rollout, number)
-    if @group.blocked_at(number) is some(blocked) {
-      why = Unplaced {
-        offset: host.offset,
-        wave: blocked.wave,
-        rule: blocked.rule,
-        previous: starts.last(),
-      }
-
-      @unplaced.add_unplaced(fleet.tables, name, why)
-      @unplaced_count += 1
-    } else {
-      @placed.add_placed(fleet.tables, name, host.offset, starts)
-    }
+    @results.add(fleet.tables, name, host.offset, starts, @group.blocked_at(number)?.rule)
   }
 
   @group.clear()
   @waiting.clear()
 }
 
-fn Planner.plan_rare(edit self, fleet: Fleet, host: Host) {
-  placement = plan.place(fleet.rollout, host)
-  starts = placement.starts
-  if placement.blocked_by is some(rule) {
-    why = Unplaced { offset: host.offset, wave: starts.size, rule, previous: starts.last() }
-    @set_aside(fleet, host.name, why)
-  } else {
-    @placed.add_placed(fleet.tables, host.name, host.offset, starts)
-  }
-}
+// What a piece's hosts come to.
+type Results { placed: Rows = Rows(), unplaced: Packed = Packed() }
 
-fn Planner.set_aside(edit self, fleet: Fleet, name: [u8], why: Unplaced) {
-  @unplaced.add_unplaced(fleet.tables, name, why)
-  @unplaced_count += 1
+inline fn Results.add(
+  edit self,
+  tables: Tables,
+  name: [u8],
+  offset: time.Offset,
+  starts: [Instant],
+  blocked_by: Rule?,
+) {
+  if blocked_by is some(rule) {
+    @unplaced.add(name, Unplaced { offset, wave: starts.size, rule, previous: starts.last() })
+  } else {
+    @placed.add_placed(tables, name, offset, starts)
+  }
 }
