@@ -15,7 +15,7 @@ import ./unplaced { Packed }
 
 // Does what report.write_plan does.
 pub fn write_plan(source: Source, fleet: Fleet, write: concurrent fn([u8]) fails io.Error) -> Size {
-  with Later = Blocks {} {
+  with Later = Held {} {
     turns.run(
       fleet.pieces.size,
       cores.count(),
@@ -25,12 +25,13 @@ pub fn write_plan(source: Source, fleet: Fleet, write: concurrent fn([u8]) fails
         state.1.plan(fleet, state.0) catch Unreadable(_) { fail source.changed() }
       },
       (edit state) => {
-        Later.add(state.1.results.unplaced)
-        write(state.1.results.placed.text())
+        Later.add_unplaced(state.1.results.unplaced)
+        Later.exchange(edit state.1.results.placed)
       },
+      (edit state) => write(state.1.results.placed.text()),
     )
 
-    blocks = Later.take_all()
+    blocks = Later.take_unplaced()
     turns.run(
       blocks.size,
       cores.count(),
@@ -39,30 +40,37 @@ pub fn write_plan(source: Source, fleet: Fleet, write: concurrent fn([u8]) fails
         rows.clear()
         blocks[number].each((name, host) => rows.add_unplaced(fleet.tables, name, host))
       },
+      (edit rows) => Later.exchange(edit rows),
       (edit rows) => write(rows.text()),
     )
 
+    write(Later.take_text())
     blocks.sum(block => block.count)
   }
 }
 
-// The unplaced hosts so far, in order. Each block's rows will be one write.
-locked port Later = Blocks { add, take_all }
+// What's held back to be written later: the text that didn't fill a unit of the last write, and the
+// unplaced hosts so far, in blocks whose rows will be one write each.
+locked port Later = Held { exchange, take_text, add_unplaced, take_unplaced }
 
-type Blocks { list: List<Packed> = [] }
+type Held { text: List<u8> = [], blocks: List<Packed> = [] }
 
 const block_bytes = 30 * 1024
 
-fn Blocks.add(edit self, hosts: Packed) {
+fn Held.exchange(edit self, edit rows: Rows) { rows.keep_whole_units(edit @text) }
+
+fn Held.take_text(edit self) -> List<u8> { @text.take() }
+
+fn Held.add_unplaced(edit self, hosts: Packed) {
   if hosts.count == 0 { return }
-  if edit @list.last() is some(last) and last.size() + hosts.size() <= block_bytes {
+  if edit @blocks.last() is some(last) and last.size() + hosts.size() <= block_bytes {
     last.add_all(hosts)
   } else {
-    @list.push(hosts)
+    @blocks.push(hosts)
   }
 }
 
-fn Blocks.take_all(edit self) -> List<Packed> { @list.take() }
+fn Held.take_unplaced(edit self) -> List<Packed> { @blocks.take() }
 
 // What a core uses again for each piece. `waiting` has what printing needs of the group's hosts.
 type Planner { group: Group = Group(), waiting: List<Waiting> = [], results: Results = Results {} }

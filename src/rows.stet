@@ -85,14 +85,29 @@ inline fn Zone.of(offset: time.Offset) -> Zone {
   Zone { offset, text: sign | ((clocks[offset.abs()] & 0xff_ffff_ffff) << 8), size: 6 }
 }
 
-// Rows that are waiting to be written. They're the first `size` bytes of `buffer`.
-pub type Rows { buffer: List<u8> = [], pub readonly size: Size = 0 }
+// Linux takes a tenth less time to write a file in multiples of this.
+const write_unit = 64 * 1024
 
-pub fn Rows.new() -> Rows { Rows {} }
+// Rows that are waiting to be written, which are in `buffer` from `start` up to `end`. There's room
+// in front for what the last write left over.
+pub type Rows { buffer: List<u8>, start: Size = write_unit, end: Size = write_unit }
 
-pub fn Rows.text(self) -> [u8] { @buffer[..@size] }
+pub fn Rows.new() -> Rows { Rows { buffer: List.filled(write_unit, 0) } }
 
-pub fn Rows.clear(edit self) { @size = 0 }
+pub fn Rows.text(self) -> [u8] { @buffer[@start..@end] }
+
+pub fn Rows.clear(edit self) { (@start, @end) = (write_unit, write_unit) }
+
+// Moves `left_over` to the front of the text, and then the text past its last whole unit to there.
+pub fn Rows.keep_whole_units(edit self, edit left_over: List<u8>) {
+  @start -= left_over.size
+  @buffer[@start..][..left_over.size].copy_from(left_over)
+
+  cut = @end - (@end - @start) % write_unit
+  left_over.clear()
+  left_over.extend(@buffer[cut..@end])
+  @end = cut
+}
 
 // Adds a row for each wave.
 pub inline fn Rows.add_placed(
@@ -105,7 +120,7 @@ pub inline fn Rows.add_placed(
   require starts.size == tables.waves.size
 
   @make_room(tables.bytes_per_host + starts.size * name.size)
-  @size += put_placed(edit @buffer[@size..], tables, name, Zone.of(offset), starts)
+  @end += put_placed(edit @buffer[@end..], tables, name, Zone.of(offset), starts)
 }
 
 inline fn put_placed(
@@ -156,7 +171,7 @@ pub fn Rows.add_unplaced(edit self, tables: Tables, name: [u8], host: Unplaced) 
       + longest_time
   )
 
-  edit out = @buffer[@size..]
+  edit out = @buffer[@end..]
   var at = put_exactly(edit out, put_exactly(edit out, 0, "unplaced\t"), name)
   at = put(edit out, put(edit out, at, column), reason)
   if host.previous is some(start) {
@@ -165,11 +180,11 @@ pub fn Rows.add_unplaced(edit self, tables: Tables, name: [u8], host: Unplaced) 
   }
 
   out[at] = '\n'
-  @size += at + 1
+  @end += at + 1
 }
 
 inline fn Rows.make_room(edit self, bytes: Size) {
-  needed = @size + bytes + 2 * block_size
+  needed = @end + bytes + 2 * block_size
   if @buffer.size < needed { @buffer.grow_to(needed, 0) }
 }
 

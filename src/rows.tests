@@ -43,3 +43,25 @@ test "rows are the same as the plain ones" (_seed: u64) {
 
   expect rows.text().utf8_lossy() == expected
 }
+
+test "writing whole units loses nothing, and leaves less than one over" {
+  rollout = Rollout {
+    start: 9 * day,
+    deadline: 10 * day,
+    gap: 0,
+    waves: [Wave { name: "w", duration: 1 }],
+  }
+
+  tables = Tables.of(rollout)
+  var rows = Rows(), left_over = List<u8>(), written = List<u8>(), expected = List<u8>()
+  for name_size in [1, write_unit - 104, 9, write_unit - 200, 300, 2 * write_unit + 5] {
+    rows.clear()
+    rows.add_placed(tables, "x".repeat(name_size), 0, [rollout.start])
+    expected.extend(rows.text())
+    rows.keep_whole_units(edit left_over)
+    written.extend(rows.text())
+    expect written.size % write_unit == 0 and left_over.size < write_unit
+  }
+
+  expect written + left_over == expected
+}

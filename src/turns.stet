@@ -14,28 +14,35 @@ const usual_polls = 20_000
 
 locked port Turns = Counts { take_job, current, pass }
 
-type Counts { taken: Size = 0, finished: Size = 0 }
+// The steps of a job that are done in turn.
+type Step = hand_over | finish
+
+// `done` counts the jobs that have done each step.
+type Counts { taken: Size = 0, done: [Size; 2] = [0, 0] }
 
 fn Counts.take_job(edit self) -> Size {
   @taken += 1
   @taken - 1
 }
 
-fn Counts.current(self) -> Size { @finished }
+fn Counts.current(self, step: Step) -> Size { @done[Int(step)] }
 
-fn Counts.pass(edit self) { @finished += 1 }
+fn Counts.pass(edit self, step: Step) { @done[Int(step)] += 1 }
 
-// Calls `prepare` and then `finish` for each job, with a state that `new_state` made for that core.
-// The calls of `finish` come one at a time, in order. The first failure stops them.
+// Calls `prepare`, `hand_over` and `finish` for each job, with a state that `new_state` made for
+// that core. The calls of `hand_over` come one at a time, in order, and so do those of `finish`. A
+// job can hand over while the one before it finishes. The first failure stops them all.
 pub fn run<S: Owned, E: Copy>(
   job_count: Size,
   core_count: Size,
   new_state: concurrent fn() -> S,
   prepare: concurrent fn(edit S, Size) fails E,
+  hand_over: concurrent fn(edit S),
   finish: concurrent fn(edit S) fails E,
   polls: Size = usual_polls,
 ) {
-  passed = tasks.Notify.new()
+  handed = tasks.Notify.new()
+  finished = tasks.Notify.new()
   with Turns = Counts {} {
     cores.each(min(min(core_count, most_cores), job_count), _ => {
       var state = new_state()
@@ -43,24 +50,29 @@ pub fn run<S: Owned, E: Copy>(
         job = Turns.take_job()
         if job >= job_count { return }
         prepare(edit state, job)
-        if not wait_for_turn(passed, job, polls) { return }
-        finish(edit state)
-        Turns.pass()
 
-        // One job's turn has come, and the one after it is now next.
-        passed.derive(job + 1).wake_all()
-        passed.derive(job + 2).wake_all()
+        // Only the job that's next stays awake.
+        if not wait_for(:finish, job - 1, finished.derive(job), polls: 0) { return }
+        if not wait_for(:hand_over, job, handed.derive(job), polls) { return }
+        hand_over(edit state)
+        Turns.pass(:hand_over)
+        handed.derive(job + 1).wake_all()
+
+        if not wait_for(:finish, job, finished.derive(job), polls) { return }
+        finish(edit state)
+        Turns.pass(:finish)
+        finished.derive(job + 1).wake_all()
+        finished.derive(job + 2).wake_all()
       }
     })
   }
 }
 
-// Returns false if another core has failed.
-fn wait_for_turn(passed: tasks.Notify, job: Size, polls: Size) -> Bool {
-  if not passed.derive(job).wait_until(forever, () => Turns.current() >= job - 1) { return false }
+// Waits until `count` jobs have done a step. Returns false if another core has failed.
+fn wait_for(step: Step, count: Int, passed: tasks.Notify, polls: Size) -> Bool {
   for _ in 0..polls {
-    if Turns.current() == job { return true }
+    if Turns.current(step) >= count { return true }
   }
 
-  passed.derive(job).wait_until(forever, () => Turns.current() == job)
+  passed.wait_until(forever, () => Turns.current(step) >= count)
 }

@@ -1,6 +1,8 @@
-locked port Finished = Jobs { add, all }
+locked port Finished = Jobs { hand_over, add, all }
 
-type Jobs { list: List<Size> = [] }
+type Jobs { handed: Size = 0, list: List<Size> = [] }
+
+fn Jobs.hand_over(edit self) -> Size { replace(edit @handed, @handed + 1) }
 
 fn Jobs.add(edit self, job: Size) { @list.push(job) }
 
@@ -20,6 +22,7 @@ fn finished(job_count: Size, broken: Size? = none) -> List<Size> {
         if job == broken { fail Broken {} }
         state = job
       },
+      (edit state) => { expect Finished.hand_over() == state },
       (edit state) => {
         _ = tasks.sleep(1ms * (state % 2))
         Finished.add(state)
