@@ -7,7 +7,7 @@ import ./padded
 import ./pieces { HostList, Piece, Reader, Unreadable }
 import ./plan { Rollout }
 import ./quick { Blackouts }
-import ./rows { Tables }
+import ./rows { Tables, usual_write_bytes }
 import ./source { Source }
 import ./teams { Teams }
 
@@ -22,11 +22,7 @@ pub data Fleet {
   host_count: Size,
 }
 
-// Pieces are sized so that their rows take about this much. Fewer writes would be quicker, but the
-// rows have to stay in the processor's cache until they're written.
-const rows_per_piece_bytes = 384 * 1024
-
-// These only size the pieces.
+// Pieces are sized by these, so that each one's rows come to about one write.
 const usual_host_bytes = 140
 const usual_name_bytes = 25
 const largest_piece = 128 * 1024
@@ -36,7 +32,7 @@ const batch_bytes = 1024 * 1024
 
 // Tests make these small. `kept_bits` masks each name's hash, so that different names match.
 pub data Sizes {
-  rows_per_piece: Size = rows_per_piece_bytes,
+  rows_per_piece: Size = usual_write_bytes,
   batch: Size = batch_bytes,
   kept_bits: u64 = u64.max_value(),
 }

@@ -66,7 +66,9 @@ fn Held.add_unplaced(edit self, hosts: Packed) {
   if edit @blocks.last() is some(last) and last.size() + hosts.size() <= block_bytes {
     last.add_all(hosts)
   } else {
-    @blocks.push(hosts)
+    var block = Packed(block_bytes)
+    block.add_all(hosts)
+    @blocks.push(block)
   }
 }
 

@@ -92,7 +92,17 @@ const write_unit = 64 * 1024
 // in front for what the last write left over.
 pub type Rows { buffer: List<u8>, start: Size = write_unit, end: Size = write_unit }
 
-pub fn Rows.new() -> Rows { Rows { buffer: List.filled(write_unit, 0) } }
+// About how much to gather for one write. Fewer would be quicker, but the rows have to stay in the
+// processor's cache until they're written.
+pub const usual_write_bytes = 6 * write_unit
+
+pub fn Rows.new() -> Rows {
+  // Growing to this size would leave each smaller buffer behind.
+  var buffer = List<u8>()
+  buffer.reserve_exact(usual_write_bytes + 2 * write_unit)
+  buffer.grow_to(write_unit, 0)
+  Rows { buffer }
+}
 
 pub fn Rows.text(self) -> [u8] { @buffer[@start..@end] }
 

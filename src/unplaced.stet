@@ -11,7 +11,11 @@ pub type Packed { bytes: List<u8> = [], pub readonly count: Size = 0 }
 
 const header_size = 16
 
-pub fn Packed.new() -> Packed { Packed {} }
+pub fn Packed.new(room: Size = 0) -> Packed {
+  var bytes = List<u8>()
+  bytes.reserve_exact(room)
+  Packed { bytes }
+}
 
 pub fn Packed.size(self) -> Size { @bytes.size }
 
