@@ -42,3 +42,51 @@ done
 
 # Waves go as early as they can, so a later deadline moves none of them.
 cmp ./*.out
+
+# Runs a command that has to fail with the exit code $1 and a message that has $2.
+expect_failure() {
+  expected_code=$1
+  message=$2
+  shift 2
+  code=0
+  "$@" 2> err || code=$?
+  [ "$code" = "$expected_code" ] && grep -qF -- "$message" err \
+    || { echo "expected $expected_code and '$message', but got $code: $(cat err)" >&2; exit 1; }
+}
+
+# An escape in the list's name sends the whole input to the plain reader and the proved planner.
+sed 's/"hosts"/"h\\u006fsts"/' fleet.json > plain.json
+expect_failure 1 "2,000 of" "$PROGRAM" plain.json > plain
+for cores in 1 2 8; do
+  expect_failure 1 "2,000 of" env STET_CORES=$cores "$PROGRAM" fleet.json > quick
+  cmp plain quick
+done
+
+expect_failure 1 "2,000 of" "$PROGRAM" < fleet.json > quick
+cmp plain quick
+cat fleet.json | expect_failure 1 "2,000 of" "$PROGRAM" > quick
+cmp plain quick
+
+# A host with an escape is read and placed by the plain code, and keeps its place among the others.
+sed '/7", "team"/s/"h/"\\u0068/' fleet.json > mixed.json
+expect_failure 1 "2,000 of" "$PROGRAM" mixed.json > quick
+grep -q u0068 mixed.json
+cmp plain quick
+
+# A mistake in the last host still means that nothing is printed.
+sed 's/"h19999"/"h3"/' fleet.json > twice.json
+expect_failure 2 "hosts[19999].name is used twice" "$PROGRAM" twice.json > quick
+[ ! -s quick ]
+
+# Every core stops if the output fails, or its reader goes away.
+expect_failure 3 "the disk is full" timeout 30 "$PROGRAM" fleet.json > /dev/full
+{ timeout 30 "$PROGRAM" fleet.json || echo $? > code; } | head -n 1 > /dev/null
+[ "$(cat code)" = 141 ]
+
+# The file is read twice. Once the first row is out, the pipe holds the tool up while the last host is
+# given another's name, which mustn't reach the plan unchecked.
+sed 's/"h19999"/"h19998"/' fleet.json > changed.json
+{ expect_failure 3 "the plan is incomplete" timeout 30 "$PROGRAM" fleet.json; touch refused; } \
+  | { read -r _; cat changed.json 1<> fleet.json; cat > quick; }
+[ -e refused ]
+[ "$(grep -c h19998 quick)" -le 12 ]
