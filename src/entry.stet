@@ -195,8 +195,7 @@ const midnight = word("00:00")
 inline fn read_clock(bytes: u64, after: u8) -> Int? {
   digits = (bytes ^ midnight ^ (u64(after) << 40)) & 0xffff_ffff_ffff
 
-  // The sum sets a byte's top bit if it's over its limit. From the right, those are 9, 9, 0, 5,
-  // 9, 0.
+  // The sum sets a byte's top bit if it's over its limit: 9, 9, 0, 5, 9 or 0, from the right.
   if ((digits + 0x7f76_7a7f_7676) | digits) & 0x8080_8080_8080 != 0 { return none }
   pairs = digits * 10 + (digits >> 8)
   minutes = Int(pairs & 0xff) * 60 + Int((pairs >> 24) & 0xff)

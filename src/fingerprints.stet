@@ -58,8 +58,7 @@ pub fn find_repeats(
   found
 }
 
-// `slots` is room for a hash table, which is kept sparse so that the first slot tried is usually
-// free.
+// `slots` is room for a hash table, kept sparse so that the first slot tried is usually free.
 fn repeats_in(batches: [Batch], bucket: Size, edit slots: List<u32>) -> Set<u32> {
   count = batches.sum(batch => batch.bucket(bucket).size)
   slots.clear()

@@ -1,6 +1,5 @@
 // Reads the hosts again, plans them and prints their rows, a piece at a time and on several cores.
 import cores
-import hint
 import io
 import time
 import ./calendar { Rule }
@@ -100,7 +99,6 @@ simd fn Planner.plan(edit self, fleet: Fleet, reader: Reader) {
 }
 
 simd fn Planner.plan_group(edit self, fleet: Fleet, text: [u8]) {
-  hint.no_inline()
   if @waiting.is_empty() { return }
   @group.place(fleet.rollout, fleet.blackouts)
   for number, host in @waiting {

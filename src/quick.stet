@@ -2,7 +2,6 @@
 //
 // One host's jumps each wait for the last, and whether one meets a blackout can't be predicted. So
 // each round here makes one jump for every host that needs it, with no branch on how it went.
-import hint
 import time
 import ./calendar { Rule }
 import ./plan { Instant, Rollout }
@@ -10,8 +9,7 @@ import ./runs { Fortnight, Runs, Windows }
 import ./spans { Minute, Spans }
 import ./week { minutes_per_day }
 
-// The table of blackouts covers this many days at most. For later ones, a team's spans are
-// searched.
+// The table of blackouts covers this many days at most. After that, a team's spans are searched.
 const most_days = 2048
 
 // How many days of one load from the table are looked at.
@@ -62,7 +60,6 @@ fn are_whole_days(spans: Spans) -> Bool {
 inline fn Blackouts.overlap(self, team: u32, start: Minute, duration: Minute) -> (Bool, Int) {
   since = start - @first_midnight
   if not (0 <= since < @minute_count) or duration > longest_in_table {
-    hint.cold_path()
     blackout = @spans[team].next(start) else return (false, start)
     return (start + duration > blackout.from, blackout.until)
   }
@@ -172,7 +169,6 @@ simd fn Group.jump_to_windows(
       waiting.numbers[kept] = host
       kept += 1
     } else {
-      hint.cold_path()
       rule = if is_first_round { first_rule(rollout, wave, member) } else { Rule.blackout }
       @blocked[host] = Blocked { wave, rule }
       member.is_unblocked = false

@@ -1,4 +1,5 @@
-// Writes the plan as rows with tabs between their columns, in each host's own time:
+// The plain way to write the plan, which output.stet has to match. Its rows have tabs between their
+// columns, and are in each host's own time:
 //
 //   placed    HOST  WAVE  START  END
 //   unplaced  HOST  WAVE  RULE   WHY

@@ -2,7 +2,6 @@
 //
 // Parts are copied in blocks of a fixed size, which is quicker than copying just their bytes.
 // What's copied past the end of one is overwritten by the next.
-import hint
 import time
 import ./calendar { Rule }
 import ./notation
@@ -153,7 +152,6 @@ inline fn put_placed(
   for index, wave in tables.waves {
     out[at..][..head.size].copy_from(head)
     if is_long {
-      hint.cold_path()
       _ = put_exactly(edit out, put_exactly(edit out, at, "placed\t"), name)
     }
 
@@ -207,7 +205,6 @@ inline fn put_exactly(edit out: [u8], at: Size, text: [u8]) -> Size {
 inline fn put(edit out: [u8], at: Size, part: Part) -> Size {
   out[at..][..block_size].copy_from(part.block)
   if part.rest.is_empty() { return at + part.block_used }
-  hint.cold_path()
   put_exactly(edit out, at + block_size, part.rest)
 }
 
@@ -222,7 +219,6 @@ inline fn put_times(
 ) -> Size {
   minutes = start + zone.offset - tables.first_midnight
   if minutes < 0 or minutes + duration >= tables.minute_count {
-    hint.cold_path()
     middle = put_far_time(edit out, at, start, zone.offset, '\t')
     return put_far_time(edit out, middle, start + duration, zone.offset, '\n')
   }
@@ -272,7 +268,6 @@ fn put_far_time(
   offset: time.Offset,
   after: u8,
 ) -> Size {
-  hint.no_inline()
   end = put_exactly(edit out, at, notation.format_instant(instant, offset))
   out[end] = after
   end + 1

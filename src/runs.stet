@@ -24,7 +24,10 @@ pub data Windows {
 
 // Runs of open minutes, in order, counted from Monday at midnight. Windows that touch or overlap
 // are one run. A lane that isn't used has no length, so nothing fits in it.
-type Lanes { opens: [i16; 16], closes: [i16; 16] }
+type Lanes { opens: [Mark; 16], closes: [Mark; 16] }
+
+// A minute of two weeks. The last run may go on for eight days after them.
+type Mark = i16 where 0 <= it <= 3 * minutes_per_week + minutes_per_day
 
 // The runs of some hosts. `opens` and `closes` are room to work out one host's week.
 pub type Runs { lanes: List<Lanes> = [], opens: [i16; 64] = [0; 64], closes: [i16; 64] = [0; 64] }
@@ -42,8 +45,8 @@ pub inline fn Runs.add(edit self, windows: Windows) -> Fortnight {
   for shift in [i16(0), i16(minutes_per_week)] {
     for first in 0..count by 16 {
       var lanes = Lanes { opens: [0; 16], closes: [0; 16] }
-      for k in 0..16 { lanes.opens[k] = @opens[first..][..16][k] +% shift }
-      for k in 0..16 { lanes.closes[k] = @closes[first..][..16][k] +% shift }
+      for k in 0..16 { lanes.opens[k] = @opens[first..][..16][k] + shift }
+      for k in 0..16 { lanes.closes[k] = @closes[first..][..16][k] + shift }
       @lanes.push(lanes)
     }
   }
@@ -52,7 +55,7 @@ pub inline fn Runs.add(edit self, windows: Windows) -> Fortnight {
 }
 
 // Sets `opens` and `closes` to a week's runs, and returns their number. The last may run on into
-// the next week. No number here reaches 22,000, so a week can be added to any.
+// the next week.
 inline fn Runs.join(edit self, windows: Windows) -> Size {
   // Each window's bit in a day's byte is its rank by opening time, so the bits are in time order.
   var by_rank = windows.items, openings: u64 = 0, closes = 0
@@ -101,11 +104,11 @@ pub inline fn Runs.next_room(self, host: Fortnight, from: Minute, duration: Minu
     pair = @lanes[at..][..2]
     var spare = [i16(0); 32]
     for k in 0..16 {
-      spare[k] = pair[0].closes[k] -% max(pair[0].opens[k], into_week)
+      spare[k] = pair[0].closes[k] - max(pair[0].opens[k], into_week)
     }
 
     for k in 0..16 {
-      spare[16 + k] = pair[1].closes[k] -% max(pair[1].opens[k], into_week)
+      spare[16 + k] = pair[1].closes[k] - max(pair[1].opens[k], into_week)
     }
 
     fits = masks.bitmask_x32(k => spare[k] >= needed)

@@ -1,7 +1,8 @@
 // Does numbered jobs on several cores, which take turns to finish them in order.
 //
 // Each core writes its own rows while they're still in its cache, and uses the same buffer again. A
-// `cores.fold` was a tenth slower, and kept four times as many rows in memory.
+// `cores.fold` would keep four times as many rows in memory, though it copes better with busy
+// cores.
 import cores
 import tasks
 

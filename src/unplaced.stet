@@ -1,5 +1,4 @@
-// Keeps the unplaced hosts until the others have been printed, in under a third of their rows'
-// size.
+// Keeps the unplaced hosts until the others are printed, in far less room than their rows take.
 import time
 import ./calendar { Rule }
 import ./plan { Instant }
