@@ -7,6 +7,7 @@
 - **May a wave run from one window into another that touches it?** Yes. Windows that touch or overlap count as one, since the host is open for the whole time.
 - **Whose midnight starts a blackout date?** The host's own. So one team's blackout begins at different moments on hosts with different offsets.
 - **What about daylight saving time?** The spec gives each host one offset, so it holds for the whole plan. Where clocks change during a plan, windows and blackouts after the change are off by that hour.
+- **May the file be rewritten while the plan is being printed?** Not in place. To save memory, a file over 64 KB is read again as its plan is printed. If a host's text is no longer what was checked, the plan stops there, with exit code 3. A file that's replaced by a rename is safe, and so is input from a pipe.
 
 ## Rules that must always hold
 1. Jumping to the next window start gives the same placement as trying every minute in order.
@@ -27,3 +28,4 @@
 - A host with no windows is accepted, and listed as unplaced.
 - A time whose local date would be outside the years 0 to 9999 is printed in UTC.
 - Only the first mistake in the input is reported, and then no plan is printed.
+- Input of 1 GiB or more is refused.

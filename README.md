@@ -36,10 +36,12 @@ Columns are separated by tabs, and times are the host's own. A `placed` row has 
 3. `window`: from then until the deadline, no window has room for it.
 4. `blackout`: wherever a window has room, it would overlap a blackout.
 
-The exit code is 0 if every host is placed, 1 if any isn't, 2 for input that can't be used, and 3 if output was lost. The count of unplaced hosts goes to standard error.
+The exit code is 0 if every host is placed, 1 if any isn't, 2 for input that can't be used, and 3 if the plan is incomplete, because output was lost or the file changed while the plan was being printed. The count of unplaced hosts goes to standard error.
 
 ## What's proved
-For every host and rollout, once the input has been read as numbers of minutes:
+There are two planners. The plain one (src/plan.stet) is proved. The quick one (src/quick.stet) makes the same jumps for many hosts at once, and **is only tested** to give the plain one's answers. The command uses the quick one for nearly every host, and the plain one for a host that has an escape in its JSON or more than eight windows.
+
+For the plain planner, on every host and rollout, once the input has been read as numbers of minutes:
 - Jumping to the next window gives the same start as trying every minute in order, or blames the same rule (src/jump.stet against src/scan.stet).
 - Every minute of a wave is inside a window and outside all blackouts. Sorting and joining windows and blackouts neither gains nor loses a minute.
 - Successive waves are at least the gap apart, and lie between the start and the deadline.
@@ -47,10 +49,28 @@ For every host and rollout, once the input has been read as numbers of minutes:
 - An unplaced host's rule is the first of the four that blocks its wave.
 - Placing a host always ends, and never crashes.
 
-Reading the JSON, its dates and its windows, giving each host its team's blackouts, and printing each host's rows are only tested. One test compares whole plans, from JSON to rows, with a separate minute-by-minute model. Indexes and ranges in the reading and printing code are checked at run time.
+All the rest is only tested: the quick planner, reading the JSON, its dates and its windows, finding names that are used twice, giving each host its team's blackouts, and printing the rows in order. The quick planner, reader and printer are each compared with a plain version. One test compares whole plans from both, from JSON to rows, with a separate minute-by-minute model. Indexes and ranges outside the plain planner are checked at run time.
 
 ## Speed
-Twelve waves over 18 months for 20,000 hosts (test/large.sh) took 0.06 s and 14 MB. Two million hosts took 8 s and 1.2 GB. To time one search against the per-minute scan:
+A file is read twice, in pieces and on all cores: once to check it, and once to print the plan. Between the two, nothing is kept of a host but four bytes for its name. These times are for a year's rollout of 12 waves, on four cores, with the plan written to a file:
+
+    stet build bench/fleet.stet -o tmp/fleet
+    tmp/fleet 1000000 > tmp/fleet.json
+    tmp/rollout tmp/fleet.json > tmp/plan
+
+| Input | Time | Memory |
+|-|-:|-:|
+| The example's four hosts | 0.6 ms | 2.5 MB |
+| 50,000 hosts | 18 ms | 6 MB |
+| A million hosts (141 MB, and a plan of 1 GB) | 0.2 to 0.25 s | 10 MB |
+| The same on one core | 0.66 s | 8 MB |
+| The same from a pipe, which has to be kept whole | 0.34 s | 150 MB |
+| The same with an escape in every host | 0.8 s | 10 MB |
+| The same with a mistake, which the plain reader then describes | 1.1 s | 720 MB |
+
+For the million, about three quarters of the time is the kernel writing the plan. The cores take turns to write, so if other work keeps some busy, set `STET_CORES` to the number that are free.
+
+To time one search of the plain planner against the per-minute scan:
 
     stet build bench/main.stet -o tmp/bench
     tmp/bench

@@ -1,5 +1,5 @@
 // The command. It exits with 0 if every host is placed, 1 if any isn't, 2 for input or options that
-// it can't use, and 3 if output was lost.
+// it can't use, and 3 if the plan is incomplete.
 import cli
 import io
 import json
