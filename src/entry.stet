@@ -6,7 +6,7 @@
 import masks
 import time
 import ./input
-import ./runs { Hours, Windows, days_between, most_windows }
+import ./schedule { Days, Hours, Windows, days_between, most_windows }
 import ./teams { Teams }
 import ./week { minutes_per_day }
 
@@ -166,7 +166,7 @@ inline fn read_hours(text: [u8], from: Size, edit hours: Hours) -> Size? {
   from + last_at + `Sat 22:00-04:00"`.size
 }
 
-const day_ranges: List<u64> = List.filled_by(64, at => days_between(at / 8 % 7, at % 8 % 7))
+const day_ranges: List<Days> = List.filled_by(64, at => days_between(at / 8 % 7, at % 8 % 7))
 
 // No two days' names share a slot. Each slot has a name, and the day's number in its top byte.
 inline fn day_slot(name: u32) -> Int { Int((name *% 0x8712_b8bc) >> 29) }

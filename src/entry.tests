@@ -25,6 +25,7 @@ fn is_read(source: [u8], teams: Teams) -> Bool {
   calendar = calendar_for(entry.windows, teams.by_name.values()[entry.team])
   name = text[entry.name_from..][..entry.name_size].utf8_lossy()
   expect Host { name, offset: entry.offset, calendar } == plain
+  expect entry.windows.week() == plain.calendar.week
   true
 }
 

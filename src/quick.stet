@@ -5,7 +5,8 @@
 import time
 import ./calendar { Rule }
 import ./plan { Instant, Rollout }
-import ./runs { Fortnight, Runs, Windows }
+import ./runs { Fortnight, Runs }
+import ./schedule { Windows }
 import ./spans { Minute, Spans }
 import ./week { minutes_per_day }
 

@@ -1,26 +1,8 @@
 // A host's week of windows in the lanes of a vector, so that one step finds the next with room.
 import masks
+import ./schedule { Windows }
 import ./spans { Minute }
 import ./week { minutes_per_day, minutes_per_week }
-
-pub const most_windows = 8
-
-// The same hours on some days of the week. Monday is the lowest bit of the lowest byte of `days`,
-// and each later day has the lowest bit of the next byte. Hours past midnight go on counting.
-pub data Hours { days: u64, opens: u16, closes: u16 }
-
-// Returns `days` for a range, which may cross the weekend. Monday is day 0.
-pub fn days_between(first: Int, last: Int) -> u64 {
-  var days: u64 = 0
-  for later in 0..=(last - first).floor_mod(7) { days |= u64(1) << (8 * ((first + later) % 7)) }
-  days
-}
-
-// A host's windows as they're written, which are the first `count` items.
-pub data Windows {
-  items: [Hours; most_windows] = [Hours { days: 0, opens: 0, closes: 0 }; most_windows],
-  count: Size = 0,
-} where count <= most_windows
 
 // Runs of open minutes, in order, counted from Monday at midnight. Windows that touch or overlap
 // are one run. A lane that isn't used has no length, so nothing fits in it.

@@ -1,6 +1,6 @@
 // Calendars that several modules' tests use.
 import ./calendar { Calendar }
-import ./runs { Windows }
+import ./schedule { Windows }
 import ./spans { Minute, Span, Spans }
 import ./week { Week, Window }
 
