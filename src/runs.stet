@@ -1,5 +1,6 @@
 // A host's week of windows in the lanes of a vector, so that one step finds the next with room.
 import masks
+import ./openings { Openings }
 import ./schedule { Windows }
 import ./spans { Minute }
 import ./week { minutes_per_day, minutes_per_week }
@@ -39,34 +40,20 @@ pub inline fn Runs.add(edit self, windows: Windows) -> Fortnight {
 // Sets `opens` and `closes` to a week's runs, and returns their number. The last may run on into
 // the next week.
 inline fn Runs.join(edit self, windows: Windows) -> Size {
-  // Each window's bit in a day's byte is its rank by opening time, so the bits are in time order.
-  var by_rank = windows.items, openings: u64 = 0, closes = 0
-  for index, hours in windows.items[..windows.count] {
-    var rank = 0
-    for other in 0..windows.count {
-      rank += Int(Int(windows.items[other].opens) * 8 + other < Int(hours.opens) * 8 + index)
-    }
-
-    by_rank[rank] = hours
-    openings |= hours.days << rank
-
-    // The first run is what's left of Sunday's windows on Monday, and may be empty.
-    closes = max(closes, Int(hours.days >> 48) * (Int(hours.closes) - minutes_per_day))
-  }
-
+  // The first run is what's left of Sunday's windows on Monday, and may be empty.
+  openings = Openings.of(windows)
+  var left = openings.bits, closes = openings.carried, last = 0
   @closes = [0; 64]
   @closes[0] = i16(closes)
-  var last = 0
-  while openings != 0 {
-    bit = masks.first_set_bit(openings)
-    openings = masks.clear_first_set_bit(openings)
-    midnight = bit / 8 * minutes_per_day
-    opens = midnight + by_rank[bit % 8].opens
+  while left != 0 {
+    bit = masks.first_set_bit(left)
+    left = masks.clear_first_set_bit(left)
+    opens = openings.opens(bit)
 
     // To save a branch, the next lane is written either way, and only kept if this is a new run.
     @opens[last + 1] = i16(opens)
     last += Int(opens > closes)
-    closes = max(closes, midnight + by_rank[bit % 8].closes)
+    closes = max(closes, openings.closes(bit))
     @closes[last] = i16(closes)
   }
 

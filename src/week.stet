@@ -20,6 +20,10 @@ pub spec fn is_open(week: Week, minute: Int) -> Bool {
   covers(week.open.items, minute.floor_mod(minutes_per_week))
 }
 
+pub spec fn is_all_open(week: Week, from: Int, until: Int) -> Bool {
+  every minute in from..until { is_open(week, minute) }
+}
+
 pub fn Week.of(windows: [Window]) -> Week {
   claim every minute: Minute {
     is_open(result, minute) == any window in windows { is_in_window(window, minute) }
