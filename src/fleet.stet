@@ -1,12 +1,12 @@
 // Checks the whole input a piece at a time, since nothing may be printed if there's a mistake in
 // it. No host is kept. They're read again as the plan is printed.
 import cores
+import ./blackout_table { Blackouts }
 import ./fingerprints { Batch, Fingerprint, bucket_count, find_repeats }
 import ./outline { Outline }
 import ./padded
 import ./pieces { HostList, Piece, Reader, Unreadable }
 import ./plan { Rollout }
-import ./quick { Blackouts }
 import ./rows { Tables, usual_write_bytes }
 import ./source { Source }
 import ./teams { Teams }

@@ -3,82 +3,12 @@
 // One host's jumps each wait for the last, and whether one meets a blackout can't be predicted. So
 // each round here makes one jump for every host that needs it, with no branch on how it went.
 import time
+import ./blackout_table { Blackouts }
 import ./calendar { Rule }
 import ./plan { Instant, Rollout }
 import ./runs { Fortnight, Runs }
 import ./schedule { Windows }
-import ./spans { Minute, Spans }
-import ./week { minutes_per_day }
-
-// The table of blackouts covers this many days at most. After that, a team's spans are searched.
-const most_days = 2048
-
-// How many days of one load from the table are looked at.
-const days_per_load = 56
-
-// Every team's blackouts. For each team in turn, `bits` has `stride` bytes, with a bit for each day
-// from `first_midnight` on.
-pub type Blackouts {
-  spans: List<Frozen<Spans>>,
-  first_midnight: Minute,
-  minute_count: u32,
-  stride: u16,
-  bits: List<u8>,
-}
-
-pub fn Blackouts.of(rollout: Rollout, take spans: List<Frozen<Spans>>) -> Blackouts {
-  require spans.all(team => are_whole_days(team.value))
-
-  // A host's clock is within a day of UTC.
-  first_day = rollout.start / minutes_per_day - 1
-  day_count = (rollout.deadline / minutes_per_day + 2 - first_day).clamp(0, most_days)
-  stride = day_count / 8 + 8
-  var bits = List.filled(spans.size * stride, u8(0))
-  for number, team in spans {
-    for span in team.items {
-      first = max(span.from / minutes_per_day - first_day, 0)
-      for day in first..min(span.until / minutes_per_day - first_day, 8 * stride) {
-        bits[number * stride + day / 8] |= u8(1) << (day % 8)
-      }
-    }
-  }
-
-  Blackouts {
-    spans,
-    first_midnight: first_day * minutes_per_day,
-    minute_count: u32(day_count * minutes_per_day),
-    stride: u16(stride),
-    bits,
-  }
-}
-
-fn are_whole_days(spans: Spans) -> Bool {
-  spans.items.all(span => span.from % minutes_per_day == 0 and span.until % minutes_per_day == 0)
-}
-
-// Returns whether a wave overlaps a blackout, and if it does, a minute by which that blackout
-// either ends or is still going on.
-inline fn Blackouts.overlap(self, team: u32, start: Minute, duration: Minute) -> (Bool, Int) {
-  since = start - @first_midnight
-  if not (0 <= since < @minute_count) or duration > longest_in_table {
-    blackout = @spans[team].next(start) else return (false, start)
-    return (start + duration > blackout.from, blackout.until)
-  }
-
-  day = since / minutes_per_day
-  days = (@bits.load_le64(Int(team) * @stride + day / 8) >> (day % 8)) & ((1 << days_per_load) - 1)
-  midnight = @first_midnight + day * minutes_per_day
-
-  // Adding 1 at the first day that's blacked out carries to the first clear day after it.
-  clear_days = days.trailing_zeros()
-  until_days = (days + (days & (0 -% days))).trailing_zeros()
-  (
-    start + duration > midnight + clear_days * minutes_per_day,
-    midnight + until_days * minutes_per_day,
-  )
-}
-
-const longest_in_table = (days_per_load - 1) * minutes_per_day
+import ./spans { Minute }
 
 // With more, their runs and starts wouldn't fit in the fastest cache.
 pub const group_size = 128

@@ -1,7 +1,9 @@
 import sim
+import ./blackout_table { longest_in_table, most_days }
 import ./plan { Host, Placement, Wave }
 import ./samples { calendar_for, calendar_of, day, hour }
 import ./schedule { Hours, days_between, most_windows }
+import ./spans { Spans }
 
 // A time on a grid of three hours, or a minute to either side, so that edges often meet.
 fn near_grid(steps: Int) -> Minute { max(Sim.below(steps) * 3 * hour + Sim.below(3) - 1, 0) }
