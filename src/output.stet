@@ -85,7 +85,7 @@ simd fn Planner.plan(edit self, fleet: Fleet, reader: Reader) {
     :usual(entry) => {
       if @group.size() == group_size { @plan_group(fleet, text) }
       offset = entry.offset
-      @group.add(fleet.rollout, entry.team, offset, entry.windows)
+      @group.add(u32(entry.team), offset, entry.windows)
       @waiting.push(Waiting { name_from: entry.name_from, name_size: entry.name_size, offset })
     }
     :rare(plain) => {

@@ -89,14 +89,29 @@ pub spec fn is_first_to_block(rollout: Rollout, host: Host, starts: [Instant], r
   blocks(host.calendar, rule, earliest + host.offset, too_late + host.offset, wave.duration)
 }
 
+// All that `place` claims. The quick planner claims it too, and only one answer meets it.
+pub spec fn is_the_plan(
+  rollout: Rollout,
+  host: Host,
+  starts: [Instant],
+  blocked_by: Rule?,
+) -> Bool {
+  keeps_the_rules(rollout, host, starts)
+    and wastes_no_time(rollout, host, starts)
+    and match blocked_by {
+      some(rule) => is_first_to_block(rollout, host, starts, rule)
+      none => starts.size == rollout.waves.size
+    }
+}
+
 // When the wave before this one ends, or for the first, when the rollout starts.
-spec fn ready_for(rollout: Rollout, starts: [Instant], index: Int) -> Int {
+pub spec fn ready_for(rollout: Rollout, starts: [Instant], index: Int) -> Int {
   require 0 <= index <= starts.size <= rollout.waves.size
 
   if index == 0 { rollout.start } else { starts[index - 1] + rollout.waves[index - 1].duration }
 }
 
-spec fn earliest_for(rollout: Rollout, starts: [Instant], index: Int) -> Int {
+pub spec fn earliest_for(rollout: Rollout, starts: [Instant], index: Int) -> Int {
   require 0 <= index <= starts.size <= rollout.waves.size
 
   ready_for(rollout, starts, index) + if index == 0 { 0 } else { Int(rollout.gap) }
@@ -110,4 +125,13 @@ pub proof fn no_plan_is_better(rollout: Rollout, host: Host, other: [Instant]) {
 
   starts = place(rollout, host).starts
   prove every index in 0..starts.size { starts[index] <= other[index] }
+}
+
+pub proof fn only_one_plan(rollout: Rollout, host: Host, starts: [Instant], blocked_by: Rule?) {
+  require is_the_plan(rollout, host, starts, blocked_by)
+  claim starts == place(rollout, host).starts and blocked_by == place(rollout, host).blocked_by
+
+  plain = place(rollout, host).starts
+  prove every index in 0..min(starts.size, plain.size) { starts[index] == plain[index] }
+  prove starts.size == plain.size
 }

@@ -2,107 +2,238 @@
 //
 // One host's jumps each wait for the last, and whether one meets a blackout can't be predicted. So
 // each round here makes one jump for every host that needs it, with no branch on how it went.
+part proofs/quick
+
 import time
-import ./blackout_table { Blackouts }
-import ./calendar { Rule }
-import ./plan { Instant, Rollout }
-import ./runs { Fortnight, Runs }
-import ./schedule { Windows }
+import ./blackout_table { Blackouts, is_overlap }
+import ./calendar { Calendar, Rule, allows, is_within_windows }
+import ./plan { Host, Instant, Rollout, is_the_plan }
+import ./runs { Fortnight, Runs, is_next_room, most_items_per_host }
+import ./schedule { Windows, week_of }
 import ./spans { Minute }
+import ./week { Week }
 
 // With more, their runs and starts wouldn't fit in the fastest cache.
 pub const group_size = 128
 
-// `from` is on the host's clock, and is where the search for its next start goes on.
-type Member {
-  runs: Fortnight,
-  team: u32,
-  offset: time.Offset,
-  from: Minute,
-  is_unblocked: Bool = true,
-}
+type Member { runs: Fortnight, team: u32, offset: time.Offset }
 
 // The wave that didn't fit, and the first rule that blocked it.
 pub data Blocked { wave: Size, rule: Rule }
 
-// Hosts are numbered as they're added. `starts` has room for all of each one's waves in turn.
-pub type Group {
-  members: List<Member> = [],
-  runs: Runs = Runs(),
+// Hosts are numbered as they're added.
+pub type Group { members: List<Member> = [], runs: Runs = Runs(), progress: Progress = Progress {} }
+  claim @members.size <= group_size and @runs.size() <= most_items_per_host * @members.size
+  claim every member in @members { @runs.holds(member.runs) }
+
+// `from` is on each host's clock, and is where the search for its next start goes on. `starts` has
+// room for all of each one's waves in turn.
+type Progress {
+  from: [Minute; group_size] = [0; group_size],
+  blocked: [Blocked?; group_size] = [none; group_size],
   starts: List<Instant> = [],
-  blocked: List<Blocked?> = [],
 }
 
-pub fn Group.new() -> Group { Group {} }
+// What was added for a host.
+pub spec data Added { team: Int, offset: time.Offset, week: Week }
 
-pub fn Group.size(self) -> Size { @members.size }
+pub spec fn Group.added(self) -> [Added] { @members.map(member => added_for(member)) }
+
+spec fn added_for(member: Member) -> Added {
+  Added { team: member.team, offset: member.offset, week: member.runs.week }
+}
+
+// The same host as the plain planner would be given it, with its team's blackouts. Its name makes
+// no difference to a plan.
+pub spec fn Added.host(self, blackouts: Blackouts) -> Host {
+  require 0 <= @team < blackouts.spans.size
+
+  Host {
+    name: "",
+    offset: @offset,
+    calendar: Calendar { week: @week, blackouts: blackouts.spans[@team] },
+  }
+}
+
+pub fn Group.new() -> Group {
+  claim result.added().is_empty()
+
+  Group {}
+}
+
+pub fn Group.size(self) -> Size {
+  claim result == @added().size
+
+  @members.size
+}
 
 pub fn Group.clear(edit self) {
+  claim @added().is_empty()
+
   @members.clear()
   @runs.clear()
-  @blocked.clear()
 }
 
-pub inline fn Group.add(
-  edit self,
-  rollout: Rollout,
-  team: Size,
-  offset: time.Offset,
-  windows: Windows,
-) {
+pub inline fn Group.add(edit self, team: u32, offset: time.Offset, windows: Windows) {
   require @size() < group_size
+  claim @added() == (old self).added() + [Added { team, offset, week: week_of(windows) }]
+  claim never panics
+  claim terminates
 
   runs = @runs.add(windows)
-  @members.push(Member { runs, team: u32(team), offset, from: rollout.start + offset })
-  @blocked.push(none)
+  @members.push(Member { runs, team, offset })
 }
 
 // Some of a group's hosts, which are the first `count` numbers.
 data Hosts { numbers: [u8; 256] = [0; 256], count: Size = 0 } where count <= group_size
 
 pub fn Group.place(edit self, rollout: Rollout, blackouts: Blackouts) {
-  @starts.grow_to(@members.size * rollout.waves.size, rollout.start)
+  require @members.all(member => member.team < blackouts.spans.size)
+  claim @added() == (old self).added() and @has_room_for(rollout)
+
+  // Each host's waves keep the rules and are as early as they can be, or else the rule is the first
+  // to block one.
+  claim every number, host in @added() {
+    is_the_plan(
+      rollout,
+      host.host(blackouts),
+      @starts_of(rollout, number),
+      @blocked_at(number)?.rule,
+    )
+  }
+
+  // So it's the plain planner's answer, whose every search is the same as scanning.
+  claim every number, host in @added() {
+    plain = plan.place(rollout, host.host(blackouts))
+    @starts_of(rollout, number) == plain.starts and @blocked_at(number)?.rule == plain.blocked_by
+  } by {
+    plan.only_one_plan(
+      rollout,
+      host.host(blackouts),
+      @starts_of(rollout, number),
+      @blocked_at(number)?.rule,
+    )
+  }
+
+  claim never panics
+  claim terminates
+
+  spec job = Job { rollout, hosts: @added().map(host => host.host(blackouts)) }
+  @progress.begin(rollout, @members, proof_only(job))
   var waiting = Hosts {}
   for wave in 0..rollout.waves.size {
-    var count: Size = 0
-    for host, member in @members {
-      waiting.numbers[count] = u8(host)
-      count += Int(member.is_unblocked)
+    invariant @progress.are_settled(job, wave)
+
+    @progress.find_unblocked(@members.size, edit waiting)
+    proof begins_wave(@progress, job, waiting, wave)
+
+    var round: Size = 0
+    while waiting.count > 0 {
+      invariant @progress.are_searching(job, waiting, wave, round)
+      decreases (1 << 40) + 1 - round
+
+      proof rounds_are_few(@progress.track(job, waiting.numbers[0]), wave, round)
+      @progress.jump_to_windows(
+        rollout,
+        @members,
+        @runs,
+        wave,
+        round,
+        edit waiting,
+        proof_only(job),
+      )
+      @progress.jump_past_blackouts(
+        rollout,
+        @members,
+        blackouts,
+        wave,
+        round,
+        edit waiting,
+        proof_only(job),
+      )
+      round += 1
+    }
+  }
+
+  proof have_their_plans(@progress, job)
+}
+
+fn Progress.begin(edit self, rollout: Rollout, members: [Member], job: ProofOnly<Job>) {
+  proved require job.is_for(rollout, members)
+  claim @are_settled(job, 0)
+
+  @starts.grow_to(members.size * rollout.waves.size, rollout.start)
+  for host, member in members {
+    invariant every earlier in 0..host {
+      @from[earlier] == rollout.start + members[earlier].offset and @blocked[earlier] is none
     }
 
-    waiting.count = count
-    var is_first_round = true
-    while waiting.count > 0 {
-      @jump_to_windows(rollout, wave, is_first_round, edit waiting)
-      @jump_past_blackouts(rollout, wave, blackouts, edit waiting)
-      is_first_round = false
-    }
+    @from[host] = rollout.start + member.offset
+    @blocked[host] = none
   }
 }
 
+inline fn Progress.find_unblocked(self, host_count: Size, edit hosts: Hosts) {
+  require host_count <= group_size
+  claim @are_the_unblocked(hosts.numbers, hosts.count, host_count)
+
+  var count: Size = 0
+  for host in 0..host_count {
+    invariant count <= host and @are_the_unblocked(hosts.numbers, count, host)
+
+    hosts.numbers[count] = u8(host)
+    count += Int(@blocked[host] is none)
+  }
+
+  hosts.count = count
+}
+
 // Moves each host on to where a window has room, and drops those for which that's too late.
-simd fn Group.jump_to_windows(
+simd fn Progress.jump_to_windows(
   edit self,
   rollout: Rollout,
+  members: [Member],
+  runs: Runs,
   wave: Size,
-  is_first_round: Bool,
+  round: Size,
   edit waiting: Hosts,
+  job: ProofOnly<Job>,
 ) {
+  proved require job.is_for(rollout, members), wave < rollout.waves.size
+  proved require every member in members { runs.holds(member.runs) }
+  proved require @are_searching(job, waiting, wave, round)
+  claim @are_at_windows(job, waiting, wave, round)
+
   duration = rollout.waves[wave].duration
   latest = rollout.deadline - duration
   var kept: u8 = 0
   for at in 0..waiting.count {
+    invariant @is_partway(job, waiting, kept, at, wave)
+    invariant every k in 0..Int(kept) { @track(job, waiting.numbers[k]).is_at_window(wave, round) }
+    invariant every k in at..waiting.count {
+      @track(job, waiting.numbers[k]).is_searching(wave, round)
+    }
+
     host = waiting.numbers[at]
-    edit member = @members[host]
-    if @runs.next_room(member.runs, member.from, duration) is some(start)
-        and start <= latest + member.offset {
-      member.from = start
+    member = members[host]
+    spec before = self
+    room = runs.next_room(member.runs, @from[host], duration)
+    if room is some(start) and start <= latest + member.offset {
+      @from[host] = start
+      proof reaches_window(before.track(job, host), @track(job, host), wave, round)
+      prove @differs_only_at(before, job, host)
       waiting.numbers[kept] = host
       kept += 1
     } else {
-      rule = if is_first_round { first_rule(rollout, wave, member) } else { Rule.blackout }
+      rule = if round == 0 {
+        first_rule(rollout, wave, @from[host], member.offset)
+      } else {
+        Rule.blackout
+      }
+
       @blocked[host] = Blocked { wave, rule }
-      member.is_unblocked = false
+      proof finds_no_window(before.track(job, host), @track(job, host), wave, round, room, rule)
+      prove @differs_only_at(before, job, host)
     }
   }
 
@@ -110,43 +241,81 @@ simd fn Group.jump_to_windows(
 }
 
 // Places the wave on each host where no blackout overlaps it, and moves the rest past the blackout.
-simd fn Group.jump_past_blackouts(
+simd fn Progress.jump_past_blackouts(
   edit self,
   rollout: Rollout,
-  wave: Size,
+  members: [Member],
   blackouts: Blackouts,
+  wave: Size,
+  round: Size,
   edit waiting: Hosts,
+  job: ProofOnly<Job>,
 ) {
+  proved require job.is_for(rollout, members), wave < rollout.waves.size
+  proved require every host, member in members { has_blackouts(job.hosts[host], member, blackouts) }
+  proved require @are_at_windows(job, waiting, wave, round)
+  claim @are_searching(job, waiting, wave, round + 1)
+
   duration = rollout.waves[wave].duration
   var kept: u8 = 0
   for at in 0..waiting.count {
+    invariant @is_partway(job, waiting, kept, at, wave)
+    invariant every k in 0..Int(kept) {
+      @track(job, waiting.numbers[k]).is_searching(wave, round + 1)
+    }
+
+    invariant every k in at..waiting.count {
+      @track(job, waiting.numbers[k]).is_at_window(wave, round)
+    }
+
     host = waiting.numbers[at]
-    edit member = @members[host]
-    start = member.from
-    (is_overlap, until) = blackouts.overlap(member.team, start, duration)
-    after_gap = start + duration + rollout.gap
-    member.from = after_gap + ((until - after_gap) & -Int(is_overlap))
-    @starts[host * rollout.waves.size + wave] = start - member.offset
+    member = members[host]
+    start = @from[host]
+    spec before = self
+    proof window_is_in_range(@track(job, host), wave, round)
+
+    (overlaps, until) = blackouts.overlap(member.team, start, duration)
+    @from[host] = choose(overlaps, until, start + duration + rollout.gap)
+    @starts[Int(host) * rollout.waves.size + wave] = start - member.offset
+    proof {
+      writes_one_row(before, self, job, host, wave, start - member.offset)
+      meets_blackouts(before.track(job, host), @track(job, host), wave, round, overlaps, until)
+    }
+
     waiting.numbers[kept] = host
-    kept += u8(Int(is_overlap))
+    kept += u8(Int(overlaps))
   }
 
   waiting.count = kept
 }
 
-// The rule that blocks a wave for which no window has room.
-fn first_rule(rollout: Rollout, wave: Size, member: Member) -> Rule {
-  earliest_end = member.from - member.offset + rollout.waves[wave].duration
+// Does what the claim says with no branch.
+inline fn choose(condition: Bool, if_true: Minute, if_false: Minute) -> Minute {
+  claim result == if condition { if_true } else { if_false }
+
+  if_false + ((if_true - if_false) & -Int(condition))
+}
+
+// The rule that blocks a wave for which no window has room, from this minute on a host's clock.
+fn first_rule(rollout: Rollout, wave: Size, from: Minute, offset: time.Offset) -> Rule {
+  earliest_end = from - offset + rollout.waves[wave].duration
   gap = if wave == 0 { 0 } else { Int(rollout.gap) }
   if earliest_end - gap > rollout.deadline { return :deadline }
   if earliest_end > rollout.deadline { :gap } else { :window }
 }
 
 // Once the group is placed, these say what plan.place would for a host.
-pub inline fn Group.blocked_at(self, host: Size) -> Blocked? { @blocked[host] }
+pub inline fn Group.blocked_at(self, host: Size) -> Blocked? { @progress.blocked[host] }
 
 pub inline fn Group.starts_of(self, rollout: Rollout, host: Size) -> [Instant] {
   from self
 
-  @starts[host * rollout.waves.size..][..@blocked[host]?.wave else rollout.waves.size]
+  @progress.starts[host * rollout.waves.size..][..@blocked_at(host)?.wave else rollout.waves.size]
+}
+
+// Each host has a place for each of this rollout's waves.
+pub spec fn Group.has_room_for(self, rollout: Rollout) -> Bool {
+  @members.size * rollout.waves.size <= @progress.starts.size and every host in 0..@members.size {
+    if @progress.blocked[host] is some(blocked) { blocked.wave < rollout.waves.size }
+  }
 }

@@ -16,7 +16,7 @@ fn any_hours(steps: Int) -> Hours {
   Hours { days, opens: u16(opens), closes: u16(opens + max(near_grid(steps), 1)) }
 }
 
-data Sample { team: Size, offset: time.Offset, windows: Windows }
+data Sample { team: u32, offset: time.Offset, windows: Windows }
 
 // Each blackout is its first day and the day after its last.
 fn team_of(blackouts: [(Int, Int)]) -> Frozen<Spans> {
@@ -35,11 +35,11 @@ fn expect_same_plans(rollout: Rollout, teams: List<Frozen<Spans>>, hosts: [Sampl
     hours = Hours { days: days_between(0, 6), opens: u16(at * hour), closes: u16(at * hour + 30) }
   }
 
-  group.add(rollout, 0, 0, hourly)
+  group.add(0, 0, hourly)
   group.place(rollout, blackouts)
   group.clear()
 
-  for host in hosts { group.add(rollout, host.team, host.offset, host.windows) }
+  for host in hosts { group.add(host.team, host.offset, host.windows) }
   group.place(rollout, blackouts)
   for number, host in hosts {
     calendar = calendar_for(host.windows, teams[host.team])
@@ -54,7 +54,7 @@ fn any_host() -> Sample {
   var windows = Windows { count: Sim.below(most_windows + 1) }
   steps = sim.one_of([1, 2, 4, 8, 9])
   for edit hours in windows.items { hours = any_hours(sim.one_of([steps, steps, 2])) }
-  Sample { team: Sim.below(2), offset: sim.one_of([0, 180, -180, 345, -1439, 1439]), windows }
+  Sample { team: u32(Sim.below(2)), offset: sim.one_of([0, 180, -180, 345, -1439, 1439]), windows }
 }
 
 fn any_team() -> Frozen<Spans> {
@@ -64,7 +64,7 @@ fn any_team() -> Frozen<Spans> {
   }))
 }
 
-test "hosts are placed as the proved planner places them" (_seed: u64) {
+test "hosts are placed as the plain planner places them" (_seed: u64) {
   waves = List.filled_by(1 + Sim.below(5), _ => {
     Wave { name: "w", duration: max(near_grid(sim.one_of([1, 2, 3, 12, 70])), 1) }
   })

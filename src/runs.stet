@@ -23,7 +23,11 @@ pub type Fortnight { from: u32, until: u32, pub readonly week: ProofOnly<Week> }
 
 pub const most_items_per_host = 8
 
-pub fn Runs.new() -> Runs { Runs {} }
+pub fn Runs.new() -> Runs {
+  claim result.size() == 0
+
+  Runs {}
+}
 
 pub spec fn Runs.size(self) -> Int { @lanes.size }
 
