@@ -21,18 +21,29 @@ pub data Entry {
 
 // Reads the host at `from` into `entry`, and returns where it ends.
 pub inline fn read_entry(text: [u8], from: Size, teams: Teams, edit entry: Entry) -> Size? {
+  // The team is the one that's named in this part of the text, whatever `entry` held before.
+  claim if result is some(end) {
+    from < end
+      and entry.team < teams.by_name.size
+      and names_team(text, from, end, teams, entry.team)
+  }
+
   if text[from] != '{' { return none }
   var at = from, seen = 0
   for field in 0..4 {
+    invariant from <= at and 0 <= seen < 16
+    invariant if seen & 2 != 0 {
+      entry.team < teams.by_name.size and names_team(text, from, at, teams, entry.team)
+    }
+
     at = skip_space(text, at + 1)
     key = text.load_le64(at)
     if key <<% 16 == name_key << 16 {
       at = try read_name(text, try find_value(text, at + `"name"`.size), edit entry)
       seen |= 1
     } else if key <<% 16 == team_key << 16 {
-      start = try find_value(text, at + `"team"`.size)
-      at = try skip_string(text, start)
-      entry.team = try teams.find(text, start + 1, at - start - 2)
+      proof is_team_key(text, at)
+      at = try read_team(text, at, teams, edit entry)
       seen |= 2
     } else if key == offset_key {
       at = try read_offset(text, try find_value(text, at + `"offset"`.size), edit entry)
@@ -51,6 +62,39 @@ pub inline fn read_entry(text: [u8], from: Size, teams: Teams, edit entry: Entry
   if seen == 15 { at + 1 } else { none }
 }
 
+// Between `from` and `until`, there's a field called "team" whose value is this team's name.
+pub spec fn names_team(text: [u8], from: Int, until: Int, teams: Teams, team: Int) -> Bool {
+  any key in from..until {
+    any end in key..until + 1 { is_team_field(text, key, end, teams, team) }
+  }
+}
+
+spec fn is_team_field(text: [u8], key: Int, end: Int, teams: Teams, team: Int) -> Bool {
+  opaque
+
+  appears_at(text, `"team"`, key)
+    and end <= text.size
+    and any quote in key + `"team"`.size..end - 1 {
+      text[key + `"team"`.size..quote].all(byte => byte <= ' ' or byte == ':')
+        and text[quote] == '"'
+        and text[end - 1] == '"'
+        and is_unescaped(text, quote + 1, end - 1)
+        and teams.is_named(team, text, quote + 1, end - 1)
+    }
+}
+
+spec fn is_unescaped(text: [u8], from: Int, until: Int) -> Bool {
+  every at in from..until { text.get(at) is some(byte) and byte != '"' and byte != '\\' }
+}
+
+proof fn is_team_key(text: [u8], at: Size) {
+  require at + 8 <= text.size, text.load_le64(at) <<% 16 == team_key << 16
+  claim appears_at(text, `"team"`, at)
+
+  loaded_word_has_bytes(text, at)
+  prove every k in 0..6 { byte_of(text.load_le64(at), k) == byte_of(team_key, k) } by bits
+}
+
 const name_key = word(`"name"`)
 const team_key = word(`"team"`)
 const offset_key = word(`"offset"`)
@@ -60,6 +104,8 @@ const utc = word(`"Z"`)
 fn word(text: Str) -> u64 { text.bytes.load_le64_padded() }
 
 pub inline fn skip_space(text: [u8], from: Size) -> Size {
+  claim from <= result and every at in from..result { text[at] is ' ' | '\n' | '\t' | '\r' }
+
   var at = from
   while text[at] <= ' ' and text[at] is ' ' | '\n' | '\t' | '\r' { at += 1 }
   at
@@ -73,8 +119,12 @@ inline fn find_value(text: [u8], from: Size) -> Size? {
 
 // Returns the first byte that isn't printable ASCII, or is a quote or a backslash.
 inline fn skip_plain(text: [u8], from: Size) -> Size {
+  claim from <= result and is_unescaped(text, from, result)
+
   var at = from
   loop {
+    invariant from <= at and is_unescaped(text, from, at)
+
     block = text[at..][..32]
     stops = masks.bitmask_x32(k => {
       (block[k] -% ' ' > '~' - ' ') | (block[k] == '"') | (block[k] == '\\')
@@ -87,9 +137,18 @@ inline fn skip_plain(text: [u8], from: Size) -> Size {
 
 // Returns the end of a string that has no escapes. It may not be UTF-8.
 inline fn skip_string(text: [u8], from: Size) -> Size? {
+  claim if result is some(end) {
+    from + 2 <= end <= text.size
+      and text[from] == '"'
+      and is_unescaped(text, from + 1, end - 1)
+      and text[end - 1] == '"'
+  }
+
   if text[from] != '"' { return none }
   var at = skip_plain(text, from + 1)
   while text[at] != '"' {
+    invariant from < at and is_unescaped(text, from + 1, at)
+
     if text[at] <= '~' { return none }
     at = skip_plain(text, at + 1)
   }
@@ -97,7 +156,21 @@ inline fn skip_string(text: [u8], from: Size) -> Size? {
   at + 1
 }
 
-// These three return where the value ends.
+// These four return where the value ends.
+inline fn read_team(text: [u8], key: Size, teams: Teams, edit entry: Entry) -> Size? {
+  proved require appears_at(text, `"team"`, key)
+  claim if result is some(end) {
+    key < end
+      and is_team_field(text, key, end, teams, entry.team)
+      and entry.team < teams.by_name.size
+  }
+
+  quote = try find_value(text, key + `"team"`.size)
+  end = try skip_string(text, quote)
+  entry.team = try teams.find(text, quote + 1, end - quote - 2)
+  end
+}
+
 inline fn read_name(text: [u8], from: Size, edit entry: Entry) -> Size? {
   if text[from] != '"' { return none }
   var quote = skip_plain(text, from + 1)
@@ -128,11 +201,15 @@ inline fn read_offset(text: [u8], from: Size, edit entry: Entry) -> Size? {
 }
 
 inline fn read_windows(text: [u8], from: Size, edit windows: Windows) -> Size? {
+  claim if result is some(end) { from < end }
+
   if text[from] != '[' { return none }
   var at = skip_space(text, from + 1)
   windows.count = 0
   if text[at] == ']' { return at + 1 }
   for count in 1..=most_windows {
+    invariant from < at
+
     at = skip_space(text, try read_hours(text, at, edit windows.items[count - 1]))
     if text[at] == ']' {
       windows.count = count

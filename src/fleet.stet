@@ -12,15 +12,18 @@ import ./source { Source }
 import ./teams { Teams }
 
 // Input that has no mistakes, and where its hosts are.
-pub data Fleet {
-  rollout: Rollout,
-  teams: Teams,
-  blackouts: Blackouts,
-  tables: Tables,
-  list: HostList,
-  pieces: List<Piece>,
-  host_count: Size,
+pub type Fleet {
+  pub readonly rollout: Rollout,
+  pub readonly teams: Teams,
+  pub readonly blackouts: Blackouts,
+  pub readonly tables: Tables,
+  pub readonly list: HostList,
+  pub readonly pieces: List<Piece>,
+  pub readonly host_count: Size,
 }
+  // The number that's found for a team's name is that of its own blackouts.
+  claim @blackouts.spans.size == @teams.by_name.size
+  claim every number, team in @teams.by_name.entry_list() { @blackouts.spans[number] == team.value }
 
 // Pieces are sized by these, so that each one's rows come to about one write.
 const usual_host_bytes = 140

@@ -64,6 +64,11 @@ fn read_blackouts(teams: json.Node) -> BlackoutsByTeam {
 }
 
 fn read_host(host: json.Node, blackouts_by_team: BlackoutsByTeam, edit names: Set<Text>) -> Host {
+  // A host gets the blackouts of the team that it names.
+  claim if succeeds {
+    blackouts_by_team.get(host.at("team").text()) == result.calendar.blackouts
+  }
+
   host.deny_unknown_names(["name", "team", "offset", "windows"])
   name = read_new_name(host.at("name"), edit names)
 

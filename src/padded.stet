@@ -9,15 +9,42 @@ pub const block_size = 32
 const kept: List<u8> =
   List.filled_by(2 * block_size, at => u8(if at < block_size { 255 } else { 0 }))
 
-pub fn of(text: [u8]) -> List<u8> { concat([text, [u8(0); padding]]) }
+pub fn of(text: [u8]) -> List<u8> {
+  claim text.is_prefix_of(result)
+
+  concat([text, [u8(0); padding]])
+}
 
 // Returns the block that begins at `from`, with zeros in place of all but its first `size` bytes.
 pub inline fn block(text: [u8], from: Size, size: Size) -> [u64; 4] {
+  claim begins_with(result, text, from, size)
+
   bytes = text[from..][..block_size]
   mask = kept[block_size - min(size, block_size)..][..block_size]
   var words = [u64(0); 4]
-  for k in 0..4 { words[k] = bytes.load_le64(8 * k) & mask.load_le64(8 * k) }
+  for k in 0..4 {
+    invariant every at in 0..min(size, 8 * k) { byte_of(words[at / 8], at % 8) == bytes[at] }
+
+    words[k] = bytes.load_le64(8 * k) & mask.load_le64(8 * k)
+    proof {
+      loaded_word_has_bytes(bytes, 8 * k)
+      loaded_word_has_bytes(mask, 8 * k)
+      masks_each_byte(bytes.load_le64(8 * k), mask.load_le64(8 * k))
+    }
+  }
+
   words
+}
+
+// The block has the first of the `size` bytes at `from`.
+pub spec fn begins_with(words: [u64; 4], text: [u8], from: Int, size: Int) -> Bool {
+  every at in 0..min(size, block_size) { text.get(from + at) == byte_of(words[at / 8], at % 8) }
+}
+
+proof fn masks_each_byte(word: u64, mask: u64) {
+  claim every k in 0..8 {
+    byte_of(mask, k) != 255 or byte_of(word & mask, k) == byte_of(word, k)
+  } by bits
 }
 
 // The seed is chosen anew in each run, so that no input can be made to collide every time.
