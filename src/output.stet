@@ -10,7 +10,7 @@ import ./quick { Group, group_size }
 import ./rows { Rows, Tables, Unplaced }
 import ./source { Source }
 import ./turns
-import ./unplaced { Packed }
+import ./unplaced { Named, Packed }
 
 // Does what report.write_plan does.
 pub fn write_plan(source: Source, fleet: Fleet, write: concurrent fn([u8]) fails io.Error) -> Size {
@@ -61,6 +61,8 @@ fn Held.exchange(edit self, edit rows: Rows) { rows.keep_whole_units(edit @text)
 fn Held.take_text(edit self) -> List<u8> { @text.take() }
 
 fn Held.add_unplaced(edit self, hosts: Packed) {
+  claim hosts_in(@blocks) == hosts_in(old @blocks) + hosts.hosts
+
   if hosts.count == 0 { return }
   if edit @blocks.last() is some(last) and last.size() + hosts.size() <= block_bytes {
     last.add_all(hosts)
@@ -70,6 +72,8 @@ fn Held.add_unplaced(edit self, hosts: Packed) {
     @blocks.push(block)
   }
 }
+
+spec fn hosts_in(blocks: [Packed]) -> [Named] { blocks.flat_map(block => block.hosts) }
 
 fn Held.take_unplaced(edit self) -> List<Packed> { @blocks.take() }
 

@@ -109,6 +109,11 @@ pub fn Rows.clear(edit self) { (@start, @end) = (write_unit, write_unit) }
 
 // Moves `left_over` to the front of the text, and then the text past its last whole unit to there.
 pub fn Rows.keep_whole_units(edit self, edit left_over: List<u8>) {
+  require @start <= @end <= @buffer.size
+
+  // No byte is lost, repeated or moved past another.
+  claim @text() + left_over == old left_over + (old self).text()
+
   @start -= left_over.size
   @buffer[@start..][..left_over.size].copy_from(left_over)
 
