@@ -75,7 +75,7 @@ pub fn Group.clear(edit self) {
 }
 
 pub inline fn Group.add(edit self, team: u32, offset: time.Offset, windows: Windows) {
-  require @size() < group_size
+  proved require @size() < group_size
   claim @added() == (old self).added() + [Added { team, offset, week: week_of(windows) }]
   claim never panics
   claim terminates
@@ -88,7 +88,7 @@ pub inline fn Group.add(edit self, team: u32, offset: time.Offset, windows: Wind
 data Hosts { numbers: [u8; 256] = [0; 256], count: Size = 0 } where count <= group_size
 
 pub fn Group.place(edit self, rollout: Rollout, blackouts: Blackouts) {
-  require @members.all(member => member.team < blackouts.spans.size)
+  proved require every host in @added() { host.team < blackouts.spans.size }
   claim @added() == (old self).added() and @has_room_for(rollout)
 
   // Each host's waves keep the rules and are as early as they can be, or else the rule is the first
@@ -309,6 +309,8 @@ pub inline fn Group.blocked_at(self, host: Size) -> Blocked? { @progress.blocked
 
 pub inline fn Group.starts_of(self, rollout: Rollout, host: Size) -> [Instant] {
   from self
+  proved require host < @size(), @has_room_for(rollout)
+  claim never panics
 
   @progress.starts[host * rollout.waves.size..][..@blocked_at(host)?.wave else rollout.waves.size]
 }
