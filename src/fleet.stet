@@ -24,6 +24,12 @@ pub type Fleet {
   // The number that's found for a team's name is that of its own blackouts.
   claim @blackouts.spans.size == @teams.by_name.size
   claim every number, team in @teams.by_name.entry_list() { @blackouts.spans[number] == team.value }
+  // Each byte of the list of hosts is in just one piece.
+  claim every at in @list.from..@list.until { pieces_with(@pieces, at) == 1 }
+
+spec fn pieces_with(pieces: [Piece], at: Int) -> Int {
+  pieces.count(piece => piece.from <= at < piece.from + piece.size)
+}
 
 // Pieces are sized by these, so that each one's rows come to about one write.
 const usual_host_bytes = 140
@@ -67,6 +73,10 @@ type Survey { list: HostList, teams: Teams, seed: u64, kept_bits: u64, pieces_pe
 
 // Returns the pieces and the number of hosts.
 fn Survey.check_hosts(self, source: Source) -> (List<Piece>, Size) {
+  claim if succeeds {
+    every at in @list.from..@list.until { pieces_with(result.0, at) == 1 }
+  }
+
   numbers = List.filled_by(@list.piece_count().ceil_div(@pieces_per_batch), number => number)
   var pieces = List<Piece>(), batches = List<Batch>()
   for (found, batch) in take cores.map(numbers, number => @read_batch(source, number)) {
@@ -107,8 +117,17 @@ inline fn Survey.fingerprint(self, text: [u8], at: Size, size: Size) -> Fingerpr
 
 // This is false only if the file changed while it was being read, which could hide a host.
 fn are_end_to_end(pieces: [Piece], list: HostList) -> Bool {
+  claim if result {
+    every at in list.from..list.until { pieces_with(pieces, at) == 1 }
+  }
+
   var end = list.from
-  for piece in pieces {
+  for number, piece in pieces {
+    invariant list.from <= end
+    invariant every at: Size {
+      pieces_with(pieces[..number], at) == if list.from <= at < end { 1 } else { 0 }
+    }
+
     if piece.size > 0 and piece.from != end { return false }
     end += piece.size
   }

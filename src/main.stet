@@ -1,6 +1,7 @@
 // The command. It exits with 0 if every host is placed, 1 if any isn't, 2 for input or options that
 // it can't use, and 3 if the plan is incomplete.
 import cli
+import cores
 import io
 import json
 import system
@@ -31,7 +32,12 @@ fn main() -> u8 {
 fn run(file: cli.File?) -> u8 {
   source = Source.open(file?.path())
   checked = fleet.check(source) else return run_plainly(source.read_all())
-  unplaced = output.write_plan(source, checked, rows => io.write_stdout(rows)) catch e {
+  unplaced = output.write_plan(
+    source,
+    checked,
+    cores.count(),
+    rows => io.write_stdout(rows),
+  ) catch e {
     return report_lost_output(e)
   }
 

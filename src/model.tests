@@ -204,7 +204,7 @@ test "the plan matches a minute-by-minute model" (_seed: u64) {
   bytes = Source.memory(source.bytes)
   checked = try fleet.check(bytes, sim.one_of([fleet.Sizes {}, fleet.Sizes { rows_per_piece: 1 }]))
   with Printed = Output {} {
-    expect quick_output.write_plan(bytes, checked, rows => Printed.add(rows)) == unplaced
+    expect quick_output.write_plan(bytes, checked, 2, rows => Printed.add(rows)) == unplaced
     expect Printed.text() == printed
   }
 }

@@ -102,14 +102,17 @@ simd fn Planner.plan_group(edit self, fleet: Fleet, text: [u8]) {
 pub type Results {
   pub placed: Rows = Rows(),
   pub readonly unplaced: Packed = Packed(),
+  pub readonly count: Size = 0,
   answered: ProofOnly<List<Given>> = proof_only([]),
 }
+  claim @count == @answered.size
 
 fn Results.clear(edit self) {
   claim @answered.is_empty() and @unplaced.hosts.is_empty()
 
   @placed.clear()
   @unplaced.clear()
+  @count = 0
   @answered = proof_only([])
 }
 
@@ -146,6 +149,7 @@ inline fn Results.add(
     @placed.add_placed(fleet.tables, name, offset, starts)
   }
 
+  @count += 1
   @answered = proof_only(@answered + [Given { name, host }])
 }
 

@@ -28,7 +28,12 @@ fn Counts.take_job(edit self) -> Size {
 
 fn Counts.current(self, step: Step) -> Size { @done[Int(step)] }
 
-fn Counts.pass(edit self, step: Step) { @done[Int(step)] += 1 }
+// Nothing is proved about the cores, so this checks that they kept their turns.
+fn Counts.pass(edit self, step: Step, job: Size) {
+  require job == @done[Int(step)]
+
+  @done[Int(step)] += 1
+}
 
 // Calls `prepare`, `hand_over` and `finish` for each job, with a state that `new_state` made for
 // that core. The calls of `hand_over` come one at a time, in order, and so do those of `finish`. A
@@ -56,16 +61,18 @@ pub fn run<S: Owned, E: Copy>(
         if not wait_for(:finish, job - 1, finished.derive(job), polls: 0) { return }
         if not wait_for(:hand_over, job, handed.derive(job), polls) { return }
         hand_over(edit state)
-        Turns.pass(:hand_over)
+        Turns.pass(:hand_over, job)
         handed.derive(job + 1).wake_all()
 
         if not wait_for(:finish, job, finished.derive(job), polls) { return }
         finish(edit state)
-        Turns.pass(:finish)
+        Turns.pass(:finish, job)
         finished.derive(job + 1).wake_all()
         finished.derive(job + 2).wake_all()
       }
     })
+
+    if Turns.current(:finish) != job_count { panic("a job was left unfinished") }
   }
 }
 

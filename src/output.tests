@@ -1,0 +1,81 @@
+// Rule 6, where it rests on the cores. These fleets fill several groups, pieces, writes and blocks.
+import sim
+import tasks
+import ./fleet { Sizes }
+import ./input
+import ./quick
+import ./report
+
+locked port Printed = Output { add, text }
+
+type Output { bytes: List<u8> = [] }
+
+fn Output.add(edit self, rows: [u8]) { @bytes.extend(rows) }
+
+fn Output.text(self) -> Text { @bytes.utf8_lossy() }
+
+// A rare host has an escape or nine windows, and so goes to the plain reader and planner.
+type Kind = placed | unplaced | escaped | escaped_and_unplaced | nine_windows
+
+fn host_json(name: Str, number: Size, kind: Kind) -> Text {
+  windows = match kind {
+    :placed | :escaped => "\"Mon-Sun 0{number % 9}:00-12:00\""
+    :unplaced | :escaped_and_unplaced => ""
+    :nine_windows => List.filled_by(9, hour => "\"Tue 0{hour}:00-0{hour}:45\"").join(",")
+  }
+
+  letter = if kind is :escaped | :escaped_and_unplaced { `\u0074` } else { "t" }
+  "\{\"name\":\"{name}\",\"team\":\"{letter}{number % 2}\",\"offset\":\"+0{number % 7}:00\",\"windows\":[{windows}]}"
+}
+
+data Sample { text: Text, names: List<Text>, plain_rows: Text, unplaced: Size }
+
+fn sample_of(kinds: [Kind], name_size: Size) -> Sample {
+  names = List.filled_by(kinds.size, number => "{number}-".pad_end(name_size, 'x'))
+  hosts = List.filled_by(kinds.size, number => host_json(names[number], number, kinds[number]))
+  text = """
+    \{"start": "2027-01-11T00:00:00Z", "deadline": "2027-02-01T00:00:00Z", "gap": "1h",
+     "waves": [\{"name": "kernel", "duration": "30m"}],
+     "blackouts": \{"t0": [], "t1": ["2027-01-11..2027-01-12"]}, "hosts": [{hosts.join(",")}]}
+    """
+
+  given = input.parse(text)
+  var rows = List<u8>()
+  unplaced = report.write_plan(given.rollout, given.hosts, more => rows.extend(more))
+  Sample { text, names, plain_rows: rows.utf8_lossy(), unplaced }
+}
+
+fn expect_every_host_once(sample: Sample, sizes: Sizes, core_count: Size) {
+  source = Source.memory(sample.text.bytes)
+  checked = fleet.check(source, sizes) else panic("the sample has no mistakes")
+  with Printed = Output {} {
+    unplaced = write_plan(source, checked, core_count, rows => {
+      // A slow write lets the other cores get as far ahead as they may.
+      _ = tasks.sleep(1ms * (rows.size % 3))
+      Printed.add(rows)
+    })
+
+    printed = Printed.text()
+    names = printed.lines().map(row => "{row.split('\t').get(1) else ""}")
+    expect names.sorted() == sample.names.sorted()
+    expect printed == sample.plain_rows and unplaced == sample.unplaced
+  }
+}
+
+test "every host is in the answer once, in any mix of kinds" (kinds: List<Kind>) {
+  sizes = Sizes { rows_per_piece: sim.one_of([1, 400, 100_000]) }
+  expect_every_host_once(sample_of(kinds, 0), sizes, 1 + Sim.below(4))
+}
+
+test "no host is lost where a group is full, even if a rare one comes next" {
+  count = each(quick.group_size - 1, quick.group_size, quick.group_size + 1, 2 * quick.group_size)
+  usual = List.filled_by(count, number => if number % 5 == 2 { Kind.unplaced } else { :placed })
+  after = each(Kind.placed, :escaped)
+  expect_every_host_once(sample_of(usual + [after, :unplaced], 0), Sizes {}, 1)
+}
+
+test "rows that fill several writes and blocks stay in order, however the cores are scheduled" {
+  set_time_limit(120s)
+  sample = sample_of(List.filled_by(15, number => Kind.all[number % 5]), block_bytes / 2 - 100)
+  simulate(only: [], () => expect_every_host_once(sample, Sizes {}, 3))
+}
