@@ -85,3 +85,21 @@ test "up to eight windows are read" {
   source = usual[0].replace(`"Sat 22:00-04:00"`, windows)
   expect is_read(source, sample_teams(0)) == (count <= 8)
 }
+
+test "every range of days, time of day and offset is read as the plain reader reads it" {
+  teams = sample_teams(0)
+  days = "Mon Tue Wed Thu Fri Sat Sun".words().list()
+  for first in days {
+    for last in days {
+      expect is_read(usual[0].replace("Sat", "{first}-{last}"), teams)
+    }
+  }
+
+  for minute in 0..minutes_per_day {
+    clock = "{(minute / 60).zero_pad(2)}:{(minute % 60).zero_pad(2)}"
+    expect is_read(usual[0].replace("22:00-", "{clock}-"), teams) == (clock != "04:00")
+    expect is_read(usual[0].replace("-04:00", "-{clock}"), teams) == (clock != "22:00")
+    expect is_read(usual[0].replace("+05:30", "+{clock}"), teams)
+    expect is_read(usual[0].replace("+05:30", "-{clock}"), teams)
+  }
+}

@@ -48,3 +48,13 @@ test "a team can't be listed twice, which would lose some of its blackouts" {
     ..,
   }
 }
+
+test "every one of a long list of blackouts or windows counts" {
+  dates = List.filled_by(300, year => "\"{2300 - year}-01-16\"").join(",")
+  windows =
+    List.filled_by(24, hour => "\"Mon-Sun {hour.zero_pad(2)}:00-{hour.zero_pad(2)}:30\"").join(",")
+  text = sample.replace(`"web": []`, "\"web\": [{dates}]")
+  host = parse(text.replace(`"windows": []`, "\"windows\": [{windows}]")).hosts[1]
+  expect host.calendar.blackouts.items.size == 300
+  expect host.calendar.week.open.items.size == 7 * 24
+}

@@ -51,16 +51,19 @@ fn any_blackout() -> ModelBlackout {
 
 fn any_world() -> World {
   start = 7 * day + near_grid(56)
+  team_count = sim.one_of([2, 2, 12])
   World {
     start,
     deadline: start + 1 + near_grid(sim.one_of([8, 160, 160])),
     gap: near_grid(sim.one_of([1, 4, 40])),
     durations: List.filled_by(1 + Sim.below(3), _ => max(near_grid(sim.one_of([2, 3, 12])), 1)),
-    teams: List.filled_by(2, _ => List.filled_by(Sim.below(5), _ => any_blackout())),
+    teams: List.filled_by(team_count, _ => List.filled_by(Sim.below(5), _ => any_blackout())),
     hosts: List.filled_by(3, _ => ModelHost {
       offset: sim.one_of([0, 180, -180, 345, -720, 840]),
-      team: Sim.below(2),
-      windows: List.filled_by(Sim.below(4), _ => any_window()),
+      team: Sim.below(team_count),
+
+      // With over eight, a host goes to the plain planner, among others that don't.
+      windows: List.filled_by(Sim.below(sim.one_of([4, 4, 4, 12])), _ => any_window()),
     }),
   }
 }

@@ -76,6 +76,7 @@ test "no host is lost where a group is full, even if a rare one comes next" {
 
 test "rows that fill several writes and blocks stay in order, however the cores are scheduled" {
   set_time_limit(120s)
-  sample = sample_of(List.filled_by(15, number => Kind.all[number % 5]), block_bytes / 2 - 100)
+  sample = sample_of(List.filled_by(20, number => Kind.all[number % 5]), block_bytes / 2 - 100)
+  expect_every_host_once(sample, Sizes {}, 1)
   simulate(only: [], () => expect_every_host_once(sample, Sizes {}, 3))
 }

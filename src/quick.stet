@@ -305,7 +305,12 @@ fn first_rule(rollout: Rollout, wave: Size, from: Minute, offset: time.Offset) -
 }
 
 // Once the group is placed, these say what plan.place would for a host.
-pub inline fn Group.blocked_at(self, host: Size) -> Blocked? { @progress.blocked[host] }
+pub inline fn Group.blocked_at(self, host: Size) -> Blocked? {
+  proved require host < @size()
+  claim never panics
+
+  @progress.blocked[host]
+}
 
 pub inline fn Group.starts_of(self, rollout: Rollout, host: Size) -> [Instant] {
   from self

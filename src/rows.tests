@@ -44,6 +44,27 @@ test "rows are the same as the plain ones" (_seed: u64) {
   expect rows.text().utf8_lossy() == expected
 }
 
+test "times are the same as the plain ones on both sides of the table's end" {
+  waves: List<Wave> = [Wave { name: "a", duration: 2 }, Wave { name: "b", duration: 1 }]
+  rollout = Rollout { start: 9 * day, deadline: 2 * most_days * day, gap: 0, waves }
+  tables = Tables.of(rollout)
+  host = Host { name: "db", offset: each(0, -90), calendar: calendar_of([]) }
+  start = Instant(tables.first_midnight + tables.minute_count - host.offset + each(-4..2))
+
+  var rows = Rows()
+  rows.add_placed(tables, host.name, host.offset, [start, start + 2])
+  rows.add_unplaced(tables, host.name, Unplaced {
+    offset: host.offset,
+    wave: 1,
+    rule: :gap,
+    previous: start,
+  })
+
+  expect rows.text().utf8_lossy()
+    == report.placed_rows(rollout, host, [start, start + 2])
+      + report.unplaced_row(rollout, host, [start], :gap)
+}
+
 test "writing whole units loses nothing, and leaves less than one over" {
   rollout = Rollout {
     start: 9 * day,
