@@ -42,30 +42,8 @@ pub fn Blackouts.of(rollout: Rollout, take spans: List<Frozen<Spans>>) -> Blacko
   bits.reserve_exact(spans.size * stride)
   for number, team in spans {
     invariant bits.size == number * stride
-    invariant every earlier in 0..number {
-      is_row_of(bits, earlier * stride, stride, first_midnight, spans[earlier].value)
-    }
 
-    row = row_of(team.value, first_day, stride)
-    proof {
-      prove every earlier in 0..number {
-        is_row_of(bits + row, earlier * stride, stride, first_midnight, spans[earlier].value)
-      } by {
-        keeps_row(
-          bits,
-          earlier * stride,
-          bits + row,
-          earlier * stride,
-          stride,
-          first_midnight,
-          spans[earlier].value,
-        )
-      }
-
-      keeps_row(row, 0, bits + row, bits.size, stride, first_midnight, team.value)
-    }
-
-    bits.append(row)
+    bits.append(row_of(team.value, first_day, stride))
   }
 
   Blackouts {
@@ -86,17 +64,11 @@ fn row_of(team: Spans, first_day: Minute, size: Size) -> List<u8> {
   claim result.size == size and is_row_of(result, 0, size, first_day * minutes_per_day, team)
 
   var row = List.filled(size, u8(0))
-  for at, span in team.items {
-    invariant row.size == size
-    invariant every day in 0..8 * size {
-      has_day(row, 0, day) == covers(team.items[..at], (first_day + day) * minutes_per_day)
-    }
-
+  for span in team.items {
     first = max(span.from / minutes_per_day - first_day, 0)
     mark_days(edit row, first, min(span.until / minutes_per_day - first_day, 8 * size))
   }
 
-  proof midnight_stands_for_its_day(row, first_day, team)
   row
 }
 
@@ -106,14 +78,7 @@ fn mark_days(edit row: [u8], from: Size, until: Int) {
     has_day(row, 0, day) == (has_day(old row, 0, day) or from <= day < until)
   }
 
-  for marked in from..until {
-    invariant every day in 0..8 * row.size {
-      has_day(row, 0, day) == (has_day(old row, 0, day) or from <= day < marked)
-    }
-
-    proof sets_one_bit(row[marked / 8], marked % 8)
-    row[marked / 8] |= u8(1) << (marked % 8)
-  }
+  for marked in from..until { row[marked / 8] |= u8(1) << (marked % 8) }
 }
 
 // Returns whether a wave overlaps a blackout, and if it does, a minute by which that blackout
@@ -175,10 +140,7 @@ inline fn load_days(bits: [u8], row: Size, day: Size) -> u64 {
   }
 
   word = bits.load_le64(row + day / 8)
-  proof {
-    loaded_word_has_bytes(bits, row + day / 8)
-    shifted_word_has_bits(word, day % 8)
-  }
+  proof loaded_word_has_bytes(bits, row + day / 8)
 
   (word >> (day % 8)) & ((1 << days_per_load) - 1)
 }

@@ -42,7 +42,6 @@ pub inline fn read_entry(text: [u8], from: Size, teams: Teams, edit entry: Entry
       at = try read_name(text, try find_value(text, at + `"name"`.size), edit entry)
       seen |= 1
     } else if key <<% 16 == team_key << 16 {
-      proof is_team_key(text, at)
       at = try read_team(text, at, teams, edit entry)
       seen |= 2
     } else if key == offset_key {
@@ -87,14 +86,6 @@ spec fn is_unescaped(text: [u8], from: Int, until: Int) -> Bool {
   every at in from..until { text.get(at) is some(byte) and byte != '"' and byte != '\\' }
 }
 
-proof fn is_team_key(text: [u8], at: Size) {
-  require at + 8 <= text.size, text.load_le64(at) <<% 16 == team_key << 16
-  claim appears_at(text, `"team"`, at)
-
-  loaded_word_has_bytes(text, at)
-  prove every k in 0..6 { byte_of(text.load_le64(at), k) == byte_of(team_key, k) } by bits
-}
-
 const name_key = word(`"name"`)
 const team_key = word(`"team"`)
 const offset_key = word(`"offset"`)
@@ -123,8 +114,6 @@ inline fn skip_plain(text: [u8], from: Size) -> Size {
 
   var at = from
   loop {
-    invariant from <= at and is_unescaped(text, from, at)
-
     block = text[at..][..32]
     stops = masks.bitmask_x32(k => {
       (block[k] -% ' ' > '~' - ' ') | (block[k] == '"') | (block[k] == '\\')
@@ -147,8 +136,6 @@ inline fn skip_string(text: [u8], from: Size) -> Size? {
   if text[from] != '"' { return none }
   var at = skip_plain(text, from + 1)
   while text[at] != '"' {
-    invariant from < at and is_unescaped(text, from + 1, at)
-
     if text[at] <= '~' { return none }
     at = skip_plain(text, at + 1)
   }

@@ -2,7 +2,7 @@
 part proofs/openings
 
 import masks
-import ./schedule { Days, Hours, Windows, is_in_hours, is_scheduled, most_windows, week_of }
+import ./schedule { Hours, Windows, is_in_hours, is_scheduled, most_windows, week_of }
 import ./week { Week, is_all_open, is_open, minutes_per_day, minutes_per_week }
 
 // `bits` has a byte for each day. Each window's bit in that byte is its rank by opening time, so
@@ -52,6 +52,7 @@ pub inline fn Openings.of(windows: Windows) -> Openings {
 
   var by_rank = windows.items, bits: u64 = 0, carried = 0
   for index, hours in windows.items[..windows.count] {
+    // Each window so far is at its rank, and has a bit for each of its days.
     invariant is_ranked(windows, index, by_rank, bits)
     invariant is_carried(windows, index, carried)
 
@@ -61,13 +62,10 @@ pub inline fn Openings.of(windows: Windows) -> Openings {
         ranks_follow_keys(windows, other, index, windows.count)
         ranks_follow_keys(windows, index, other, windows.count)
       }
-
-      adds_days(bits, hours.days, rank)
     }
 
     by_rank[rank] = hours
     bits |= hours.days << rank
-    prove Int(hours.days >> 48) == if has_bit(hours.days, 48) { 1 } else { 0 }
     carried = max(carried, Int(hours.days >> 48) * (Int(hours.closes) - minutes_per_day))
   }
 
@@ -89,8 +87,6 @@ inline fn rank_of(windows: Windows, index: Size) -> Int {
 
   var rank = 0
   for other in 0..windows.count {
-    invariant rank == ranked_before(windows, index, other)
-
     rank += Int(
       Int(windows.items[other].opens) * 8 + other < Int(windows.items[index].opens) * 8 + index
     )

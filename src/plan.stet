@@ -133,5 +133,4 @@ pub proof fn only_one_plan(rollout: Rollout, host: Host, starts: [Instant], bloc
 
   plain = place(rollout, host).starts
   prove every index in 0..min(starts.size, plain.size) { starts[index] == plain[index] }
-  prove starts.size == plain.size
 }

@@ -37,6 +37,7 @@ pub simd fn Planner.plan(edit self, fleet: Fleet, reader: Reader) {
   @results.clear()
   @given = proof_only([])
   reader.each_host(fleet.teams, (_, host) => {
+    // Each host so far is answered, or else waits in the group.
     invariant @has_lost_nobody(fleet, reader.text)
 
     @add(fleet, reader.text, host)

@@ -164,10 +164,6 @@ fn Progress.begin(edit self, rollout: Rollout, members: [Member], job: ProofOnly
 
   @starts.grow_to(members.size * rollout.waves.size, rollout.start)
   for host, member in members {
-    invariant every earlier in 0..host {
-      @from[earlier] == rollout.start + members[earlier].offset and @blocked[earlier] is none
-    }
-
     @from[host] = rollout.start + member.offset
     @blocked[host] = none
   }
@@ -179,8 +175,6 @@ inline fn Progress.find_unblocked(self, host_count: Size, edit hosts: Hosts) {
 
   var count: Size = 0
   for host in 0..host_count {
-    invariant count <= host and @are_the_unblocked(hosts.numbers, count, host)
-
     hosts.numbers[count] = u8(host)
     count += Int(@blocked[host] is none)
   }
@@ -209,6 +203,8 @@ simd fn Progress.jump_to_windows(
   var kept: u8 = 0
   for at in 0..waiting.count {
     invariant @is_partway(job, waiting, kept, at, wave)
+
+    // The hosts that are kept have reached a window, and the rest have yet to jump.
     invariant every k in 0..Int(kept) { @track(job, waiting.numbers[k]).is_at_window(wave, round) }
     invariant every k in at..waiting.count {
       @track(job, waiting.numbers[k]).is_searching(wave, round)
@@ -232,8 +228,9 @@ simd fn Progress.jump_to_windows(
       }
 
       @blocked[host] = Blocked { wave, rule }
+
+      // No window has room in time, so that's the first rule to block the wave.
       proof finds_no_window(before.track(job, host), @track(job, host), wave, round, room, rule)
-      prove @differs_only_at(before, job, host)
     }
   }
 
@@ -289,7 +286,7 @@ simd fn Progress.jump_past_blackouts(
   waiting.count = kept
 }
 
-// Does what the claim says with no branch.
+// Chooses with no branch, since the condition can't be predicted.
 inline fn choose(condition: Bool, if_true: Minute, if_false: Minute) -> Minute {
   claim result == if condition { if_true } else { if_false }
 

@@ -71,9 +71,6 @@ inline fn push_week(edit lanes: List<Lanes>, runs: Joined, count: Size, shift: i
   claim is_copy(lanes, old lanes.size, lanes.size, runs, shift)
 
   for item in 0..(count + 15) / 16 {
-    invariant lanes.size == old lanes.size + item and (old lanes).is_prefix_of(lanes)
-    invariant is_copy(lanes, old lanes.size, lanes.size, runs, shift)
-
     var next = Lanes { opens: [0; 16], closes: [0; 16] }
     for k in 0..16 { next.opens[k] = runs.opens[16 * item + k] + shift }
     for k in 0..16 { next.closes[k] = runs.closes[16 * item + k] + shift }
@@ -102,9 +99,6 @@ pub inline fn Runs.next_room(self, host: Fortnight, from: Minute, duration: Minu
     fits = lanes_with_room(@lanes[at..][..2], into_week, needed)
     prove every lane in 16 * at..16 * at + 32 {
       has_bit(fits, lane - 16 * at) == (spare_in(@lanes, lane, into_week) >= needed)
-    } by {
-      prove spare_in(@lanes, lane, into_week)
-        == spare_in(@lanes[at..][..2], lane - 16 * at, into_week)
     }
 
     if fits != 0 {
@@ -143,6 +137,5 @@ inline fn lanes_with_room(pair: [Lanes], minute: i16, needed: i16) -> u32 {
     spare[16 + k] = pair[1].closes[k] - max(pair[1].opens[k], minute)
   }
 
-  prove every lane in 0..32 { spare[lane] == spare_in(pair, lane, minute) }
   masks.bitmask_x32(k => spare[k] >= needed)
 }

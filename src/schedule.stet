@@ -45,7 +45,6 @@ pub fn Windows.week(self) -> Week {
 
   var each_day = List<Window>()
   for index in 0..@count {
-    invariant each_day.size <= 7 * index
     invariant every minute: Int {
       (any window in each_day { is_in_window(window, minute) }) == any earlier in 0..index {
         any day in 0..7 { is_in_hours(@items[earlier], day, minute) }
@@ -67,7 +66,6 @@ fn Hours.each_day(self) -> List<Window> {
 
   var windows = List<Window>()
   for day in 0..7 {
-    invariant windows.size <= day
     invariant every minute: Int {
       (any window in windows { is_in_window(window, minute) })
         == any earlier in 0..day { is_in_hours(self, earlier, minute) }

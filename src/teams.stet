@@ -23,13 +23,7 @@ pub fn Teams.of(take by_name: BlackoutsByTeam, seed: u64) -> Teams {
 
   // With this many free slots, the first one tried is nearly always right.
   var slots = List.filled(8 << u64(by_name.size).bit_width(), u32(0)), list = List<Team>()
-  names = by_name.keys()
-  for number, name in names {
-    invariant list.map(team => team.name) == names[..number]
-    invariant every team in list {
-      padded.begins_with(team.head, team.name.bytes, 0, team.name.size)
-    }
-
+  for name in by_name.keys() {
     text = padded.of(name)
     list.push(Team { head: padded.block(text, 0, name.size), name })
 

@@ -44,9 +44,7 @@ pub fn Packed.add(edit self, name: [u8], host: Unplaced) {
   @bytes.put_le32(u32(name.size))
   @bytes.extend(name)
   @count += 1
-  prove @bytes == old @bytes + packed(Named { name, host }) by {
-    unfold packed(Named { name, host })
-  }
+  prove @bytes == old @bytes + packed(Named { name, host })
 
   @hosts = proof_only(@hosts + [Named { name, host }])
 }
@@ -83,6 +81,7 @@ pub fn Packed.each(self, visit: fn([u8], Unplaced)) {
   var at: Size = 0
   spec var done = 0
   while at < @bytes.size {
+    // What's left of the bytes is the hosts that haven't been passed on.
     invariant done == pass_on.calls.size and done <= @hosts.size and at <= @bytes.size
     invariant @bytes[at..] == @hosts[done..].flat_map(host => packed(host))
 
@@ -119,6 +118,4 @@ proof fn reads_back(bytes: [u8], at: Int, hosts: [Named]) {
   claim from_header(first_word(hosts[0].host), u32(hosts[0].host.wave)) == hosts[0].host
 
   prove bytes[at..] == packed(hosts[0]) + hosts[1..].flat_map(host => packed(host))
-
-  unfold packed(hosts[0])
 }

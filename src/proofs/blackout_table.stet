@@ -26,55 +26,6 @@ spec fn is_first_blackout(days: u64, from: Int, until: Int) -> Bool {
     }
 }
 
-proof fn sets_one_bit(byte: u8, bit: Int) {
-  require 0 <= bit < 8
-  claim every other in 0..8 {
-    has_bit(byte | (u8(1) <<% bit), other) == (has_bit(byte, other) or other == bit)
-  } by bits
-}
-
-proof fn shifted_word_has_bits(word: u64, shift: Int) {
-  require 0 <= shift < 8
-  claim every bit in 0..days_per_load {
-    has_bit((word >> shift) & ((1 << days_per_load) - 1), bit)
-      == has_bit(byte_of(word, (shift + bit) / 8), (shift + bit) % 8)
-  } by bits
-}
-
-proof fn midnight_stands_for_its_day(row: [u8], first_day: Int, team: Spans) {
-  require are_whole_days(team)
-  require every day in 0..8 * row.size {
-    has_day(row, 0, day) == covers(team.items, (first_day + day) * minutes_per_day)
-  }
-
-  claim is_row_of(row, 0, row.size, first_day * minutes_per_day, team)
-
-  midnight = first_day * minutes_per_day
-  unfold is_row_of(row, 0, row.size, midnight, team)
-  prove every minute in midnight..midnight + 8 * row.size * minutes_per_day {
-    covers(team.items, minute)
-      == covers(team.items, (first_day + (minute - midnight) / minutes_per_day) * minutes_per_day)
-  }
-}
-
-proof fn keeps_row(
-  bits: [u8],
-  row: Int,
-  other: [u8],
-  other_row: Int,
-  size: Int,
-  midnight: Int,
-  team: Spans,
-) {
-  require is_row_of(bits, row, size, midnight, team)
-  require 0 <= row, row + size <= bits.size, 0 <= other_row, other_row + size <= other.size
-  require every at in 0..size { bits[row + at] == other[other_row + at] }
-  claim is_row_of(other, other_row, size, midnight, team)
-
-  unfold is_row_of(bits, row, size, midnight, team)
-  unfold is_row_of(other, other_row, size, midnight, team)
-}
-
 spec fn are_days_of(days: u64, midnight: Int, team: Spans) -> Bool {
   every minute in midnight..midnight + days_per_load * minutes_per_day {
     covers(team.items, minute) == has_bit(days, (minute - midnight) / minutes_per_day)
@@ -97,8 +48,6 @@ proof fn loaded_days_are_right(
   }
 
   claim are_days_of(days, midnight + day * minutes_per_day, team)
-
-  unfold is_row_of(bits, row, size, midnight, team)
 }
 
 proof fn days_show_overlap(

@@ -27,15 +27,6 @@ proof fn ranks_follow_keys(windows: Windows, a: Int, b: Int, count: Int) {
   if count > 0 { ranks_follow_keys(windows, a, b, count - 1) }
 }
 
-proof fn adds_days(bits: u64, days: Days, rank: Int) {
-  require 0 <= rank < 8
-  claim days << rank < 1 << 56
-  claim every bit in 0..64 {
-    has_bit(bits | (days <<% rank), bit)
-      == (has_bit(bits, bit) or bit < 56 and bit % 8 == rank and has_bit(days, 8 * (bit / 8)))
-  } by bits
-}
-
 // The first `done` windows are at their ranks, and have their bits.
 spec fn is_ranked(windows: Windows, done: Int, by_rank: [Hours; most_windows], bits: u64) -> Bool {
   require 0 <= done <= windows.count
@@ -84,29 +75,17 @@ proof fn are_in_time_order(windows: Windows, openings: Openings) {
         windows.items[a].opens <= windows.items[b].opens
       }
     }
-  } by {
-    ranks_follow_keys(windows, b, a, windows.count)
   }
 }
 
 proof fn gain_no_minute(windows: Windows, openings: Openings) {
   require is_ranked(windows, windows.count, openings.by_rank, openings.bits)
   require is_carried(windows, windows.count, openings.carried)
-  claim is_all_open(week_of(windows), 0, openings.carried) by {
-    prove every minute in 0..openings.carried { is_scheduled(windows, minute) } by {
-      prove any index in 0..windows.count { is_in_hours(windows.items[index], 6, minute) }
-    }
-  }
+  claim is_all_open(week_of(windows), 0, openings.carried)
 
   claim every bit in 0..64 {
     if has_bit(openings.bits, bit) {
       bit < 56 and is_all_open(week_of(windows), openings.opens(bit), openings.closes(bit))
-    }
-  } by {
-    prove every minute in openings.opens(bit)..openings.closes(bit) {
-      is_scheduled(windows, minute)
-    } by {
-      prove is_in_hours(openings.by_rank[bit % 8], bit / 8, minute)
     }
   }
 }
@@ -123,9 +102,7 @@ proof fn lose_no_minute(windows: Windows, openings: Openings) {
       }
     } by {
       bit = 8 * day + ranked_before(windows, index, windows.count)
-      prove bit / 8 == day and bit % 8 == ranked_before(windows, index, windows.count)
       prove has_bit(openings.bits, bit)
-      prove openings.opens(bit) <= minute < openings.closes(bit)
     }
   }
 }

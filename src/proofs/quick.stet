@@ -188,11 +188,6 @@ proof fn begins_wave(progress: Progress, job: Job, waiting: Hosts, wave: Int) {
   require progress.are_settled(job, wave), wave < job.rollout.waves.size
   require progress.are_the_unblocked(waiting.numbers, waiting.count, job.hosts.size)
   claim progress.are_searching(job, waiting, wave, 0)
-
-  prove every host in 0..job.hosts.size {
-    track = progress.track(job, host)
-    if track.blocked is none { track.is_searching(wave, 0) } else { track.is_settled(wave + 1) }
-  }
 }
 
 proof fn rounds_are_few(track: Track, wave: Int, round: Int) {
@@ -280,12 +275,6 @@ proof fn writes_one_row(
 
   claim row(after.starts, size, host) == row(before.starts, size, host).with_item_at(wave, start)
   claim after.differs_only_at(before, job, host)
-
-  prove every other in 0..job.hosts.size {
-    other == host or row(after.starts, size, other) == row(before.starts, size, other)
-  } by {
-    prove other == host or (other + 1) * size <= host * size or (host + 1) * size <= other * size
-  }
 }
 
 proof fn have_their_plans(progress: Progress, job: Job) {

@@ -74,13 +74,6 @@ spec fn has_rest_of_run(lanes: [Lanes], lane: Int, week: Week, minute: Int) -> B
 proof fn keeps_runs(lanes: [Lanes], longer: [Lanes], host: Fortnight) {
   require lanes.is_prefix_of(longer), has_runs(lanes, host)
   claim has_runs(longer, host)
-
-  unfold has_runs(lanes, host)
-  unfold has_runs(longer, host)
-  prove every lane in 0..16 * lanes.size {
-    opens_in(longer, lane) == opens_in(lanes, lane)
-      and closes_in(longer, lane) == closes_in(lanes, lane)
-  }
 }
 
 proof fn two_weeks_have_runs(lanes: [Lanes], host: Fortnight, runs: Joined, count: Int) {
@@ -94,11 +87,7 @@ proof fn two_weeks_have_runs(lanes: [Lanes], host: Fortnight, runs: Joined, coun
 
   claim has_runs(lanes, host)
 
-  unfold has_runs(lanes, host)
   (from, until) = (16 * Int(host.from), 16 * Int(host.until))
-  prove every lane in from..16 * middle {
-    is_all_open(week, opens_in(lanes, lane), closes_in(lanes, lane))
-  }
 
   prove every lane in 16 * middle..until {
     is_all_open(week, opens_in(lanes, lane), closes_in(lanes, lane))
@@ -110,21 +99,6 @@ proof fn two_weeks_have_runs(lanes: [Lanes], host: Fortnight, runs: Joined, coun
       opens_in(lanes, lane),
       runs.closes[run] - runs.opens[run],
     )
-  }
-
-  prove every minute in 0..minutes_per_week {
-    every run in 0..count {
-      if runs.opens[run] <= minute < runs.closes[run] {
-        has_rest_of_run(lanes, from + run, week, minute)
-          and has_rest_of_run(lanes, 16 * middle + run, week, minute + minutes_per_week)
-      }
-    }
-  }
-
-  prove every minute in 0..minutes_per_week {
-    if is_open(week, minute) {
-      any lane in from..until { has_rest_of_run(lanes, lane, week, minute) }
-    }
   }
 
   prove every minute in minutes_per_week..2 * minutes_per_week {
@@ -167,9 +141,6 @@ proof fn some_lane_has_room(lanes: [Lanes], host: Fortnight, start: Int, needed:
       opens_in(lanes, lane) <= start and start + needed <= closes_in(lanes, lane)
     }
   }
-
-  unfold has_runs(lanes, host)
-  prove if is_within_windows(week, start, needed) { is_open(week, start) }
 }
 
 proof fn no_lane_means_no_room(lanes: [Lanes], host: Fortnight, from: Minute, duration: Int) {
@@ -185,7 +156,6 @@ proof fn no_lane_means_no_room(lanes: [Lanes], host: Fortnight, from: Minute, du
   claim every start: Int { not is_within_windows(week, start, duration) } by {
     in_second_week = start.floor_mod(minutes_per_week) + minutes_per_week
     weeks_are_alike(week, start, in_second_week, needed)
-    some_lane_has_room(lanes, host, in_second_week, needed)
   }
 }
 
@@ -209,16 +179,9 @@ proof fn first_lane_has_next_room(
 
   monday = from - into_week
   found = max(opens_in(lanes, first), into_week)
-  prove is_within_windows(week, found, needed) by { unfold has_runs(lanes, host) }
-  weeks_are_alike(week, found, monday + found, needed)
+  prove is_within_windows(week, found, needed)
   a_week_is_enough(week, monday + found, duration)
-  prove every lane in first..16 * Int(host.until) {
-    if is_used(lanes, lane) { opens_in(lanes, first) <= opens_in(lanes, lane) }
-  } by {
-    unfold has_runs(lanes, host)
-  }
 
-  prove found < 2 * minutes_per_week by { unfold has_runs(lanes, host) }
   prove every start in from..monday + found { not is_within_windows(week, start, duration) } by {
     weeks_are_alike(week, start, start - monday, needed)
     some_lane_has_room(lanes, host, start - monday, needed)
