@@ -39,17 +39,34 @@ Columns are separated by tabs, and times are the host's own. A `placed` row has 
 The exit code is 0 if every host is placed, 1 if any isn't, 2 for input that can't be used, and 3 if the plan is incomplete, because output was lost or the file changed while the plan was being printed. The count of unplaced hosts goes to standard error.
 
 ## What's proved
-There are two planners. The plain one (src/plan.stet) is proved. The quick one (src/quick.stet) makes the same jumps for many hosts at once, and **is only tested** to give the plain one's answers. The command uses the quick one for nearly every host, and the plain one for a host that has an escape in its JSON or more than eight windows.
-
-For the plain planner, on every host and rollout, once the input has been read as numbers of minutes:
-- Jumping to the next window gives the same start as trying every minute in order, or blames the same rule (src/jump.stet against src/scan.stet).
-- Every minute of a wave is inside a window and outside all blackouts. Sorting and joining windows and blackouts neither gains nor loses a minute.
+There are two planners. The command uses the quick one (src/quick.stet) for nearly every host, and the plain one (src/plan.stet) for a host that has an escape in its JSON or more than eight windows. **Both are proved,** on every host and rollout, once the input has been read as numbers of minutes:
+- Jumping to the next window gives the same start as trying every minute in order, or blames the same rule. The plain search is proved equal to src/scan.stet, and the quick planner to the plain one.
+- Every minute of a wave is inside a window and outside all blackouts. Joining a host's windows and a team's blackouts neither gains nor loses a minute, whether into sorted spans or into the quick planner's runs and table of days.
 - Successive waves are at least the gap apart, and lie between the start and the deadline.
 - If there's any way to fit a host's waves, they're all placed, and no valid plan starts any of them earlier.
 - An unplaced host's rule is the first of the four that blocks its wave.
-- Placing a host always ends, and never crashes.
+- Placing a host always ends, and never crashes, unless memory runs out. That doesn't cover reading it, building the table of blackouts or printing its rows.
 
-All the rest is only tested: the quick planner, reading the JSON, its dates and its windows, finding names that are used twice, giving each host its team's blackouts, and printing the rows in order. The quick planner, reader and printer are each compared with a plain version. One test compares whole plans from both, from JSON to rows, with a separate minute-by-minute model. Indexes and ranges outside the plain planner are checked at run time.
+These are proved of the code around the planners:
+- A host is planned with the blackouts that were read for the team that it names. In the quick reader, that's the name in a `"team"` field within the text that it read for the host. That this text is just one host's is only tested.
+- The file is cut into pieces. Each host that's read from a piece is answered once and in order, with its own plan: its starts go to the printer, or else it joins the unplaced (src/planner.stet).
+- Unplaced hosts are packed until the end, and come back once each, in order and unchanged. Holding text back for the next write loses, repeats and reorders no byte.
+
+### Checked on every run
+So "every host is in the answer once" is proved within a piece, but not from one piece to the next. There it's checked:
+- The pieces have to cover each byte of the list of hosts just once, or the plain reader takes over. That check is proved right.
+- A piece that's read again has to have the same checksum, or the plan stops with exit code 3.
+- The cores have to hand over and write every piece once and in order, and the placed and unplaced hosts have to add up to the number in the input. Otherwise the program crashes, with exit code 101.
+
+It's also checked that blackouts are whole days, as their table needs, and so are indexes and ranges outside the planners.
+
+### Only tested
+- Reading the JSON, its dates and its windows, finding where each host begins and ends, and finding names that are used twice. The quick reader is compared with the plain one.
+- Turning an answer into rows of text. The quick printer is compared with the plain one.
+- Passing each piece's results from its core to the output, and that the cores never wait for each other forever. Simulations try different orders of the cores.
+- That the plain path's loop over all the hosts (src/report.stet) prints each once. It runs in place of the pieces if the key `hosts` is written with an escape.
+
+One test compares whole plans from both paths, from JSON to rows, with a separate minute-by-minute model.
 
 ## Speed
 A file is read twice, in pieces and on all cores: once to check it, and once to print the plan. Between the two, nothing is kept of a host but four bytes for its name. These times are for a year's rollout of 12 waves, on four cores, with the plan written to a file:
