@@ -80,3 +80,9 @@ test "rows that fill several writes and blocks stay in order, however the cores 
   expect_every_host_once(sample, Sizes {}, 1)
   simulate(only: [], () => expect_every_host_once(sample, Sizes {}, 3))
 }
+
+// This is short, so it's tried in many more orders than the one above.
+test "a few hosts are each printed once, however the cores are scheduled" {
+  sample = sample_of([:unplaced, :placed, :escaped, :unplaced, :placed], 0)
+  simulate(only: [], () => expect_every_host_once(sample, Sizes { rows_per_piece: 1 }, 3))
+}
