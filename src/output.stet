@@ -14,6 +14,7 @@ pub fn write_plan(
   fleet: Fleet,
   core_count: Size,
   write: concurrent fn([u8]) fails io.Error,
+  polls: Size = turns.usual_polls,
 ) -> Size {
   with Later = Held {} {
     turns.run(
@@ -31,6 +32,7 @@ pub fn write_plan(
         Later.exchange(edit results.placed)
       },
       (edit state) => write(state.1.results.placed.text()),
+      polls,
     )
 
     blocks = Later.take_unplaced()
@@ -49,6 +51,7 @@ pub fn write_plan(
       },
       (edit rows) => Later.exchange(edit rows),
       (edit rows) => write(rows.text()),
+      polls,
     )
 
     write(Later.take_text())

@@ -45,16 +45,17 @@ fn sample_of(kinds: [Kind], name_size: Size) -> Sample {
   Sample { text, names, plain_rows: rows.utf8_lossy(), unplaced }
 }
 
+// A slow write lets the other cores get as far ahead as they may.
+fn write_slowly(rows: [u8]) {
+  _ = tasks.sleep(1ms * (rows.size % 3))
+  Printed.add(rows)
+}
+
 fn expect_every_host_once(sample: Sample, sizes: Sizes, core_count: Size) {
   source = Source.memory(sample.text.bytes)
   checked = fleet.check(source, sizes) else panic("the sample has no mistakes")
   with Printed = Output {} {
-    unplaced = write_plan(source, checked, core_count, rows => {
-      // A slow write lets the other cores get as far ahead as they may.
-      _ = tasks.sleep(1ms * (rows.size % 3))
-      Printed.add(rows)
-    })
-
+    unplaced = write_plan(source, checked, core_count, rows => write_slowly(rows), polls: 2)
     printed = Printed.text()
     names = printed.lines().map(row => "{row.split('\t').get(1) else ""}")
     expect names.sorted() == sample.names.sorted()

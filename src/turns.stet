@@ -11,7 +11,7 @@ const most_cores = 6
 
 // How often the core that's next asks whether its turn has come, before it goes to sleep. Waking it
 // would leave the output idle for a while. This many take a little longer than a write does.
-const usual_polls = 20_000
+pub const usual_polls = 20_000
 
 locked port Turns = Counts { take_job, current, pass }
 
