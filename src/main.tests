@@ -1,5 +1,6 @@
 // These tests run the real main on a simulated machine.
-import server/scenarios { CommandResult, run_command, start_command }
+import sim
+import server/scenarios { CommandResult, run_command, start_command, write_file }
 
 const january: Str = embed "../examples/january.json"
 
@@ -71,5 +72,44 @@ test "a reader that goes away ends the tool with 141" with scenarios {
     process = start_command("january.json")
     process.close_output()
     expect process.wait_for_exit(1m) == 141
+  })
+}
+
+// More than the tool makes on any file here.
+const most_file_operations = 20
+
+// Runs the tool on `before`, which becomes `after` in place just before one of its file operations.
+// This tries each of them in turn.
+fn run_during_rewrite(before: Str, after: Str) -> CommandResult {
+  write_file("live.json", before)
+  operation = each(1..=most_file_operations)
+  (run, rewrite) = sim.pause_at_file_operation(
+    operation,
+    1m,
+    () => run_command("live.json"),
+    _ => write_file("live.json", after),
+  )
+
+  if operation == most_file_operations { expect rewrite is none }
+  run
+}
+
+// The host is on the one team that's blacked out on the 16th. The file is too long to be read
+// whole.
+fn frozen_on_the_16th(team: Str, other_team: Str) -> Text {
+  """
+    \{"start": "2027-01-11T00:00:00Z", "deadline": "2027-02-01T00:00:00Z", "gap": "1h",
+     "waves": [\{"name": "kernel", "duration": "90m"}],
+     "blackouts": \{"{team}": ["2027-01-16"], "{other_team}": []},
+     "hosts": [\{"name": "db", "team": "{team}", "offset": "Z", "windows": ["Sat 02:00-04:00"]}
+    {" ".repeat(70_000)}]}
+    """
+}
+
+test "a host that changes teams during a run isn't patched in its blackout" with scenarios {
+  with_tool(() => {
+    run = run_during_rewrite(frozen_on_the_16th("pay", "web"), frozen_on_the_16th("web", "pay"))
+    on_the_23rd = "placed\tdb\tkernel\t2027-01-23T02:00:00Z\t2027-01-23T03:30:00Z\n"
+    expect (run.exit_code, run.stdout) == (0, on_the_23rd) or (run.exit_code, run.stdout) == (3, "")
   })
 }
