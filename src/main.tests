@@ -113,3 +113,52 @@ test "a host that changes teams during a run isn't patched in its blackout" with
     expect (run.exit_code, run.stdout) == (0, on_the_23rd) or (run.exit_code, run.stdout) == (3, "")
   })
 }
+
+// Each field as it is before a rewrite and after it. Either alone changes the plan, and not the
+// file's size. The two hosts are in different pieces.
+fn field_versions() -> List<(Text, Text)> {
+  hosts = """
+    "hosts": [\{"name": "a", "team": "pay", "offset": "Z", "windows": ["Mon-Sun 02:00-05:00"]},
+    {" ".repeat(140_000)}\{"name": "b", "team": "pay", "offset": "Z", "windows": ["Fri 02:00-05:00"]}]
+    """
+
+  waves = `"waves": [{"name": "kernel", "duration": "90m"}, {"name": "bios", "duration": "1h"}]`
+  [
+    (`"start": "2027-01-11T00:00:00Z"`, `"start": "2027-01-13T00:00:00Z"`),
+    (`"deadline": "2027-02-01T00:00:00Z"`, `"deadline": "2027-01-20T00:00:00Z"`),
+    (`"gap": "1d"`, `"gap": "3d"`),
+    (waves, waves.replace("90m", "45m")),
+    (`"blackouts": {"pay": ["2027-01-11"]}`, `"blackouts": {"pay": ["2027-01-15"]}`),
+    (hosts, hosts.replace("02:00", "03:00")),
+  ]
+}
+
+test "whatever is rewritten during a run, the plan is that of one whole version" with scenarios {
+  // Any field may change along with the hosts, on either side of them, and the size may change too.
+  var fields = field_versions()
+  changed = each(0..fields.size)
+  for at, edit field in fields[..fields.size - 1] {
+    if at != changed { field.1 = field.0 }
+  }
+
+  if each(false, true) { fields.reverse() }
+  indents = each(("", ""), ("", " "), (" ", ""))
+  before = indents.0 + "\{{fields.map(field => field.0).join(",")}}"
+  after = indents.1 + "\{{fields.map(field => field.1).join(",")}}"
+
+  with_tool(() => {
+    undisturbed = [before, after].map(version => {
+      write_file("still.json", version)
+      run_command("still.json")
+    })
+
+    run = run_during_rewrite(before, after)
+    changed_file = "\"live.json\": it has changed since it was read\n"
+    match run.exit_code {
+      2 => expect run.stdout == "" and run.stderr == "rollout: {changed_file}"
+      3 => expect undisturbed.any(whole => whole.stdout.starts_with(run.stdout))
+        and run.stderr == "rollout: the plan is incomplete: {changed_file}"
+      else => expect undisturbed.has(run)
+    }
+  })
+}
