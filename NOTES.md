@@ -7,7 +7,7 @@
 - **May a wave run from one window into another that touches it?** Yes. Windows that touch or overlap count as one, since the host is open for the whole time.
 - **Whose midnight starts a blackout date?** The host's own. So one team's blackout begins at different moments on hosts with different offsets.
 - **What about daylight saving time?** The spec gives each host one offset, so it holds for the whole plan. Where clocks change during a plan, windows and blackouts after the change are off by that hour.
-- **May the file be rewritten while the plan is being printed?** Not in place. To save memory, a file over 64 KB is read again as its plan is printed. If a host's text is no longer what was checked, the plan stops there, with exit code 3. A file that's replaced by a rename is safe, and so is input from a pipe.
+- **May the file be rewritten during a run?** Not in place. To save memory, a file over 64 KB is read again as its plan is printed. If a host's text is no longer what was checked, the plan stops with exit code 3, perhaps in the middle of a row, and mustn't be used. Once printing has begun, a change to anything else, such as a new blackout, goes unnoticed, and the plan is that of the file as it was. A file that's replaced by a rename is safe, and so is input from a pipe.
 
 ## Rules that must always hold
 1. Jumping to the next window start gives the same placement as trying every minute in order.
@@ -16,6 +16,7 @@
 4. Successive waves on a host are at least the gap apart, and all lie between the start and the deadline.
 5. A host is left unplaced only if there's no way to fit its waves, and is reported with the first rule that blocked it.
 6. Every host is in the answer once, either with a start for each wave or as unplaced.
+7. A plan comes from one version of the input, even if the file is rewritten during the run.
 
 ## Other rules
 - The first wave doesn't wait for the gap.

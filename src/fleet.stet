@@ -48,7 +48,7 @@ pub data Sizes {
 
 // Returns none if the input has to go to the plain reader, which is nearly always for a mistake.
 pub fn check(source: Source, sizes: Sizes = Sizes {}) -> Fleet? {
-  Outline { rest, from, until } = try Outline.of(source)
+  Outline { rest, from, until, checksum } = try Outline.of(source)
   rollout = rest.rollout
   tables = Tables.of(rollout)
   blackouts = Blackouts.of(rollout, rest.blackouts.values())
@@ -66,6 +66,10 @@ pub fn check(source: Source, sizes: Sizes = Sizes {}) -> Fleet? {
   }
 
   (pieces, host_count) = survey.check_hosts(source) catch Unreadable(_) { return none }
+
+  // The rest was read before the hosts, and is now read after them, as they will be again when
+  // they're printed. So a file that's rewritten can't give its new hosts its old blackouts.
+  if not outline.is_unchanged(source, from, until, checksum) { return none }
   Fleet { rollout, teams: survey.teams, blackouts, tables, list, pieces, host_count }
 }
 

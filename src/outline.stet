@@ -2,12 +2,14 @@
 //
 // The searches here are only right for valid JSON. That's enough, since all that's outside the list
 // is then parsed, and so is all that's inside it.
+import crc
 import json
 import ./input { Input }
 import ./source { Source }
 
-// `rest` has no hosts. They're between `from` and `until`, inside the list's brackets.
-pub data Outline { rest: Input, from: Size, until: Size }
+// `rest` has no hosts. They're between `from` and `until`, inside the list's brackets. `checksum`
+// is that of the text that `rest` was read from.
+pub data Outline { rest: Input, from: Size, until: Size, checksum: u32 }
 
 const field_count = 6
 
@@ -24,11 +26,18 @@ pub fn Outline.of(source: Source, first_look: Size = 128 * 1024) -> Outline? {
   })
 
   until = size - tail_size
-  rest = input.parse(source.read(0, from) + source.read(until, size)) catch json.Error(_) {
-    return none
-  }
+  outside = read_outside(source, from, until)
+  rest = input.parse(outside) catch json.Error(_) { return none }
+  Outline { rest, from, until, checksum: crc.crc32c(0, outside) }
+}
 
-  Outline { rest, from, until }
+// Reads all but the list of hosts again, and returns whether it still has an outline's checksum.
+pub fn is_unchanged(source: Source, from: Size, until: Size, checksum: u32) -> Bool {
+  crc.crc32c(0, read_outside(source, from, until)) == checksum
+}
+
+fn read_outside(source: Source, from: Size, until: Size) -> List<u8> {
+  source.read(0, from) + source.read(until, source.size())
 }
 
 fn look<T: Plain, E>(size: Size, first_look: Size, find: fn(Size) -> T? fails E) -> T? {
