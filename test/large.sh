@@ -90,3 +90,14 @@ sed 's/"h19999"/"h19998"/' fleet.json > changed.json
   | { read -r _; cat changed.json 1<> fleet.json; cat > quick; }
 [ -e refused ]
 [ "$(grep -c h19998 quick)" -le 12 ]
+
+# Input that's too large is refused without being read to its end, since it may not have one. A pipe
+# is read as far as the limit, whether it's standard input or has a name.
+too_large="the input is too large: the limit is 1073741823 bytes"
+for name in "" /dev/stdin; do
+  unread=$(head -c 1100M /dev/zero | { expect_failure 2 "$too_large" "$PROGRAM" $name; wc -c; })
+  [ "$unread" -gt 0 ] || { echo "all of the input was read before it was refused"; exit 1; }
+done
+
+truncate -s 1G huge.json
+expect_failure 2 "$too_large" "$PROGRAM" huge.json
