@@ -11,6 +11,10 @@ import ./output
 import ./report
 import ./source { Source }
 
+// No input is read whole without a limit, since it may be larger than memory or have no end.
+claim before io.File.read_all(_, max_bytes) { max_bytes <= json.max_size }
+claim before io.Reader.read_all(_, max_bytes) { max_bytes <= json.max_size }
+
 // Places patch waves in each host's maintenance windows, and lists the hosts that don't fit.
 data Options {
   file: cli.File?,  // the rollout, as JSON (default: standard input)
