@@ -26,6 +26,9 @@ fn main() -> u8 {
   options = cli.read<Options>("rollout") catch e { return cli.report(e) }
   run(options.file) catch failure {
     match failure {
+      io.Error(e) if e.reason is :too_large => {
+        complain(2, "the input is too large: the limit is {json.max_size} bytes")
+      }
       io.Error(e) => complain(2, "{e}")
       json.Error(e) => complain(2, describe(e))
     }

@@ -19,7 +19,6 @@ pub fn Outline.of(source: Source, first_look: Size = 128 * 1024) -> Outline? {
   require first_look > 0
 
   size = source.size()
-  if size > json.max_size { return none }
   (from, fields_before) = try look(size, first_look, depth => find_opening(source.read(0, depth)))
   tail_size = try look(size - from, first_look, depth => {
     depth - (try find_closing(source.read(size - depth, size), field_count - 1 - fields_before))

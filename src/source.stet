@@ -1,5 +1,6 @@
 // The input, which can be read at any offset and more than once.
 import io
+import json
 
 // A pipe can only be read once, so all that came through it is kept.
 pub type Source = file(io.File, Size) | memory(List<u8>)
@@ -7,14 +8,16 @@ pub type Source = file(io.File, Size) | memory(List<u8>)
 // A file up to this size is read whole. That includes those whose size isn't known, as in /proc.
 const small_size = 64 * 1024
 
-// Opens standard input if there's no path.
+// Opens standard input if there's no path. Fails with `too_large` if there's more than the JSON
+// parser takes.
 pub fn Source.open(path: Path?) -> Source {
   if open_regular(path) is some(file) {
     size = file.size()
-    return if size > small_size { :file(file, size) } else { :memory(file.read_all()) }
+    if size > json.max_size { fail file.error(:too_large) }
+    return if size > small_size { :file(file, size) } else { :memory(file.read_all(json.max_size)) }
   }
 
-  :memory(io.reader_or_stdin(path).read_all())
+  :memory(io.reader_or_stdin(path).read_all(json.max_size))
 }
 
 fn open_regular(path: Path?) -> io.File? {
@@ -48,7 +51,7 @@ pub fn Source.read(self, from: Size, until: Size) -> List<u8> {
 
 pub fn Source.read_all(take self) -> List<u8> {
   match take self {
-    :file(file, _) => file.read_all()
+    :file(file, _) => file.read_all(json.max_size)
     :memory(bytes) => bytes
   }
 }
