@@ -36,7 +36,7 @@ Columns are separated by tabs, and times are the host's own. A `placed` row has 
 3. `window`: from then until the deadline, no window has room for it.
 4. `blackout`: wherever a window has room, it would overlap a blackout.
 
-The exit code is 0 if every host is placed, 1 if any isn't, 2 for input that can't be used, and 3 if the plan is incomplete, because output was lost or the file changed while the plan was being printed. The count of unplaced hosts goes to standard error.
+The exit code is 0 if every host is placed, 1 if any isn't, 2 for input that can't be used, and 3 if the plan is incomplete, because output was lost or the file changed while the plan was being printed. It's 141 if the output's reader goes away, as `head` does. The count of unplaced hosts goes to standard error.
 
 ## What's proved
 There are two planners. The command uses the quick one (src/quick.stet) for nearly every host, and the plain one (src/plan.stet) for a host that has an escape in its JSON or more than eight windows. **Both are proved,** on every host and rollout, once the input has been read as numbers of minutes:
@@ -48,22 +48,25 @@ There are two planners. The command uses the quick one (src/quick.stet) for near
 - Placing a host always ends, and never crashes, unless memory runs out. That doesn't cover reading it, building the table of blackouts or printing its rows.
 
 These are proved of the code around the planners:
-- A host is planned with the blackouts that were read for the team that it names. In the quick reader, that's the name in a `"team"` field within the text that it read for the host. That this text is just one host's is only tested.
-- The file is cut into pieces. Each host that's read from a piece is answered once and in order, with its own plan: its starts go to the printer, or else it joins the unplaced (src/planner.stet).
-- Unplaced hosts are packed until the end, and come back once each, in order and unchanged. Holding text back for the next write loses, repeats and reorders no byte.
+- Both readers find a host's blackouts by the exact name of its team.
+- The file is cut into pieces. Each host that the reader hands over from a piece is answered once and in order, with its own plan: its starts go to the printer, or else it joins the unplaced (src/planner.stet).
+- Packing unplaced hosts into a block, and unpacking it, gives each back once, in order and unchanged. Holding text back for the next write loses, repeats and reorders no byte.
 
 ### Checked on every run
-So "every host is in the answer once" is proved within a piece, but not from one piece to the next. There it's checked:
-- The pieces have to cover each byte of the list of hosts just once, or the plain reader takes over. That check is proved right.
+"Every host is in the answer once" isn't proved from input to output. These checks back it up:
+- The pieces have to cover each byte of the list of hosts just once, or the plain reader takes over. It's proved that no other pieces pass that check.
 - A piece that's read again has to have the same checksum, or the plan stops with exit code 3.
-- The cores have to hand over and write every piece once and in order, and the placed and unplaced hosts have to add up to the number in the input. Otherwise the program crashes, with exit code 101.
+- The cores have to hand over and write every piece once and in order, and the placed and unplaced hosts have to add up to the number that the first reading found. Otherwise the program crashes, with exit code 101. The same reader counts both times, so this wouldn't catch a host that it always skips.
+
+The rest of the file has to have the same checksum after the hosts are checked as before, or the plain reader takes over. So new hosts aren't planned with old blackouts.
 
 It's also checked that blackouts are whole days, as their table needs, and so are indexes and ranges outside the planners.
 
 ### Only tested
 - Reading the JSON, its dates and its windows, finding where each host begins and ends, and finding names that are used twice. The quick reader is compared with the plain one.
+- That the reader hands every host to a planner, with the team, offset and windows that it read for it.
 - Turning an answer into rows of text. The quick printer is compared with the plain one.
-- Passing each piece's results from its core to the output, and that the cores never wait for each other forever. Simulations try different orders of the cores.
+- Passing each piece's rows and each block of unplaced hosts to the output just once, and that the cores never wait for each other forever. Simulations try different orders of the cores.
 - That the plain path's loop over all the hosts (src/report.stet) prints each once. It runs in place of the pieces if the key `hosts` is written with an escape.
 
 One test compares whole plans from both paths, from JSON to rows, with a separate minute-by-minute model.
