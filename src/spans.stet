@@ -52,3 +52,26 @@ pub fn Spans.next(self, minute: Int) -> Span? {
 
   @items.get(@items.partition_point(span => span.until <= minute))
 }
+
+// Adds a span, and joins it to any that it touches or overlaps.
+pub fn Spans.add(edit self, span: Span) {
+  first = @items.partition_point(item => item.until < span.from)
+  after = @items.partition_point(item => item.from <= span.until)
+  if first == after { return @items.insert(first, span) }
+
+  from = min(@items[first].from, span.from)
+  until = max(@items[after - 1].until, span.until)
+  @items[first] = Span { from, until }
+  @items.remove_range(first + 1, after)
+}
+
+// Returns the first minute, from this one on, that begins `length` minutes outside all the spans.
+pub fn Spans.first_gap(self, from: Minute, length: Minute) -> Minute {
+  var start = from
+  for at in @items.partition_point(span => span.until <= from)..@items.size {
+    if start + length <= @items[at].from { break }
+    start = @items[at].until
+  }
+
+  start
+}
