@@ -1,0 +1,39 @@
+import sim
+import ./plan { Wave }
+import ./samples { day }
+
+fn downtime_of(limit: Limit, page_length: PageLength) -> Downtime {
+  Downtime { limit, full: Spans.of([]), pages: Map(), page_length }
+}
+
+test "there's no room only where the limit is reached, and there is as soon as an outage ends" {
+  var downtime = downtime_of(2, each(1, 7, 60, 1000))
+  for from in [60, 120, 90] { downtime.add(Span { from, until: from + 60 }) }
+  expect downtime.first_room(0, 90) == 0
+  expect downtime.first_room(0, 91) == 150
+  expect downtime.first_room(150, 1) == 150
+}
+
+test "room is found where counting each minute finds it" (_seed: u64) {
+  limit = 1 + Sim.below(4)
+  var downtime = downtime_of(limit, sim.one_of([1, 7, 30, 1000])), down = List.filled(1000, 0)
+  for _ in 0..40 {
+    duration = 1 + Sim.below(20)
+    from = Sim.below(100)
+    var start = from
+    while down[start..start + duration].has(limit) { start += 1 }
+    expect downtime.first_room(from, duration) == start
+
+    downtime.add(Span { from: start, until: start + duration })
+    for edit count in down[start..start + duration] { count += 1 }
+  }
+}
+
+test "a wave of a thousand years takes no more pages than a short one" {
+  duration = 365_000 * day
+  waves: List<Wave> = [Wave { name: "a", duration: 1 }, Wave { name: "b", duration }]
+  rollout = Rollout { start: day, deadline: 3 * duration, gap: 0, waves }
+  var downtime = Downtime(1, rollout, host_count: each(1, 10_000))
+  downtime.add(Span { from: day, until: day + duration })
+  expect downtime.pages.size <= 2 and downtime.first_room(day, 1) == day + duration
+}
