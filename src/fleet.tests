@@ -1,3 +1,5 @@
+import random
+
 fn fleet_of(names: [Text]) -> Source {
   hosts = names.map(name => {
     "\{\"name\": \"{name}\", \"team\": \"pay\", \"offset\": \"Z\", \"windows\": []}"
@@ -10,6 +12,25 @@ fn fleet_of(names: [Text]) -> Source {
     """
 
   :memory(text.bytes)
+}
+
+test "a rollout with a host in a group is left to the plain reader, wherever its limits are" (
+  seed: u64,
+) {
+  var rng = random.new(seed)
+  var fields: List<Text> = [
+    `"start": "2027-01-11T00:00:00Z", "deadline": "2027-02-01T00:00:00Z", "gap": "1h"`,
+    `"waves": [{"name": "kernel", "duration": "90m"}]`,
+    `"blackouts": {"pay": []}`,
+    `"hosts": [{"name": "a", "team": "pay", "offset": "Z", "windows": [], "groups": ["db"]}]`,
+  ]
+
+  if each(true, false) { fields.push(`"limits": {"db": 1}`) }
+  rng.shuffle(edit fields)
+  text = "\{{fields.join(",")}}"
+  expect check(:memory(text.bytes)) is none
+  expect check(:memory(text.replace(`["db"]`, "[]").bytes))?.host_count
+    == if fields.size == 4 { some(1) } else { none }
 }
 
 // With few bits kept, many different names share a fingerprint.

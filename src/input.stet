@@ -1,32 +1,47 @@
-// Reads the JSON file that describes a rollout. Every field is required, and an unknown one is
-// refused, since a misspelled team or list of blackouts would let a wave run during a freeze.
+// Reads the JSON file that describes a rollout. Every field but `limits` and `groups` is required,
+// and an unknown one is refused, since a misspelled team or list of blackouts would let a wave run
+// during a freeze.
 import json
 import ./calendar { Calendar }
+import ./downtime { Limit }
+import ./groups { Allowance, Group, Groups, Percent }
 import ./notation
 import ./plan { Host, Instant, Length, Rollout, Wave }
 import ./spans { Spans }
 import ./week { Week, Window }
 
-pub data Input { rollout: Rollout, blackouts: BlackoutsByTeam, hosts: List<Host> }
+pub data Input { rollout: Rollout, blackouts: BlackoutsByTeam, hosts: List<Host>, groups: Groups }
 
 pub type BlackoutsByTeam = Map<Text, Frozen<Spans>>
 
 pub fn parse(source: [u8]) -> Input fails json.Error {
   document = json.parse(source)
   root = document.root()
-  root.deny_unknown_names(["start", "deadline", "gap", "waves", "blackouts", "hosts"])
+  root.deny_unknown_names(["start", "deadline", "gap", "waves", "blackouts", "limits", "hosts"])
 
   rollout = read_rollout(root)
   blackouts = read_blackouts(root.at("blackouts"))
-  var names = Set<Text>()
-  hosts = root.at("hosts").list(f: host => read_host(host, blackouts, edit names))
-  Input { rollout, blackouts, hosts }
+  var groups = Groups { list: read_limits(root), by_host: Map() }
+  var numbers = Map<Text, Size>()
+  for number, group in groups.list { numbers[group.name] = number }
+
+  var names = Set<Text>(), position: Size = 0
+  hosts = root.at("hosts").list(f: node => {
+    host = read_host(node, blackouts, edit names)
+    groups.add_host(position, read_groups(node, numbers))
+    position += 1
+    host
+  })
+
+  Input { rollout, blackouts, hosts, groups }
 }
 
 // Reads one item of the list of hosts. Whether another has the same name is left to the caller.
+// A host that's in any group is refused, since it can't be planned apart from the others.
 pub fn parse_host(source: [u8], blackouts: BlackoutsByTeam) -> Host fails json.Error {
   document = json.parse(source)
   var names = Set<Text>()
+  _ = read_groups(document.root(), Map())
   read_host(document.root(), blackouts, edit names)
 }
 
@@ -63,13 +78,50 @@ fn read_blackouts(teams: json.Node) -> BlackoutsByTeam {
   blackouts
 }
 
+fn read_limits(root: json.Node) -> List<Group> {
+  var groups = List<Group>()
+  limits = root.get("limits") else return groups
+  for limit in limits.entries() {
+    if not is_usable_name(limit.name) {
+      fail limit.value.error("can't have a name that's blank or has control characters")
+    }
+
+    allowance = parse_allowance(limit.value)
+      else fail limit.value.error("must be a whole number from 1 up, or from \"1%\" to \"100%\"")
+    groups.push(Group { name: limit.name, allowance })
+  }
+
+  groups
+}
+
+// A number that's too large for a Size is as good as the largest, which no group reaches.
+fn parse_allowance(node: json.Node) -> Allowance? {
+  match node.value() {
+    :number(digits) => :hosts(try Limit.of(try digits.parse_size_clamped()))
+    :text(text) => :percent(try Percent.of(try (try text.strip_suffix("%")).parse_digits(10)))
+    else => none
+  }
+}
+
+fn read_groups(host: json.Node, numbers_by_name: Map<Text, Size>) -> Set<Size> {
+  var numbers = Set<Size>()
+  list = host.get("groups") else return numbers
+  for item in list.items() {
+    number = numbers_by_name.get(item.text()) else fail item.error("must be listed in limits")
+    if numbers.has(number) { fail item.error("is listed twice") }
+    numbers.add(number)
+  }
+
+  numbers
+}
+
 fn read_host(host: json.Node, blackouts_by_team: BlackoutsByTeam, edit names: Set<Text>) -> Host {
   // A host gets the blackouts of the team that it names.
   claim if succeeds {
     blackouts_by_team.get(host.at("team").text()) == result.calendar.blackouts
   }
 
-  host.deny_unknown_names(["name", "team", "offset", "windows"])
+  host.deny_unknown_names(["name", "team", "offset", "windows", "groups"])
   name = read_new_name(host.at("name"), edit names)
 
   team = host.at("team")

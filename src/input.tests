@@ -58,3 +58,50 @@ test "every one of a long list of blackouts or windows counts" {
   expect host.calendar.blackouts.items.size == 300
   expect host.calendar.week.open.items.size == 7 * 24
 }
+
+const with_groups = sample
+  .replace(`"hosts"`, `"limits": {"db": 1, "site": "25%"}, "hosts"`)
+  .replace(`"windows": []`, `"windows": [], "groups": ["site", "db"]`)
+
+test "a host's groups keep its order, and nothing is kept for a host that has none" {
+  groups = parse(with_groups.replace(`"pay",`, each(`"pay",`, `"pay", "groups": [],`))).groups
+  expect groups.list == [
+    Group { name: "db", allowance: :hosts(1), host_count: 1 },
+    Group { name: "site", allowance: :percent(25), host_count: 1 },
+  ]
+
+  expect groups.of_host(0).is_empty() and groups.of_host(1) == [1, 0] and groups.by_host.size == 1
+}
+
+fn groups_refused_at(text: Str, replacement: Str) -> Text {
+  _ = parse(with_groups.replace(text, replacement)) catch e { return e.path }
+  "nowhere"
+}
+
+test groups_refused_at {
+  `"db": 1`, `"db": 1, "spare": 1`              => "nowhere"
+  `"db": 1`, `"db": 1, " ": 1`                  => "limits. "
+  `"db": 1`, `"db": 1, "": 1`                   => "limits."
+  `"db": 1`, `"db": 1, "a\tb": 1`               => "limits.a\u{fffd}b"
+  `{"db": 1, "site": "25%"}`, "null"            => "limits"
+  `{"db": 1, "site": "25%"}`, "[]"              => "limits"
+  `"limits": {"db": 1, "site": "25%"},`, ""     => "hosts[1].groups[0]"
+  `["site", "db"]`, `["site", "DB"]`            => "hosts[1].groups[1]"
+  `["site", "db"]`, `["site", "web"]`           => "hosts[1].groups[1]"
+  `["site", "db"]`, `["db", "site", "\u0064b"]` => "hosts[1].groups[2]"
+  `["site", "db"]`, `[1]`                       => "hosts[1].groups[0]"
+  `["site", "db"]`, `"db"`                      => "hosts[1].groups"
+  `["site", "db"]`, "null"                      => "hosts[1].groups"
+}
+
+test "a limit is a whole number from 1 up, or a whole percentage" {
+  for limit in `1 7 99999999999999999999999 "1%" "100%"`.words() {
+    expect groups_refused_at(`"25%"`, limit) == "nowhere"
+  }
+
+  numbers = `0 -0 -1 1.5 2.0 2e0 "2" "9007199254740993" null true [1] {}`
+  percentages = `"0%" "101%" "2.5%" "-5%" "+5%" "%" "5%%" "5\u0020%" "" "99999999999999999999%"`
+  for limit in (numbers + " " + percentages).words() {
+    expect groups_refused_at(`"25%"`, limit) == "limits.site"
+  }
+}

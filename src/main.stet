@@ -51,13 +51,12 @@ fn run(file: cli.File?) -> u8 {
   summarize(unplaced, checked.host_count)
 }
 
-// The plain reader says what the first mistake is, and takes any input that the quick one doesn't.
+// The plain reader says what the first mistake is, and takes any input that the quick one doesn't,
+// such as a rollout with limits, whose hosts have to be planned one after another.
 fn run_plainly(text: [u8]) -> u8 {
   given = input.parse(text)
   var unplaced = 0
-  io.with_stdout(add => {
-    unplaced = report.write_plan(given.rollout, given.hosts, add)
-  }) catch e {
+  io.with_stdout(add => { unplaced = report.write_plan(given, add) }) catch e {
     return report_lost_output(e)
   }
 

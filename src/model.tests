@@ -193,7 +193,7 @@ test "the plan matches a minute-by-minute model" (_seed: u64) {
 
   given = input.parse(source)
   var output = List<u8>()
-  unplaced = report.write_plan(given.rollout, given.hosts, rows => output.extend(rows))
+  unplaced = report.write_plan(given, rows => output.extend(rows))
   printed = output.utf8_lossy()
   actual = printed.lines()
     .map(row => "{if row.starts_with("unplaced") { row.cut_last('\t').0 } else { row }}")

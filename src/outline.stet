@@ -11,6 +11,7 @@ import ./source { Source }
 // is that of the text that `rest` was read from.
 pub data Outline { rest: Input, from: Size, until: Size, checksum: u32 }
 
+// This leaves out `limits`, so a rollout that has them gets no outline.
 const field_count = 6
 
 // Returns none if there's a mistake outside the list, or if its name is written with an escape.

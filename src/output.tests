@@ -41,7 +41,7 @@ fn sample_of(kinds: [Kind], name_size: Size) -> Sample {
 
   given = input.parse(text)
   var rows = List<u8>()
-  unplaced = report.write_plan(given.rollout, given.hosts, more => rows.extend(more))
+  unplaced = report.write_plan(given, more => rows.extend(more))
   Sample { text, names, plain_rows: rows.utf8_lossy(), unplaced }
 }
 

@@ -4,17 +4,25 @@
 //   placed    HOST  WAVE  START  END
 //   unplaced  HOST  WAVE  RULE   WHY
 import ./calendar { Rule }
+import ./downtime { Downtime }
+import ./input { Input }
 import ./notation { format_instant }
-import ./plan { Host, Instant, Rollout, place }
+import ./plan { Host, Instant, Rollout }
+import ./stagger
 
 // Plans each host and passes its rows to `add`, with the unplaced hosts last. Returns their number.
-pub fn write_plan<E>(rollout: Rollout, hosts: [Host], add: fn([u8]) fails E) -> Size {
+pub fn write_plan<E>(given: Input, add: fn([u8]) fails E) -> Size {
+  rollout = given.rollout
+  groups = given.groups.list
+  var downtimes = groups.map(group => Downtime(group.limit(), rollout, group.host_count))
   var unplaced = List<Text>()
-  for host in hosts {
-    placement = place(rollout, host)
-    match placement.blocked_by {
-      none => add(placed_rows(rollout, host, placement.starts))
-      some(rule) => unplaced.push(unplaced_row(rollout, host, placement.starts, rule))
+  for position, host in given.hosts {
+    answer = stagger.place(rollout, host, given.groups.of_host(position), edit downtimes)
+    match answer.blocked_by {
+      none => add(placed_rows(rollout, host, answer.starts))
+      some(:rule(rule)) => unplaced.push(unplaced_row(rollout, host, answer.starts, rule))
+      some(:limit(group)) =>
+        unplaced.push(limit_row(rollout, host, answer.starts, groups[group].name))
     }
   }
 
@@ -34,11 +42,19 @@ pub fn placed_rows(rollout: Rollout, host: Host, starts: [Instant]) -> Text {
   rows
 }
 
+pub fn unplaced_row(rollout: Rollout, host: Host, starts: [Instant], rule: Rule) -> Text {
+  blocked_row(rollout, host, starts, rule.name, explanation(rule))
+}
+
+fn limit_row(rollout: Rollout, host: Host, starts: [Instant], group: Str) -> Text {
+  blocked_row(rollout, host, starts, "limit", "too many hosts of {group} would be down at once")
+}
+
 // `starts` are those of the waves that would fit. They aren't offered, since following them would
 // leave the host half patched.
-pub fn unplaced_row(rollout: Rollout, host: Host, starts: [Instant], rule: Rule) -> Text {
+fn blocked_row(rollout: Rollout, host: Host, starts: [Instant], rule: Str, why: Str) -> Text {
   blocked = rollout.waves[starts.size]
-  var row = "unplaced\t{host.name}\t{blocked.name}\t{rule.name}\t{explanation(rule)}"
+  var row = "unplaced\t{host.name}\t{blocked.name}\t{rule}\t{why}"
   if starts.last() is some(start) {
     previous = rollout.waves[starts.size - 1]
     end = format_instant(start + previous.duration, host.offset)

@@ -1,0 +1,30 @@
+// The groups of a rollout's hosts, and how many of each may be down at once.
+import ./downtime { Limit }
+
+pub type Percent = Int where 1 <= it <= 100
+
+// A limit as it's written.
+pub type Allowance = hosts(Limit) | percent(Percent)
+
+// `host_count` includes the hosts that won't be placed.
+pub data Group { name: Text, allowance: Allowance, host_count: Size = 0 }
+
+// `by_host` has the numbers of a host's groups, in the order that it lists them, under its position
+// in the input. It leaves out a host that has none, so that those take no more memory.
+pub data Groups { list: List<Group>, by_host: Map<Size, Set<Size>> }
+
+pub fn Group.limit(self) -> Limit {
+  match @allowance {
+    :hosts(count) => count
+    :percent(share) => max(@host_count * share / 100, 1)
+  }
+}
+
+pub fn Groups.add_host(edit self, position: Size, take numbers: Set<Size>) {
+  for number in numbers { @list[number].host_count += 1 }
+  if not numbers.is_empty() { @by_host[position] = numbers }
+}
+
+pub fn Groups.of_host(self, position: Size) -> List<Size> {
+  if @by_host.get(position) is some(numbers) { numbers.keys() } else { [] }
+}
