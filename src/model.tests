@@ -17,7 +17,8 @@ const origin_seconds = 1_801_440_000
 
 data ModelWindow { first_day: Int, days: Int, opens: Int, length: Int }
 data ModelBlackout { first_day: Int, last_day: Int }
-data ModelHost { offset: Int, team: Int, windows: List<ModelWindow> }
+data ModelHost { offset: Int, team: Int, windows: List<ModelWindow>, groups: List<Int> = [] }
+data ModelLimit { number: Int, is_percent: Bool }
 
 data World {
   start: Int,
@@ -26,6 +27,7 @@ data World {
   durations: List<Int>,
   teams: List<List<ModelBlackout>>,
   hosts: List<ModelHost>,
+  limits: List<ModelLimit> = [],
 }
 
 // A multiple of three hours, or a minute more, so that edges often meet or just miss.
@@ -68,6 +70,36 @@ fn any_world() -> World {
   }
 }
 
+fn any_limit() -> ModelLimit {
+  if Sim.below(2) == 0 {
+    return ModelLimit { number: sim.one_of([1, 1, 2, 3]), is_percent: false }
+  }
+
+  ModelLimit { number: sim.one_of([1, 25, 34, 50, 67, 100]), is_percent: true }
+}
+
+// Some of the groups, in any order.
+fn any_groups(group_count: Int) -> List<Int> {
+  var groups = List<Int>()
+  for group in 0..group_count {
+    if Sim.below(3) > 0 { groups.insert(Sim.below(groups.size + 1), group) }
+  }
+
+  groups
+}
+
+// Hosts are copies of a few, so that they often want the same minutes.
+fn any_world_with_groups() -> World {
+  world = any_world()
+  limits = List.filled_by(1 + Sim.below(3), _ => any_limit())
+  hosts = List.filled_by(8, _ => ModelHost {
+    ..world.hosts[sim.one_of([0, 0, 0, 1, 2])],
+    groups: any_groups(limits.size),
+  })
+
+  World { ..world, hosts, limits }
+}
+
 fn clock_text(minutes: Int) -> Text { "{(minutes / 60).zero_pad(2)}:{(minutes % 60).zero_pad(2)}" }
 
 fn offset_text(offset: Int) -> Text {
@@ -107,14 +139,23 @@ fn World.json(self) -> Text {
     teams.push("\"t{index}\":[{dates.join(",")}]")
   }
 
+  var limits = List<Text>()
+  for index, limit in @limits {
+    value = if limit.is_percent { "\"{limit.number}%\"" } else { "{limit.number}" }
+    limits.push("\"g{index}\":{value}")
+  }
+
   for index, host in @hosts {
+    groups = host.groups.map(group => "\"g{group}\"")
     hosts.push(
       "\{\"name\":\"h{index}\",\"team\":\"t{host.team}\",\"offset\":\"{offset_text(host.offset)}\","
+        + (if groups.is_empty() { "" } else { "\"groups\":[{groups.join(",")}]," })
         + "\"windows\":[{host.windows.map(window => window_json(window)).join(",")}]}"
     )
   }
 
   "\{\"start\":\"{time_text(@start, 60)}\",\"deadline\":\"{time_text(@deadline, 0)}\",\"gap\":\"{@gap}m\","
+    + (if limits.is_empty() { "" } else { "\"limits\":\{{limits.join(",")}}," })
     + "\"waves\":[{waves.join(",")}],\"blackouts\":\{{teams.join(",")}},\"hosts\":[{hosts.join(",")}]}"
 }
 
@@ -149,27 +190,78 @@ fn first_run(marks: [Bool], from: Int, deadline: Int, duration: Int) -> Int? {
   none
 }
 
-// The rows for a host, without an unplaced one's explanation.
-fn World.rows(self, number: Int, host: ModelHost) -> List<Text> {
-  (open, free) = @marks(host)
-  var rows = List<Text>(), end = @start
-  for index, duration in @durations {
-    from = if index == 0 { end } else { end + @gap }
-    start = first_run(free, from, @deadline, duration) else {
-      rule = if end + duration > @deadline {
-        "deadline"
-      } else if from + duration > @deadline {
-        "gap"
-      } else if first_run(open, from, @deadline, duration) is none {
-        "window"
-      } else {
-        "blackout"
-      }
+// The starts of the waves, up to the first that doesn't fit in the free minutes.
+fn World.starts(self, free: [Bool]) -> List<Int> {
+  var starts = List<Int>(), from = @start
+  for duration in @durations {
+    start = first_run(free, from, @deadline, duration) else break
+    starts.push(start)
+    from = start + duration + @gap
+  }
 
-      return ["unplaced\th{number}\tw{index}\t{rule}"]
+  starts
+}
+
+// The rule that blocks the wave after these, on a host with no groups.
+fn World.rule(self, open: [Bool], starts: [Int]) -> Str {
+  duration = @durations[starts.size]
+  end = if starts.last() is some(last) { last + @durations[starts.size - 1] } else { @start }
+  from = if starts.is_empty() { end } else { end + @gap }
+  if end + duration > @deadline {
+    "deadline"
+  } else if from + duration > @deadline {
+    "gap"
+  } else if first_run(open, from, @deadline, duration) is none {
+    "window"
+  } else {
+    "blackout"
+  }
+}
+
+fn World.most_down(self, group: Int) -> Int {
+  limit = @limits[group]
+  if not limit.is_percent { return limit.number }
+  size = @hosts.count(host => host.groups.has(group))
+  var most = 1
+  while (most + 1) * 100 <= size * limit.number { most += 1 }
+  most
+}
+
+fn World.limit_row(self, number: Int, starts: [Int], group: Int) -> Text {
+  row =
+    "unplaced\th{number}\tw{starts.size}\tlimit\ttoo many hosts of g{group} would be down at once"
+  last = starts.last() else return row
+  end = time_text(last + @durations[starts.size - 1], @hosts[number].offset)
+  "{row} (w{starts.size - 1} can't end before {end})"
+}
+
+// The rows for a host, with no explanation unless it's for a limit. `down` has how many of each
+// group's hosts are down in each minute.
+fn World.rows(self, number: Int, edit down: [List<u8>]) -> List<Text> {
+  host = @hosts[number]
+  (open, clear) = @marks(host)
+  var free = copy clear, starts = @starts(clear)
+  if starts.size < @durations.size {
+    return ["unplaced\th{number}\tw{starts.size}\t{@rule(open, starts)}"]
+  }
+
+  for group in host.groups {
+    most = @most_down(group)
+    for minute in @start..@deadline {
+      if down[group][minute] >= most { free[minute] = false }
     }
 
-    end = start + duration
+    starts = @starts(free)
+    if starts.size < @durations.size { return [@limit_row(number, starts, group)] }
+  }
+
+  var rows = List<Text>()
+  for index, start in starts {
+    end = start + @durations[index]
+    for group in host.groups {
+      for edit count in down[group][start..end] { count += 1 }
+    }
+
     rows.push(
       "placed\th{number}\tw{index}\t{time_text(start, host.offset)}\t{time_text(end, host.offset)}"
     )
@@ -186,8 +278,8 @@ fn Output.add(edit self, rows: [u8]) { @bytes.extend(rows) }
 
 fn Output.text(self) -> Text { @bytes.utf8_lossy() }
 
-test "the plan matches a minute-by-minute model" (_seed: u64) {
-  world = any_world()
+// Returns what the plain path prints, and how many hosts it leaves unplaced.
+fn expect_the_models_plan(world: World) -> (Text, Size) {
   source = world.json()
   trace(source)
 
@@ -195,19 +287,33 @@ test "the plan matches a minute-by-minute model" (_seed: u64) {
   var output = List<u8>()
   unplaced = report.write_plan(given, rows => output.extend(rows))
   printed = output.utf8_lossy()
-  actual = printed.lines()
-    .map(row => "{if row.starts_with("unplaced") { row.cut_last('\t').0 } else { row }}")
+  actual = printed.lines().map(row => {
+    is_whole = row.starts_with("placed") or row.contains("\tlimit\t")
+    "{if is_whole { row } else { row.cut_last('\t').0 }}"
+  })
 
   var expected = List<Text>()
-  for number, host in world.hosts { expected += world.rows(number, host) }
+  var down = world.limits.map(_ => List.filled(days_marked * day, u8(0)))
+  for number in 0..world.hosts.size { expected += world.rows(number, edit down) }
   expect actual == expected.sorted_by(row => row.starts_with("unplaced"))
   expect unplaced == expected.count(row => row.starts_with("unplaced"))
+  (printed, unplaced)
+}
+
+test "the plan matches a minute-by-minute model" (_seed: u64) {
+  world = any_world()
+  (printed, unplaced) = expect_the_models_plan(world)
 
   // The quick path prints what the plain one did, whether or not each host is in its own piece.
-  bytes = Source.memory(source.bytes)
+  bytes = Source.memory(world.json().bytes)
   checked = try fleet.check(bytes, sim.one_of([fleet.Sizes {}, fleet.Sizes { rows_per_piece: 1 }]))
   with Printed = Output {} {
     expect quick_output.write_plan(bytes, checked, 2, rows => Printed.add(rows)) == unplaced
     expect Printed.text() == printed
   }
+}
+
+test "a plan with limits matches the model too" (_seed: u64) {
+  set_time_limit(120s)
+  _ = expect_the_models_plan(any_world_with_groups())
 }
