@@ -163,6 +163,23 @@ test "whatever is rewritten during a run, the plan is that of one whole version"
   })
 }
 
+test "limits that come or go during a run hold for all the hosts or for none" with scenarios {
+  without = "\{{field_versions().map(field => field.0).join(",")}}"
+  limited = without
+    .replace("Fri", "Mon-Sun")
+    .replace(`"team"`, `"groups": ["db"], "team"`)
+    .replace(`"gap"`, `"limits": {"db": 1}, "gap"`)
+
+  // The two files are the same size.
+  versions = [without.pad_end(limited.size), limited]
+  first = each(0, 1)
+  with_tool(() => {
+    undisturbed = versions.map(version => run_command("", input: version))
+    run = run_during_rewrite(versions[first], versions[1 - first])
+    expect undisturbed.has(run) or (first == 0 and (run.exit_code, run.stdout) == (3, ""))
+  })
+}
+
 // The cases that came with the request for limits.
 
 fn expect_run(rollout: Str, expected: CommandResult) {
