@@ -1,5 +1,6 @@
 // Prints a year's rollout for a fleet of the given size, such as 1000000, to time the planner on.
-// The same size always gives the same file.
+// The same size always gives the same file. With a limit too, such as 25% or 10, each host is in a
+// site of 10,000 that has that limit, and in a service of ten that may have one down.
 import io
 import random
 import time
@@ -53,18 +54,27 @@ fn any_team(edit rng: random.Rng, number: Int) -> Team {
   }
 }
 
-fn any_host(edit rng: random.Rng, teams: [Team], number: Int) -> Text {
+fn any_host(edit rng: random.Rng, teams: [Team], number: Int, has_groups: Bool) -> Text {
   team = teams[rng.below(teams.size)]
   usual = team.usual_windows[rng.below(team.usual_windows.size)]
   windows = if rng.below(5) > 0 { usual } else { any_windows(edit rng) }
   serial = (number * 7_368_787 % 100_000_000).zero_pad(8)
   name = "{pick(edit rng, roles)}-{serial}.{pick(edit rng, sites)}.corp"
+  its_groups = ", \"groups\": [\"service-{number / 10}\", \"site-{number / 10_000}\"]"
   "\{\"name\": \"{name}\", \"team\": \"{team.name}\", \"offset\": \"{pick(edit rng, offsets)}\", "
-    + "\"windows\": [{windows}]}"
+    + "\"windows\": [{windows}]{if has_groups { its_groups } else { "" }}}"
+}
+
+fn limits_text(hosts: Int, site_limit: Str) -> Text {
+  limit = if site_limit.ends_with("%") { "\"{site_limit}\"" } else { "{site_limit}" }
+  by_service = List.filled_by(hosts.ceil_div(10), number => "\"service-{number}\": 1")
+  by_site = List.filled_by(hosts.ceil_div(10_000), number => "\"site-{number}\": {limit}")
+  (by_service + by_site).join(",\n")
 }
 
 fn main() -> u8 {
-  hosts = Env.args().first()?.to_int() else return io.report(2, "usage: fleet HOSTS")
+  args = Env.args()
+  hosts = args.first()?.to_int() else return io.report(2, "usage: fleet HOSTS [SITE-LIMIT]")
   var rng = random.new(2027)
   teams = List.filled_by(200, number => any_team(edit rng, number))
   waves = List.filled_by(12, wave => {
@@ -75,10 +85,11 @@ fn main() -> u8 {
     add(`{"start": "2027-01-11T00:00:00Z", "deadline": "2028-01-11T00:00:00Z", "gap": "14d",`)
     add("\n\"waves\": [{waves.join(", ")}],\n\"blackouts\": \{\n")
     add(teams.map(team => "\"{team.name}\": [{team.blackouts}]").join(",\n"))
+    if args.get(1) is some(limit) { add("},\n\"limits\": \{{limits_text(hosts, limit)}") }
     add("},\n\"hosts\": [")
     for number in 0..hosts {
       add(if number == 0 { "\n" } else { ",\n" })
-      add(any_host(edit rng, teams, number))
+      add(any_host(edit rng, teams, number, has_groups: args.size > 1))
     }
 
     add("]}\n")
