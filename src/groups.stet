@@ -1,5 +1,6 @@
 // The groups of a rollout's hosts, and how many of each may be down at once.
 import ./downtime { Limit }
+import ./stagger
 
 pub type Percent = Int where 1 <= it <= 100
 
@@ -14,6 +15,13 @@ pub data Group { name: Text, allowance: Allowance, host_count: Size = 0 }
 pub data Groups { list: List<Group>, by_host: Map<Size, Set<Size>> }
 
 pub fn Group.limit(self) -> Limit {
+  // A percentage allows as many whole hosts as fit in that share of the group, or else one.
+  claim match @allowance {
+    :hosts(count) => result == count
+    :percent(share) => (result == 1 or result * 100 <= @host_count * share)
+      and (result + 1) * 100 > @host_count * share
+  }
+
   match @allowance {
     :hosts(count) => count
     :percent(share) => max(@host_count * share / 100, 1)
@@ -26,5 +34,7 @@ pub fn Groups.add_host(edit self, position: Size, take numbers: Set<Size>) {
 }
 
 pub fn Groups.of_host(self, position: Size) -> List<Size> {
+  claim stagger.are_distinct(result)
+
   if @by_host.get(position) is some(numbers) { numbers.keys() } else { [] }
 }

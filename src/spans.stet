@@ -55,6 +55,10 @@ pub fn Spans.next(self, minute: Int) -> Span? {
 
 // Adds a span, and joins it to any that it touches or overlaps.
 pub fn Spans.add(edit self, span: Span) {
+  claim every minute: Int {
+    covers(@items, minute) == (covers(old @items, minute) or span.from <= minute < span.until)
+  }
+
   first = @items.partition_point(item => item.until < span.from)
   after = @items.partition_point(item => item.from <= span.until)
   if first == after { return @items.insert(first, span) }
@@ -65,11 +69,28 @@ pub fn Spans.add(edit self, span: Span) {
   @items.remove_range(first + 1, after)
 }
 
+pub spec fn is_gap(spans: [Span], start: Int, length: Int) -> Bool {
+  every minute in start..start + length { not covers(spans, minute) }
+}
+
 // Returns the first minute, from this one on, that begins `length` minutes outside all the spans.
 pub fn Spans.first_gap(self, from: Minute, length: Minute) -> Minute {
+  proved require length >= 1
+  claim from <= result and is_gap(@items, result, length)
+  claim every earlier in from..result { not is_gap(@items, earlier, length) }
+
   var start = from
   for at in @items.partition_point(span => span.until <= from)..@items.size {
+    invariant from <= start
+    invariant every passed in 0..at { @items[passed].until <= start }
+    invariant every later in at..@items.size { start < @items[later].until }
+    invariant every earlier in from..start { not is_gap(@items, earlier, length) }
+
     if start + length <= @items[at].from { break }
+    prove every skipped in start..@items[at].until { not is_gap(@items, skipped, length) } by {
+      prove covers(@items, max(skipped, @items[at].from))
+    }
+
     start = @items[at].until
   }
 

@@ -1,10 +1,12 @@
 // Places hosts one at a time, each around those before it, so that no group has too many down.
 // Times here are in UTC.
-import ./calendar { Rule, Search }
+import ./calendar { Rule, Search, allows }
 import ./downtime { Downtime }
 import ./jump
-import ./plan { Host, Instant, Length, Rollout }
+import ./plan { Host, Instant, Length, Rollout, earliest_for, is_the_plan, keeps_the_rules }
 import ./spans { Span }
+import ./tally { down_at }
+import ./week { minutes_per_day }
 
 // Groups are known by their numbers.
 pub type Obstacle = rule(Rule) | limit(group: Size)
@@ -14,9 +16,34 @@ pub data Answer { starts: List<Instant>, blocked_by: Obstacle? }
 
 // Plans a host, and if all its waves fit, adds them to the downtime of each of its groups.
 pub fn place(rollout: Rollout, host: Host, groups: [Size], edit downtimes: [Downtime]) -> Answer {
+  require groups.all(group => group < downtimes.size)
+  proved require are_distinct(groups)
+  claim is_the_answer(rollout, host, groups, old downtimes, result)
+
+  // A placed host's waves are added to each of its groups, and nothing else changes.
+  claim every group, downtime in downtimes {
+    is_added = result.blocked_by is none and groups.has(group)
+    downtime.limit == (old downtimes)[group].limit
+      and downtime.outages
+        == (old downtimes)[group].outages
+          + if is_added { outages_of(rollout, result.starts) } else { [] }
+  }
+
+  claim terminates
+
   answer = find_answer(rollout, host, groups, downtimes)
   if answer.blocked_by is none {
-    for group in groups { add_waves(rollout, answer.starts, edit downtimes[group]) }
+    for at, group in groups {
+      invariant every other, downtime in downtimes {
+        downtime.limit == (old downtimes)[other].limit
+          and downtime.outages
+            == (old downtimes)[other].outages
+              + if groups[..at].has(other) { outages_of(rollout, answer.starts) } else { [] }
+      }
+
+      prove not groups[..at].has(group)
+      add_waves(rollout, answer.starts, edit downtimes[group])
+    }
   }
 
   answer
@@ -24,6 +51,11 @@ pub fn place(rollout: Rollout, host: Host, groups: [Size], edit downtimes: [Down
 
 // Tries the host with no groups, then with its first, then with its first two, and so on.
 fn find_answer(rollout: Rollout, host: Host, groups: [Size], downtimes: [Downtime]) -> Answer {
+  proved require every group in groups { group < downtimes.size }
+  claim is_the_answer(rollout, host, groups, downtimes, result)
+  claim never panics
+  claim terminates
+
   alone = plan.place(rollout, host)
   if alone.blocked_by is some(rule) {
     return Answer { starts: alone.starts, blocked_by: :rule(rule) }
@@ -31,7 +63,11 @@ fn find_answer(rollout: Rollout, host: Host, groups: [Size], downtimes: [Downtim
 
   var starts = alone.starts
   for at, group in groups {
+    invariant starts.size == rollout.waves.size
+    invariant are_first_starts(rollout, host, groups[..at], downtimes, starts)
+
     if has_room_for(rollout, starts, downtimes[group]) { continue }
+    prove can_fit(rollout, host, groups[..at], downtimes)
     starts = earliest_starts(rollout, host, groups[..=at], downtimes)
     if starts.size < rollout.waves.size { return Answer { starts, blocked_by: :limit(group) } }
   }
@@ -40,6 +76,10 @@ fn find_answer(rollout: Rollout, host: Host, groups: [Size], downtimes: [Downtim
 }
 
 fn has_room_for(rollout: Rollout, starts: [Instant], downtime: Downtime) -> Bool {
+  proved require starts.size <= rollout.waves.size
+  claim result
+    == every index, start in starts { downtime.has_room(start, rollout.waves[index].duration) }
+
   for index, start in starts {
     if downtime.first_room(start, rollout.waves[index].duration) != start { return false }
   }
@@ -54,8 +94,16 @@ fn earliest_starts(
   groups: [Size],
   downtimes: [Downtime],
 ) -> List<Instant> {
+  proved require every group in groups { group < downtimes.size }
+  claim are_first_starts(rollout, host, groups, downtimes, result)
+
   var starts = List<Instant>(), earliest: Int = rollout.start
-  for wave in rollout.waves {
+  for index, wave in rollout.waves {
+    invariant starts.size == index and earliest == earliest_for(rollout, starts, index)
+    invariant keeps_the_rules(rollout, host, starts)
+      and keeps_the_limits(rollout, groups, downtimes, starts)
+    invariant skips_no_start(rollout, host, groups, downtimes, starts)
+
     start =
       first_start(host, groups, downtimes, earliest, rollout.deadline, wave.duration) else break
     starts.push(start)
@@ -75,13 +123,37 @@ fn first_start(
   deadline: Instant,
   duration: Length,
 ) -> Instant? {
+  proved require every group in groups { group < downtimes.size }
+  proved require duration >= 1, minutes_per_day <= earliest <= 1 << 40
+  claim if result is some(found) {
+    earliest <= found <= deadline - duration and may_start(host, groups, downtimes, found, duration)
+  }
+
+  claim every earlier in earliest..(result else deadline - duration + 1) {
+    not may_start(host, groups, downtimes, earlier, duration)
+  }
+
   var from = earliest
   while from + duration <= deadline {
+    invariant earliest <= from <= 1 << 40
+    invariant every earlier in earliest..from {
+      not may_start(host, groups, downtimes, earlier, duration)
+    }
+
+    decreases max(deadline - from, 0)
+
     search = Search { from: from + host.offset, deadline: deadline + host.offset, duration }
     :starts(local) = jump.first_slot(host.calendar, search) else return none
     start = local - host.offset
     from = start
-    for group in groups { from = downtimes[group].first_room(from, duration) }
+    for at, group in groups {
+      invariant start <= from <= 1 << 40
+      invariant every earlier in start..from { not have_room(groups, downtimes, earlier, duration) }
+      invariant if from == start { have_room(groups[..at], downtimes, start, duration) }
+
+      from = downtimes[group].first_room(from, duration)
+    }
+
     if from == start { return start }
   }
 
@@ -89,7 +161,163 @@ fn first_start(
 }
 
 fn add_waves(rollout: Rollout, starts: [Instant], edit downtime: Downtime) {
+  proved require starts.size <= rollout.waves.size
+  proved require every index, start in starts {
+    downtime.has_room(start, rollout.waves[index].duration)
+      and (index == 0 or starts[index - 1] + rollout.waves[index - 1].duration <= start)
+  }
+
+  claim downtime.outages == old downtime.outages + outages_of(rollout, starts)
+  claim downtime.limit == old downtime.limit
+
   for index, start in starts {
+    invariant downtime.outages == old downtime.outages + outages_of(rollout, starts)[..index]
+    invariant downtime.limit == old downtime.limit
+
+    // The host's earlier waves have ended, so they take none of this one's room.
+    invariant if index < starts.size {
+      every minute: Int {
+        if minute >= starts[index] {
+          down_at(downtime.outages, minute) == down_at(old downtime.outages, minute)
+        }
+      }
+    }
+
     downtime.add(Span { from: start, until: start + rollout.waves[index].duration })
   }
+}
+
+spec fn outages_of(rollout: Rollout, starts: [Instant]) -> [Span] {
+  require starts.size <= rollout.waves.size
+
+  range_list(0, starts.size).map(index => Span {
+    from: starts[index],
+    until: starts[index] + rollout.waves[index].duration,
+  })
+}
+
+pub spec fn are_distinct(groups: [Size]) -> Bool {
+  every later in 0..groups.size {
+    every earlier in 0..later { groups[earlier] != groups[later] }
+  }
+}
+
+// A host that wouldn't fit alone gets the plain planner's answer. Any other is placed as early as
+// its groups allow, or else blames the first of them that it can't fit with, along with those
+// before.
+spec fn is_the_answer(
+  rollout: Rollout,
+  host: Host,
+  groups: [Size],
+  downtimes: [Downtime],
+  answer: Answer,
+) -> Bool {
+  starts = answer.starts
+  match answer.blocked_by {
+    none => starts.size == rollout.waves.size
+      and are_first_starts(rollout, host, groups, downtimes, starts)
+    some(:rule(rule)) => is_the_plan(rollout, host, starts, rule)
+    some(:limit(blamed)) => starts.size < rollout.waves.size and any at, group in groups {
+      group == blamed
+        and can_fit(rollout, host, groups[..at], downtimes)
+        and are_first_starts(rollout, host, groups[..at + 1], downtimes, starts)
+    }
+  }
+}
+
+// Trying every minute in order gives these starts, and none for the next wave if there is one.
+spec fn are_first_starts(
+  rollout: Rollout,
+  host: Host,
+  groups: [Size],
+  downtimes: [Downtime],
+  starts: [Instant],
+) -> Bool {
+  keeps_the_rules(rollout, host, starts)
+    and keeps_the_limits(rollout, groups, downtimes, starts)
+    and skips_no_start(rollout, host, groups, downtimes, starts)
+    and if rollout.waves.get(starts.size) is some(next) {
+      every start in earliest_for(rollout, starts, starts.size)
+          ..rollout.deadline - next.duration + 1 {
+        not may_start(host, groups, downtimes, start, next.duration)
+      }
+    } else {
+      true
+    }
+}
+
+spec fn can_fit(rollout: Rollout, host: Host, groups: [Size], downtimes: [Downtime]) -> Bool {
+  any starts: List<Instant> { is_valid_plan(rollout, host, groups, downtimes, starts) }
+}
+
+spec fn is_valid_plan(
+  rollout: Rollout,
+  host: Host,
+  groups: [Size],
+  downtimes: [Downtime],
+  starts: [Instant],
+) -> Bool {
+  starts.size == rollout.waves.size
+    and keeps_the_rules(rollout, host, starts)
+    and keeps_the_limits(rollout, groups, downtimes, starts)
+}
+
+spec fn keeps_the_limits(
+  rollout: Rollout,
+  groups: [Size],
+  downtimes: [Downtime],
+  starts: [Instant],
+) -> Bool {
+  starts.size <= rollout.waves.size and every index, start in starts {
+    have_room(groups, downtimes, start, rollout.waves[index].duration)
+  }
+}
+
+spec fn skips_no_start(
+  rollout: Rollout,
+  host: Host,
+  groups: [Size],
+  downtimes: [Downtime],
+  starts: [Instant],
+) -> Bool {
+  starts.size <= rollout.waves.size and every index, start in starts {
+    every earlier in earliest_for(rollout, starts, index)..start {
+      not may_start(host, groups, downtimes, earlier, rollout.waves[index].duration)
+    }
+  }
+}
+
+spec fn may_start(
+  host: Host,
+  groups: [Size],
+  downtimes: [Downtime],
+  start: Int,
+  duration: Int,
+) -> Bool {
+  allows(host.calendar, start + host.offset, duration)
+    and have_room(groups, downtimes, start, duration)
+}
+
+spec fn have_room(groups: [Size], downtimes: [Downtime], start: Int, duration: Int) -> Bool {
+  every group in groups {
+    group < downtimes.size and downtimes[group].has_room(start, duration)
+  }
+}
+
+// If there's any way to fit a host's waves around those before it, they're all placed, and none of
+// them later.
+pub proof fn no_plan_is_better(
+  rollout: Rollout,
+  host: Host,
+  groups: [Size],
+  downtimes: [Downtime],
+  answer: Answer,
+  other: [Instant],
+) {
+  require is_the_answer(rollout, host, groups, downtimes, answer)
+  require is_valid_plan(rollout, host, groups, downtimes, other)
+  claim answer.blocked_by is none
+  claim every index, start in answer.starts { start <= other[index] }
+
+  prove every index in 0..answer.starts.size { answer.starts[index] <= other[index] }
 }
