@@ -81,9 +81,7 @@ pub fn Spans.first_gap(self, from: Minute, length: Minute) -> Minute {
 
   var start = from
   for at in @items.partition_point(span => span.until <= from)..@items.size {
-    invariant from <= start
-    invariant every passed in 0..at { @items[passed].until <= start }
-    invariant every later in at..@items.size { start < @items[later].until }
+    // No earlier minute begins such a gap.
     invariant every earlier in from..start { not is_gap(@items, earlier, length) }
 
     if start + length <= @items[at].from { break }

@@ -41,7 +41,6 @@ pub fn place(rollout: Rollout, host: Host, groups: [Size], edit downtimes: [Down
               + if groups[..at].has(other) { outages_of(rollout, answer.starts) } else { [] }
       }
 
-      prove not groups[..at].has(group)
       add_waves(rollout, answer.starts, edit downtimes[group])
     }
   }
@@ -63,11 +62,11 @@ fn find_answer(rollout: Rollout, host: Host, groups: [Size], downtimes: [Downtim
 
   var starts = alone.starts
   for at, group in groups {
+    // The host fits with the groups so far. If the next has room for the same starts, they stay.
     invariant starts.size == rollout.waves.size
     invariant are_first_starts(rollout, host, groups[..at], downtimes, starts)
 
     if has_room_for(rollout, starts, downtimes[group]) { continue }
-    prove can_fit(rollout, host, groups[..at], downtimes)
     starts = earliest_starts(rollout, host, groups[..=at], downtimes)
     if starts.size < rollout.waves.size { return Answer { starts, blocked_by: :limit(group) } }
   }
@@ -100,9 +99,6 @@ fn earliest_starts(
   var starts = List<Instant>(), earliest: Int = rollout.start
   for index, wave in rollout.waves {
     invariant starts.size == index and earliest == earliest_for(rollout, starts, index)
-    invariant keeps_the_rules(rollout, host, starts)
-      and keeps_the_limits(rollout, groups, downtimes, starts)
-    invariant skips_no_start(rollout, host, groups, downtimes, starts)
 
     start =
       first_start(host, groups, downtimes, earliest, rollout.deadline, wave.duration) else break
@@ -147,8 +143,9 @@ fn first_start(
     start = local - host.offset
     from = start
     for at, group in groups {
-      invariant start <= from <= 1 << 40
+      // Some group has no room at each start that's passed over.
       invariant every earlier in start..from { not have_room(groups, downtimes, earlier, duration) }
+      invariant start <= from <= 1 << 40
       invariant if from == start { have_room(groups[..at], downtimes, start, duration) }
 
       from = downtimes[group].first_room(from, duration)
@@ -171,9 +168,6 @@ fn add_waves(rollout: Rollout, starts: [Instant], edit downtime: Downtime) {
   claim downtime.limit == old downtime.limit
 
   for index, start in starts {
-    invariant downtime.outages == old downtime.outages + outages_of(rollout, starts)[..index]
-    invariant downtime.limit == old downtime.limit
-
     // The host's earlier waves have ended, so they take none of this one's room.
     invariant if index < starts.size {
       every minute: Int {

@@ -59,7 +59,7 @@ pub fn Tally.add(edit self, outage: Span, limit: Size, edit full: Spans) {
   spec before = @steps
   prove first < after and before[first].from == outage.from
   for at in first..after {
-    invariant @steps.size == before.size
+    // The outage is counted up to this step, and `full` has the minutes that it has filled.
     invariant every k in 0..before.size {
       @steps[k].from == before[k].from
         and @steps[k].down == before[k].down + if first <= k < at { 1 } else { 0 }
@@ -71,26 +71,9 @@ pub fn Tally.add(edit self, outage: Span, limit: Size, edit full: Spans) {
           or (outage.from <= minute < before[at].from and down_at(@outages, minute) + 1 == limit))
     }
 
-    prove every minute in before[at].from..before[at + 1].from {
-      down_at(@outages, minute) == before[at].down
-    } by {
-      prove have_begun(before, at + 1, minute)
-    }
-
     @steps[at].down += 1
     if @steps[at].down == limit {
       full.add(Span { from: @steps[at].from, until: @steps[at + 1].from })
-    }
-  }
-
-  prove every minute: Int {
-    down_at(@outages + [outage], minute)
-      == down_at(@outages, minute) + if outage.from <= minute < outage.until { 1 } else { 0 }
-  }
-
-  prove every count in 0..before.size + 1 {
-    every minute: Int {
-      have_begun(@steps, count, minute) == have_begun(before, count, minute)
     }
   }
 
@@ -109,13 +92,6 @@ fn cut(edit steps: List<Step>, minute: Minute, outages: ProofOnly<List<Span>>) -
   at = steps.partition_point(step => step.from < minute)
   if at == steps.size or steps[at].from != minute {
     steps.insert(at, Step { from: minute, down: if at == 0 { 0 } else { steps[at - 1].down } })
-    prove every count in 0..steps.size + 1 {
-      every other: Int {
-        if have_begun(steps, count, other) {
-          have_begun(old steps, if count <= at { count } else { count - 1 }, other)
-        }
-      }
-    }
   }
 
   at
