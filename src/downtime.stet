@@ -19,6 +19,7 @@ pub type Downtime {
 }
   // At no minute are more of the group's hosts down than its limit.
   claim every minute: Int { down_at(@outages, minute) <= @limit }
+  // `full` and the pages agree with the outages.
   claim every minute: Int {
     covers(@full.items, minute) == (down_at(@outages, minute) == @limit)
   }
@@ -42,11 +43,21 @@ const few_outages = 1000
 pub fn Downtime.new(limit: Limit, rollout: Rollout, host_count: Size) -> Downtime {
   claim result.limit == limit and result.outages.is_empty()
 
+  Downtime {
+    limit,
+    full: Spans.of([]),
+    pages: Map(),
+    page_length: page_length_for(rollout, host_count),
+  }
+}
+
+fn page_length_for(rollout: Rollout, host_count: Size) -> PageLength {
+  if host_count * rollout.waves.size <= few_outages { return rollout.deadline }
+
   // No wave is in more than two pages.
-  var page_length: PageLength = minutes_per_day
-  for wave in rollout.waves { page_length = max(page_length, wave.duration) }
-  if host_count * rollout.waves.size <= few_outages { page_length = rollout.deadline }
-  Downtime { limit, full: Spans.of([]), pages: Map(), page_length }
+  var length: PageLength = minutes_per_day
+  for wave in rollout.waves { length = max(length, wave.duration) }
+  length
 }
 
 // Returns the first start, from this one on, at which another host may be down for this long.
