@@ -28,7 +28,7 @@ pub fn parse(source: [u8]) -> Input fails json.Error {
   var names = Set<Text>(), position: Size = 0
   hosts = root.at("hosts").list(f: node => {
     host = read_host(node, blackouts, edit names)
-    groups.add_host(position, read_groups(node, numbers))
+    if node.get("groups") is some(list) { groups.add_host(position, read_groups(list, numbers)) }
     position += 1
     host
   })
@@ -41,8 +41,9 @@ pub fn parse(source: [u8]) -> Input fails json.Error {
 pub fn parse_host(source: [u8], blackouts: BlackoutsByTeam) -> Host fails json.Error {
   document = json.parse(source)
   var names = Set<Text>()
-  _ = read_groups(document.root(), Map())
-  read_host(document.root(), blackouts, edit names)
+  root = document.root()
+  if root.get("groups") is some(list) { _ = read_groups(list, Map()) }
+  read_host(root, blackouts, edit names)
 }
 
 fn read_rollout(root: json.Node) -> Rollout {
@@ -103,9 +104,8 @@ fn parse_allowance(node: json.Node) -> Allowance? {
   }
 }
 
-fn read_groups(host: json.Node, numbers_by_name: Map<Text, Size>) -> Set<Size> {
+fn read_groups(list: json.Node, numbers_by_name: Map<Text, Size>) -> Set<Size> {
   var numbers = Set<Size>()
-  list = host.get("groups") else return numbers
   for item in list.items() {
     number = numbers_by_name.get(item.text()) else fail item.error("must be listed in limits")
     if numbers.has(number) { fail item.error("is listed twice") }

@@ -5,7 +5,7 @@ import ./scan
 import ./spans { Minute, covers }
 import ./week { Week, is_open, minutes_per_week }
 
-pub fn first_slot(calendar: Calendar, search: Search) -> Slot {
+pub inline fn first_slot(calendar: Calendar, search: Search) -> Slot {
   claim same as scan.first_slot
   claim is_first_slot(calendar, search, result)
   claim never panics
