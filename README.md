@@ -1,6 +1,6 @@
 # rollout
 
-Places patch waves in each host's weekly maintenance windows, around its team's blackout dates and with a gap between waves. Each wave starts as early as it can. Hosts that don't fit before the deadline are listed, with the rule that blocked them.
+Places patch waves in each host's weekly maintenance windows, around its team's blackout dates and with a gap between waves. It can also limit how many hosts of a group are down at once. Each wave starts as early as it can. Hosts that don't fit before the deadline are listed, with the rule that blocked them.
 
     stet build -o tmp/rollout
     tmp/rollout examples/january.json    # or give it the JSON on standard input
@@ -16,7 +16,7 @@ rollout: 2 of 4 hosts couldn't be placed
 ```
 
 ## Input
-See [examples/january.json](examples/january.json). Every field is required, and an unknown one is refused.
+See [examples/january.json](examples/january.json). Every field but `limits` and `groups` is required, and an unknown one is refused.
 
 | Field | What it holds |
 |-|-|
@@ -24,9 +24,12 @@ See [examples/january.json](examples/january.json). Every field is required, and
 | `gap` | The least time from one wave's end to the next one's start on a host, such as `90m`, `36h` or `2d`. |
 | `waves` | Each wave's `name` and `duration`, in order. Every host gets every wave. |
 | `blackouts` | Each team's dates, such as `2027-01-17` or `2027-01-29..2027-02-02`, which includes both ends. List a team that has none with `[]`. |
-| `hosts` | Each host's `name`, `team`, UTC `offset` (`+05:30`, `-08:00` or `Z`) and weekly `windows`. |
+| `limits` | The most hosts of each group that may be down at once, as in `{"db": 1, "site-a": "25%"}`. A percentage is of all the group's hosts, rounded down, but is at least one. |
+| `hosts` | Each host's `name`, `team`, UTC `offset` (`+05:30`, `-08:00` or `Z`) and weekly `windows`, and any `groups` that it's in, as in `["db", "site-a"]`. |
 
 A window is written as `Sat 22:00-04:00`, which closes on Sunday, or as `Mon-Fri 02:00-05:00` or `Sat-Sun 00:00-24:00`. Windows that touch count as one. Windows and blackout dates go by the host's own clock, whose offset is fixed, so there's no daylight saving time.
+
+A host is down from a wave's start until its end. Hosts are planned one at a time, each around those before it, so list the most urgent first. An unplaced host takes up no room in its groups.
 
 ## Output
 Columns are separated by tabs, and times are the host's own. A `placed` row has the host, the wave, its start and its end. An unplaced host has just one row, after all those, with the wave that didn't fit and the first of these rules that left it no start:
@@ -36,16 +39,26 @@ Columns are separated by tabs, and times are the host's own. A `placed` row has 
 3. `window`: from then until the deadline, no window has room for it.
 4. `blackout`: wherever a window has room, it would overlap a blackout.
 
+Those are for a host that wouldn't fit even without its groups. Any other gets the rule `limit`, with a reason such as `too many hosts of db would be down at once`. The host is tried with its first group, then its first two, and so on. The row has the group that was added when it stopped fitting, and the wave that had no start in that try.
+
 The exit code is 0 if every host is placed, 1 if any isn't, 2 for input that can't be used, and 3 if the plan is incomplete, because output was lost or the file changed while the plan was being printed. It's 141 if the output's reader goes away, as `head` does. The count of unplaced hosts goes to standard error.
 
 ## What's proved
-There are two planners. The command uses the quick one (src/quick.stet) for nearly every host, and the plain one (src/plan.stet) for a host that has an escape in its JSON or more than eight windows. **Both are proved,** on every host and rollout, once the input has been read as numbers of minutes:
+There are two planners. The command uses the quick one (src/quick.stet) for nearly every host, and the plain one (src/plan.stet) for a host that has an escape in its JSON, more than eight windows or a list of `groups`, and for any rollout with `limits`. **Both are proved,** on every host and rollout, leaving groups aside, once the input has been read as numbers of minutes:
 - Jumping to the next window gives the same start as trying every minute in order, or blames the same rule. The plain search is proved equal to src/scan.stet, and the quick planner to the plain one.
 - Every minute of a wave is inside a window and outside all blackouts. Joining a host's windows and a team's blackouts neither gains nor loses a minute, whether into sorted spans or into the quick planner's runs and table of days.
 - Successive waves are at least the gap apart, and lie between the start and the deadline.
 - If there's any way to fit a host's waves, they're all placed, and no valid plan starts any of them earlier.
 - An unplaced host's rule is the first of the four that blocks its wave.
 - Placing a host always ends, and never crashes, unless memory runs out. That doesn't cover reading it, building the table of blackouts or printing its rows.
+
+src/stagger.stet then fits a host around the others in its groups. These are proved of it, for any host and any waves that its groups already have:
+- At no minute does a group have more waves under way than its limit. A placed host's waves are all counted in each of its groups, and an unplaced one's in none.
+- Each wave keeps the rules above, and starts at the first minute at which it can and all the host's groups have room until it ends.
+- If there's any way to fit a host's waves around the others, they're all placed.
+- A host that wouldn't fit without its groups gets the plain planner's answer. Any other unplaced host fits with the groups that it lists before the one that's blamed, and the wave that's named has no start once that one is added.
+- A percentage is rounded down, but to no less than one host.
+- Finding a host's answer always ends, and never crashes, unless memory runs out. Counting its waves in its groups is only proved to end.
 
 These are proved of the code around the planners:
 - Both readers find a host's blackouts by the exact name of its team.
@@ -65,14 +78,15 @@ It's also checked that blackouts are whole days, as their table needs, and so ar
 ### Only tested
 - Reading the JSON, its dates and its windows, finding where each host begins and ends, and finding names that are used twice. The quick reader is compared with the plain one.
 - That the reader hands every host to a planner, with the team, offset and windows that it read for it.
+- Reading limits and groups, counting each group's hosts, and giving src/stagger.stet each host in order, with its own groups and their limits.
 - Turning an answer into rows of text. The quick printer is compared with the plain one.
 - Passing each piece's rows and each block of unplaced hosts to the output just once, and that the cores never wait for each other forever. Simulations try different orders of the cores.
-- That the plain path's loop over all the hosts (src/report.stet) prints each once. It runs in place of the pieces if the key `hosts` is written with an escape.
+- That the plain path's loop over all the hosts (src/report.stet) prints each once. It runs in place of the pieces if the rollout has `limits`, or the key `hosts` is written with an escape.
 
-One test compares whole plans from both paths, from JSON to rows, with a separate minute-by-minute model.
+One test compares whole plans from both paths, from JSON to rows, with a separate minute-by-minute model, and another does so for plans with limits. test/groups.sh follows the printed plan for 100,000 hosts, and counts how many are down.
 
 ## Speed
-A file is read twice, in pieces and on all cores: once to check it, and once to print the plan. Between the two, nothing is kept of a host but four bytes for its name. These times are for a year's rollout of 12 waves, on four cores, with the plan written to a file:
+A file with no `limits` is read twice, in pieces and on all cores: once to check it, and once to print the plan. Between the two, nothing is kept of a host but four bytes for its name. These times are for a year's rollout of 12 waves, on four cores, with the plan written to a file:
 
     stet build bench/fleet.stet -o tmp/fleet
     tmp/fleet 1000000 > tmp/fleet.json
@@ -89,6 +103,16 @@ A file is read twice, in pieces and on all cores: once to check it, and once to 
 | The same with a mistake, which the plain reader then describes | 1.1 s | 720 MB |
 
 For the million, about three quarters of the time is the kernel writing the plan. The cores take turns to write, so if other work keeps some busy, set `STET_CORES` to the number that are free.
+
+A rollout with `limits` is read whole, and planned on one core. `tmp/fleet 100000 25%` puts each host in a service of ten, with a limit of 1, and a site of 10,000, with the limit that's given:
+
+| Input | Time | Memory |
+|-|-:|-:|
+| 100,000 hosts, and 25% of a site | 0.9 s | 140 MB |
+| The same with 10 of a site, which leaves most unplaced | 1 s | 130 MB |
+| A million hosts, and 25% of a site | 9 s | 1.2 GB |
+
+A host looks at each of its windows that a group has already filled. So where a site's hosts share their windows and fill them all year, the 100,000 take 2 s with one window a day, and 8 s with four. With a limit so tight that the plan runs for decades, they take half a minute or more.
 
 To time one search of the plain planner against the per-minute scan:
 
