@@ -82,6 +82,7 @@ fn read_blackouts(teams: json.Node) -> BlackoutsByTeam {
 fn read_limits(root: json.Node) -> List<Group> {
   var groups = List<Group>()
   limits = root.get("limits") else return groups
+  if not limits.has_value() { fail limits.error("must be an object, or be left out") }
   for limit in limits.entries() {
     if not is_usable_name(limit.name) {
       fail limit.value.error("can't have a name that's blank or has control characters")
@@ -105,6 +106,7 @@ fn parse_allowance(node: json.Node) -> Allowance? {
 }
 
 fn read_groups(list: json.Node, numbers_by_name: Map<Text, Size>) -> Set<Size> {
+  if not list.has_value() { fail list.error("must be a list, or be left out") }
   var numbers = Set<Size>()
   for item in list.items() {
     number = numbers_by_name.get(item.text()) else fail item.error("must be listed in limits")

@@ -105,3 +105,13 @@ test "a limit is a whole number from 1 up, or a whole percentage" {
     expect groups_refused_at(`"25%"`, limit) == "limits.site"
   }
 }
+
+fn reason_for_refusing(text: Str) -> Text {
+  _ = parse(text) catch e { return "{e.reason}" }
+  "none"
+}
+
+test "a null isn't reported as if the field were required" {
+  text = with_groups.replace(each(`{"db": 1, "site": "25%"}`, `["site", "db"]`), "null")
+  expect reason_for_refusing(text).ends_with("or be left out")
+}
