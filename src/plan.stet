@@ -14,34 +14,41 @@ pub data Wave { name: Text, duration: Length } where duration >= 1
 pub data Rollout { start: Instant, deadline: Instant, gap: Length, waves: List<Wave> }
 pub data Host { name: Text, offset: time.Offset, calendar: Calendar }
 
+// The waves that a host has yet to have, with the rollout's times.
+pub data Backlog { start: Instant, deadline: Instant, gap: Length, waves: [Wave] }
+
+pub fn Rollout.backlog(self) -> Backlog {
+  Backlog { start: @start, deadline: @deadline, gap: @gap, waves: @waves }
+}
+
 // `starts` has a start for each wave, in order, or else for those before the one that's blocked.
 pub data Placement { starts: List<Instant>, blocked_by: Rule? }
 
-pub fn place(rollout: Rollout, host: Host) -> Placement {
-  claim keeps_the_rules(rollout, host, result.starts)
-  claim wastes_no_time(rollout, host, result.starts)
+pub fn place(backlog: Backlog, host: Host) -> Placement {
+  claim keeps_the_rules(backlog, host, result.starts)
+  claim wastes_no_time(backlog, host, result.starts)
   claim match result.blocked_by {
-    some(rule) => is_first_to_block(rollout, host, result.starts, rule)
-    none => result.starts.size == rollout.waves.size
+    some(rule) => is_first_to_block(backlog, host, result.starts, rule)
+    none => result.starts.size == backlog.waves.size
   }
 
   claim never panics
   claim terminates
 
-  var starts = List<Instant>(), previous_end: Instant = rollout.start
-  for index, wave in rollout.waves {
-    invariant starts.size == index and previous_end == ready_for(rollout, starts, index)
+  var starts = List<Instant>(), previous_end: Instant = backlog.start
+  for index, wave in backlog.waves {
+    invariant starts.size == index and previous_end == ready_for(backlog, starts, index)
 
-    earliest = if index == 0 { Int(previous_end) } else { previous_end + rollout.gap }
-    if previous_end + wave.duration > rollout.deadline {
+    earliest = if index == 0 { Int(previous_end) } else { previous_end + backlog.gap }
+    if previous_end + wave.duration > backlog.deadline {
       return Placement { starts, blocked_by: :deadline }
     }
 
-    if earliest + wave.duration > rollout.deadline { return Placement { starts, blocked_by: :gap } }
+    if earliest + wave.duration > backlog.deadline { return Placement { starts, blocked_by: :gap } }
 
     search = Search {
       from: earliest + host.offset,
-      deadline: rollout.deadline + host.offset,
+      deadline: backlog.deadline + host.offset,
       duration: wave.duration,
     }
 
@@ -59,78 +66,78 @@ pub fn place(rollout: Rollout, host: Host) -> Placement {
 
 // These starts for the first waves are between the rollout's start and its deadline, inside the
 // host's windows, clear of its blackouts, and at least the gap apart.
-pub spec fn keeps_the_rules(rollout: Rollout, host: Host, starts: [Instant]) -> Bool {
-  starts.size <= rollout.waves.size and every index, start in starts {
-    duration = rollout.waves[index].duration
-    rollout.start <= start
-      and start + duration <= rollout.deadline
+pub spec fn keeps_the_rules(backlog: Backlog, host: Host, starts: [Instant]) -> Bool {
+  starts.size <= backlog.waves.size and every index, start in starts {
+    duration = backlog.waves[index].duration
+    backlog.start <= start
+      and start + duration <= backlog.deadline
       and allows(host.calendar, start + host.offset, duration)
       and (index == 0
-        or starts[index - 1] + rollout.waves[index - 1].duration + rollout.gap <= start)
+        or starts[index - 1] + backlog.waves[index - 1].duration + backlog.gap <= start)
   }
 }
 
 // Trying every minute in order finds no earlier start for any of these waves.
-pub spec fn wastes_no_time(rollout: Rollout, host: Host, starts: [Instant]) -> Bool {
-  starts.size <= rollout.waves.size and every index, start in starts {
-    every local in earliest_for(rollout, starts, index) + host.offset..start + host.offset {
-      not allows(host.calendar, local, rollout.waves[index].duration)
+pub spec fn wastes_no_time(backlog: Backlog, host: Host, starts: [Instant]) -> Bool {
+  starts.size <= backlog.waves.size and every index, start in starts {
+    every local in earliest_for(backlog, starts, index) + host.offset..start + host.offset {
+      not allows(host.calendar, local, backlog.waves[index].duration)
     }
   }
 }
 
 // `rule` is the first that leaves no start for the wave after these.
-pub spec fn is_first_to_block(rollout: Rollout, host: Host, starts: [Instant], rule: Rule) -> Bool {
-  wave = rollout.waves.get(starts.size) else return false
-  too_late = rollout.deadline - wave.duration + 1
-  earliest = earliest_for(rollout, starts, starts.size)
-  if ready_for(rollout, starts, starts.size) >= too_late { return rule == :deadline }
+pub spec fn is_first_to_block(backlog: Backlog, host: Host, starts: [Instant], rule: Rule) -> Bool {
+  wave = backlog.waves.get(starts.size) else return false
+  too_late = backlog.deadline - wave.duration + 1
+  earliest = earliest_for(backlog, starts, starts.size)
+  if ready_for(backlog, starts, starts.size) >= too_late { return rule == :deadline }
   if earliest >= too_late { return rule == :gap }
   blocks(host.calendar, rule, earliest + host.offset, too_late + host.offset, wave.duration)
 }
 
 // All that `place` claims. The quick planner claims it too, and only one answer meets it.
 pub spec fn is_the_plan(
-  rollout: Rollout,
+  backlog: Backlog,
   host: Host,
   starts: [Instant],
   blocked_by: Rule?,
 ) -> Bool {
-  keeps_the_rules(rollout, host, starts)
-    and wastes_no_time(rollout, host, starts)
+  keeps_the_rules(backlog, host, starts)
+    and wastes_no_time(backlog, host, starts)
     and match blocked_by {
-      some(rule) => is_first_to_block(rollout, host, starts, rule)
-      none => starts.size == rollout.waves.size
+      some(rule) => is_first_to_block(backlog, host, starts, rule)
+      none => starts.size == backlog.waves.size
     }
 }
 
 // When the wave before this one ends, or for the first, when the rollout starts.
-pub spec fn ready_for(rollout: Rollout, starts: [Instant], index: Int) -> Int {
-  require 0 <= index <= starts.size <= rollout.waves.size
+pub spec fn ready_for(backlog: Backlog, starts: [Instant], index: Int) -> Int {
+  require 0 <= index <= starts.size <= backlog.waves.size
 
-  if index == 0 { rollout.start } else { starts[index - 1] + rollout.waves[index - 1].duration }
+  if index == 0 { backlog.start } else { starts[index - 1] + backlog.waves[index - 1].duration }
 }
 
-pub spec fn earliest_for(rollout: Rollout, starts: [Instant], index: Int) -> Int {
-  require 0 <= index <= starts.size <= rollout.waves.size
+pub spec fn earliest_for(backlog: Backlog, starts: [Instant], index: Int) -> Int {
+  require 0 <= index <= starts.size <= backlog.waves.size
 
-  ready_for(rollout, starts, index) + if index == 0 { 0 } else { Int(rollout.gap) }
+  ready_for(backlog, starts, index) + if index == 0 { 0 } else { Int(backlog.gap) }
 }
 
 // If there's any way to fit a host's waves, the planner places them all, and none of them later.
-pub proof fn no_plan_is_better(rollout: Rollout, host: Host, other: [Instant]) {
-  require other.size == rollout.waves.size, keeps_the_rules(rollout, host, other)
-  claim place(rollout, host).blocked_by is none
-  claim every index, start in place(rollout, host).starts { start <= other[index] }
+pub proof fn no_plan_is_better(backlog: Backlog, host: Host, other: [Instant]) {
+  require other.size == backlog.waves.size, keeps_the_rules(backlog, host, other)
+  claim place(backlog, host).blocked_by is none
+  claim every index, start in place(backlog, host).starts { start <= other[index] }
 
-  starts = place(rollout, host).starts
+  starts = place(backlog, host).starts
   prove every index in 0..starts.size { starts[index] <= other[index] }
 }
 
-pub proof fn only_one_plan(rollout: Rollout, host: Host, starts: [Instant], blocked_by: Rule?) {
-  require is_the_plan(rollout, host, starts, blocked_by)
-  claim starts == place(rollout, host).starts and blocked_by == place(rollout, host).blocked_by
+pub proof fn only_one_plan(backlog: Backlog, host: Host, starts: [Instant], blocked_by: Rule?) {
+  require is_the_plan(backlog, host, starts, blocked_by)
+  claim starts == place(backlog, host).starts and blocked_by == place(backlog, host).blocked_by
 
-  plain = place(rollout, host).starts
+  plain = place(backlog, host).starts
   prove every index in 0..min(starts.size, plain.size) { starts[index] == plain[index] }
 }

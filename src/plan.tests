@@ -8,12 +8,13 @@ fn host_with(offset: time.Offset = 0, blackouts: [(Minute, Minute)] = []) -> Hos
   Host { name: "db", offset, calendar: calendar_of(windows, blackouts) }
 }
 
-fn two_waves(gap: Length, deadline: Instant = monday + 30 * day) -> Rollout {
-  waves: List<Wave> = [
-    Wave { name: "kernel", duration: 30 },
-    Wave { name: "firmware", duration: hour },
-  ]
-  Rollout { start: monday, deadline, gap, waves }
+const waves: List<Wave> = [
+  Wave { name: "kernel", duration: 30 },
+  Wave { name: "firmware", duration: hour },
+]
+
+fn two_waves(gap: Length, deadline: Instant = monday + 30 * day) -> Backlog {
+  Backlog { start: monday, deadline, gap, waves }
 }
 
 test "the gap runs from one wave's end to the next one's start" {

@@ -60,7 +60,7 @@ inline fn Planner.add(edit self, fleet: Fleet, text: [u8], host: Found) {
     }
     :rare(plain) => {
       @plan_group(fleet, text)
-      placement = plan.place(fleet.rollout, plain)
+      placement = plan.place(fleet.rollout.backlog(), plain)
       @results.add(
         fleet,
         plain.name,
@@ -127,7 +127,8 @@ inline fn Results.add(
   host: ProofOnly<Host>,
 ) {
   // Whichever planner it came from, no answer is printed unless it's this host's plan.
-  proved require is_the_plan(fleet.rollout, host, starts, blocked_by), offset == host.offset
+  proved require is_the_plan(fleet.rollout.backlog(), host, starts, blocked_by),
+    offset == host.offset
   claim @answered == old @answered + [Given { name, host }]
 
   // The host gets either a row for each of those starts, or a place among the unplaced.

@@ -95,7 +95,7 @@ pub fn Group.place(edit self, rollout: Rollout, blackouts: Blackouts) {
   // to block one.
   claim every number, host in @added() {
     is_the_plan(
-      rollout,
+      rollout.backlog(),
       host.host(blackouts),
       @starts_of(rollout, number),
       @blocked_at(number)?.rule,
@@ -104,11 +104,11 @@ pub fn Group.place(edit self, rollout: Rollout, blackouts: Blackouts) {
 
   // So it's the plain planner's answer, whose every search is the same as scanning.
   claim every number, host in @added() {
-    plain = plan.place(rollout, host.host(blackouts))
+    plain = plan.place(rollout.backlog(), host.host(blackouts))
     @starts_of(rollout, number) == plain.starts and @blocked_at(number)?.rule == plain.blocked_by
   } by {
     plan.only_one_plan(
-      rollout,
+      rollout.backlog(),
       host.host(blackouts),
       @starts_of(rollout, number),
       @blocked_at(number)?.rule,

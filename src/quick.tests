@@ -46,7 +46,7 @@ fn expect_same_plans(rollout: Rollout, teams: List<Frozen<Spans>>, hosts: [Sampl
     expect Placement {
       starts: group.starts_of(rollout, number),
       blocked_by: group.blocked_at(number)?.rule,
-    } == plan.place(rollout, Host { name: "db", offset: host.offset, calendar })
+    } == plan.place(rollout.backlog(), Host { name: "db", offset: host.offset, calendar })
   }
 }
 

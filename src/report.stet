@@ -7,7 +7,7 @@ import ./calendar { Rule }
 import ./downtime { Downtime }
 import ./input { Input }
 import ./notation { format_instant }
-import ./plan { Host, Instant, Rollout }
+import ./plan { Backlog, Host, Instant }
 import ./stagger
 
 // Plans each host and passes its rows to `add`, with the unplaced hosts last. Returns their number.
@@ -17,12 +17,13 @@ pub fn write_plan<E>(given: Input, add: fn([u8]) fails E) -> Size {
   var downtimes = groups.map(group => Downtime(group.limit(), rollout, group.host_count))
   var unplaced = List<Text>()
   for position, host in given.hosts {
-    answer = stagger.place(rollout, host, given.groups.of_host(position), edit downtimes)
+    backlog = rollout.backlog()
+    answer = stagger.place(backlog, host, given.groups.of_host(position), edit downtimes)
     match answer.blocked_by {
-      none => add(placed_rows(rollout, host, answer.starts))
-      some(:rule(rule)) => unplaced.push(unplaced_row(rollout, host, answer.starts, rule))
+      none => add(placed_rows(backlog, host, answer.starts))
+      some(:rule(rule)) => unplaced.push(unplaced_row(backlog, host, answer.starts, rule))
       some(:limit(group)) =>
-        unplaced.push(limit_row(rollout, host, answer.starts, groups[group].name))
+        unplaced.push(limit_row(backlog, host, answer.starts, groups[group].name))
     }
   }
 
@@ -30,10 +31,10 @@ pub fn write_plan<E>(given: Input, add: fn([u8]) fails E) -> Size {
   unplaced.size
 }
 
-pub fn placed_rows(rollout: Rollout, host: Host, starts: [Instant]) -> Text {
+pub fn placed_rows(backlog: Backlog, host: Host, starts: [Instant]) -> Text {
   var rows = ""
   for index, start in starts {
-    wave = rollout.waves[index]
+    wave = backlog.waves[index]
     from = format_instant(start, host.offset)
     until = format_instant(start + wave.duration, host.offset)
     rows.add("placed\t{host.name}\t{wave.name}\t{from}\t{until}\n")
@@ -42,21 +43,21 @@ pub fn placed_rows(rollout: Rollout, host: Host, starts: [Instant]) -> Text {
   rows
 }
 
-pub fn unplaced_row(rollout: Rollout, host: Host, starts: [Instant], rule: Rule) -> Text {
-  blocked_row(rollout, host, starts, rule.name, explanation(rule))
+pub fn unplaced_row(backlog: Backlog, host: Host, starts: [Instant], rule: Rule) -> Text {
+  blocked_row(backlog, host, starts, rule.name, explanation(rule))
 }
 
-fn limit_row(rollout: Rollout, host: Host, starts: [Instant], group: Str) -> Text {
-  blocked_row(rollout, host, starts, "limit", "too many hosts of {group} would be down at once")
+fn limit_row(backlog: Backlog, host: Host, starts: [Instant], group: Str) -> Text {
+  blocked_row(backlog, host, starts, "limit", "too many hosts of {group} would be down at once")
 }
 
 // `starts` are those of the waves that would fit. They aren't offered, since following them would
 // leave the host half patched.
-fn blocked_row(rollout: Rollout, host: Host, starts: [Instant], rule: Str, why: Str) -> Text {
-  blocked = rollout.waves[starts.size]
+fn blocked_row(backlog: Backlog, host: Host, starts: [Instant], rule: Str, why: Str) -> Text {
+  blocked = backlog.waves[starts.size]
   var row = "unplaced\t{host.name}\t{blocked.name}\t{rule}\t{why}"
   if starts.last() is some(start) {
-    previous = rollout.waves[starts.size - 1]
+    previous = backlog.waves[starts.size - 1]
     end = format_instant(start + previous.duration, host.offset)
     row.add(" ({previous.name} can't end before {end})")
   }

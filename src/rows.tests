@@ -32,13 +32,13 @@ test "rows are the same as the plain ones" (_seed: u64) {
     host = Host { name: any_name(), offset, calendar: calendar_of([]) }
     starts = rollout.waves.map(wave => any_start(rollout, wave))
     rows.add_placed(tables, host.name, offset, starts)
-    expected.add(report.placed_rows(rollout, host, starts))
+    expected.add(report.placed_rows(rollout.backlog(), host, starts))
 
     wave = Sim.below(starts.size)
     rule = sim.one_of(Rule.all)
     previous = starts[..wave].last()
     rows.add_unplaced(tables, host.name, Unplaced { offset, wave, rule, previous })
-    expected.add(report.unplaced_row(rollout, host, starts[..wave], rule))
+    expected.add(report.unplaced_row(rollout.backlog(), host, starts[..wave], rule))
   }
 
   expect rows.text().utf8_lossy() == expected
@@ -61,8 +61,8 @@ test "times are the same as the plain ones on both sides of the table's end" {
   })
 
   expect rows.text().utf8_lossy()
-    == report.placed_rows(rollout, host, [start, start + 2])
-      + report.unplaced_row(rollout, host, [start], :gap)
+    == report.placed_rows(rollout.backlog(), host, [start, start + 2])
+      + report.unplaced_row(rollout.backlog(), host, [start], :gap)
 }
 
 test "writing whole units loses nothing, and leaves less than one over" {

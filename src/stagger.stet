@@ -3,7 +3,7 @@
 import ./calendar { Rule, Search, allows }
 import ./downtime { Downtime }
 import ./jump
-import ./plan { Host, Instant, Length, Rollout, earliest_for, is_the_plan, keeps_the_rules }
+import ./plan { Backlog, Host, Instant, Length, earliest_for, is_the_plan, keeps_the_rules }
 import ./spans { Span }
 import ./tally { down_at }
 import ./week { minutes_per_day }
@@ -15,10 +15,10 @@ pub type Obstacle = rule(Rule) | limit(group: Size)
 pub data Answer { starts: List<Instant>, blocked_by: Obstacle? }
 
 // Plans a host, and if all its waves fit, adds them to the downtime of each of its groups.
-pub fn place(rollout: Rollout, host: Host, groups: [Size], edit downtimes: [Downtime]) -> Answer {
+pub fn place(backlog: Backlog, host: Host, groups: [Size], edit downtimes: [Downtime]) -> Answer {
   require groups.all(group => group < downtimes.size)
   proved require are_distinct(groups)
-  claim is_the_answer(rollout, host, groups, old downtimes, result)
+  claim is_the_answer(backlog, host, groups, old downtimes, result)
 
   // A placed host's waves are added to each of its groups, and nothing else changes.
   claim every group, downtime in downtimes {
@@ -26,22 +26,22 @@ pub fn place(rollout: Rollout, host: Host, groups: [Size], edit downtimes: [Down
     downtime.limit == (old downtimes)[group].limit
       and downtime.outages
         == (old downtimes)[group].outages
-          + if is_added { outages_of(rollout, result.starts) } else { [] }
+          + if is_added { outages_of(backlog, result.starts) } else { [] }
   }
 
   claim terminates
 
-  answer = find_answer(rollout, host, groups, downtimes)
+  answer = find_answer(backlog, host, groups, downtimes)
   if answer.blocked_by is none {
     for at, group in groups {
       invariant every other, downtime in downtimes {
         downtime.limit == (old downtimes)[other].limit
           and downtime.outages
             == (old downtimes)[other].outages
-              + if groups[..at].has(other) { outages_of(rollout, answer.starts) } else { [] }
+              + if groups[..at].has(other) { outages_of(backlog, answer.starts) } else { [] }
       }
 
-      add_waves(rollout, answer.starts, edit downtimes[group])
+      add_waves(backlog, answer.starts, edit downtimes[group])
     }
   }
 
@@ -49,13 +49,13 @@ pub fn place(rollout: Rollout, host: Host, groups: [Size], edit downtimes: [Down
 }
 
 // Tries the host with no groups, then with its first, then with its first two, and so on.
-fn find_answer(rollout: Rollout, host: Host, groups: [Size], downtimes: [Downtime]) -> Answer {
+fn find_answer(backlog: Backlog, host: Host, groups: [Size], downtimes: [Downtime]) -> Answer {
   proved require every group in groups { group < downtimes.size }
-  claim is_the_answer(rollout, host, groups, downtimes, result)
+  claim is_the_answer(backlog, host, groups, downtimes, result)
   claim never panics
   claim terminates
 
-  alone = plan.place(rollout, host)
+  alone = plan.place(backlog, host)
   if alone.blocked_by is some(rule) {
     return Answer { starts: alone.starts, blocked_by: :rule(rule) }
   }
@@ -63,24 +63,24 @@ fn find_answer(rollout: Rollout, host: Host, groups: [Size], downtimes: [Downtim
   var starts = alone.starts
   for at, group in groups {
     // The host fits with the groups so far. If the next has room for the same starts, they stay.
-    invariant starts.size == rollout.waves.size
-    invariant are_first_starts(rollout, host, groups[..at], downtimes, starts)
+    invariant starts.size == backlog.waves.size
+    invariant are_first_starts(backlog, host, groups[..at], downtimes, starts)
 
-    if has_room_for(rollout, starts, downtimes[group]) { continue }
-    starts = earliest_starts(rollout, host, groups[..=at], downtimes)
-    if starts.size < rollout.waves.size { return Answer { starts, blocked_by: :limit(group) } }
+    if has_room_for(backlog, starts, downtimes[group]) { continue }
+    starts = earliest_starts(backlog, host, groups[..=at], downtimes)
+    if starts.size < backlog.waves.size { return Answer { starts, blocked_by: :limit(group) } }
   }
 
   Answer { starts, blocked_by: none }
 }
 
-fn has_room_for(rollout: Rollout, starts: [Instant], downtime: Downtime) -> Bool {
-  proved require starts.size <= rollout.waves.size
+fn has_room_for(backlog: Backlog, starts: [Instant], downtime: Downtime) -> Bool {
+  proved require starts.size <= backlog.waves.size
   claim result
-    == every index, start in starts { downtime.has_room(start, rollout.waves[index].duration) }
+    == every index, start in starts { downtime.has_room(start, backlog.waves[index].duration) }
 
   for index, start in starts {
-    if downtime.first_room(start, rollout.waves[index].duration) != start { return false }
+    if downtime.first_room(start, backlog.waves[index].duration) != start { return false }
   }
 
   true
@@ -88,22 +88,22 @@ fn has_room_for(rollout: Rollout, starts: [Instant], downtime: Downtime) -> Bool
 
 // Returns a start for each wave, or else for those before the first that has none.
 fn earliest_starts(
-  rollout: Rollout,
+  backlog: Backlog,
   host: Host,
   groups: [Size],
   downtimes: [Downtime],
 ) -> List<Instant> {
   proved require every group in groups { group < downtimes.size }
-  claim are_first_starts(rollout, host, groups, downtimes, result)
+  claim are_first_starts(backlog, host, groups, downtimes, result)
 
-  var starts = List<Instant>(), earliest: Int = rollout.start
-  for index, wave in rollout.waves {
-    invariant starts.size == index and earliest == earliest_for(rollout, starts, index)
+  var starts = List<Instant>(), earliest: Int = backlog.start
+  for index, wave in backlog.waves {
+    invariant starts.size == index and earliest == earliest_for(backlog, starts, index)
 
     start =
-      first_start(host, groups, downtimes, earliest, rollout.deadline, wave.duration) else break
+      first_start(host, groups, downtimes, earliest, backlog.deadline, wave.duration) else break
     starts.push(start)
-    earliest = start + wave.duration + rollout.gap
+    earliest = start + wave.duration + backlog.gap
   }
 
   starts
@@ -157,14 +157,14 @@ fn first_start(
   none
 }
 
-fn add_waves(rollout: Rollout, starts: [Instant], edit downtime: Downtime) {
-  proved require starts.size <= rollout.waves.size
+fn add_waves(backlog: Backlog, starts: [Instant], edit downtime: Downtime) {
+  proved require starts.size <= backlog.waves.size
   proved require every index, start in starts {
-    downtime.has_room(start, rollout.waves[index].duration)
-      and (index == 0 or starts[index - 1] + rollout.waves[index - 1].duration <= start)
+    downtime.has_room(start, backlog.waves[index].duration)
+      and (index == 0 or starts[index - 1] + backlog.waves[index - 1].duration <= start)
   }
 
-  claim downtime.outages == old downtime.outages + outages_of(rollout, starts)
+  claim downtime.outages == old downtime.outages + outages_of(backlog, starts)
   claim downtime.limit == old downtime.limit
 
   for index, start in starts {
@@ -177,16 +177,16 @@ fn add_waves(rollout: Rollout, starts: [Instant], edit downtime: Downtime) {
       }
     }
 
-    downtime.add(Span { from: start, until: start + rollout.waves[index].duration })
+    downtime.add(Span { from: start, until: start + backlog.waves[index].duration })
   }
 }
 
-spec fn outages_of(rollout: Rollout, starts: [Instant]) -> [Span] {
-  require starts.size <= rollout.waves.size
+spec fn outages_of(backlog: Backlog, starts: [Instant]) -> [Span] {
+  require starts.size <= backlog.waves.size
 
   range_list(0, starts.size).map(index => Span {
     from: starts[index],
-    until: starts[index] + rollout.waves[index].duration,
+    until: starts[index] + backlog.waves[index].duration,
   })
 }
 
@@ -200,7 +200,7 @@ pub spec fn are_distinct(groups: [Size]) -> Bool {
 // its groups allow, or else blames the first of them that it can't fit with, along with those
 // before.
 spec fn is_the_answer(
-  rollout: Rollout,
+  backlog: Backlog,
   host: Host,
   groups: [Size],
   downtimes: [Downtime],
@@ -208,31 +208,31 @@ spec fn is_the_answer(
 ) -> Bool {
   starts = answer.starts
   match answer.blocked_by {
-    none => starts.size == rollout.waves.size
-      and are_first_starts(rollout, host, groups, downtimes, starts)
-    some(:rule(rule)) => is_the_plan(rollout, host, starts, rule)
-    some(:limit(blamed)) => starts.size < rollout.waves.size and any at, group in groups {
+    none => starts.size == backlog.waves.size
+      and are_first_starts(backlog, host, groups, downtimes, starts)
+    some(:rule(rule)) => is_the_plan(backlog, host, starts, rule)
+    some(:limit(blamed)) => starts.size < backlog.waves.size and any at, group in groups {
       group == blamed
-        and can_fit(rollout, host, groups[..at], downtimes)
-        and are_first_starts(rollout, host, groups[..at + 1], downtimes, starts)
+        and can_fit(backlog, host, groups[..at], downtimes)
+        and are_first_starts(backlog, host, groups[..at + 1], downtimes, starts)
     }
   }
 }
 
 // Trying every minute in order gives these starts, and none for the next wave if there is one.
 spec fn are_first_starts(
-  rollout: Rollout,
+  backlog: Backlog,
   host: Host,
   groups: [Size],
   downtimes: [Downtime],
   starts: [Instant],
 ) -> Bool {
-  keeps_the_rules(rollout, host, starts)
-    and keeps_the_limits(rollout, groups, downtimes, starts)
-    and skips_no_start(rollout, host, groups, downtimes, starts)
-    and if rollout.waves.get(starts.size) is some(next) {
-      every start in earliest_for(rollout, starts, starts.size)
-          ..rollout.deadline - next.duration + 1 {
+  keeps_the_rules(backlog, host, starts)
+    and keeps_the_limits(backlog, groups, downtimes, starts)
+    and skips_no_start(backlog, host, groups, downtimes, starts)
+    and if backlog.waves.get(starts.size) is some(next) {
+      every start in earliest_for(backlog, starts, starts.size)
+          ..backlog.deadline - next.duration + 1 {
         not may_start(host, groups, downtimes, start, next.duration)
       }
     } else {
@@ -240,43 +240,43 @@ spec fn are_first_starts(
     }
 }
 
-spec fn can_fit(rollout: Rollout, host: Host, groups: [Size], downtimes: [Downtime]) -> Bool {
-  any starts: List<Instant> { is_valid_plan(rollout, host, groups, downtimes, starts) }
+spec fn can_fit(backlog: Backlog, host: Host, groups: [Size], downtimes: [Downtime]) -> Bool {
+  any starts: List<Instant> { is_valid_plan(backlog, host, groups, downtimes, starts) }
 }
 
 spec fn is_valid_plan(
-  rollout: Rollout,
+  backlog: Backlog,
   host: Host,
   groups: [Size],
   downtimes: [Downtime],
   starts: [Instant],
 ) -> Bool {
-  starts.size == rollout.waves.size
-    and keeps_the_rules(rollout, host, starts)
-    and keeps_the_limits(rollout, groups, downtimes, starts)
+  starts.size == backlog.waves.size
+    and keeps_the_rules(backlog, host, starts)
+    and keeps_the_limits(backlog, groups, downtimes, starts)
 }
 
 spec fn keeps_the_limits(
-  rollout: Rollout,
+  backlog: Backlog,
   groups: [Size],
   downtimes: [Downtime],
   starts: [Instant],
 ) -> Bool {
-  starts.size <= rollout.waves.size and every index, start in starts {
-    have_room(groups, downtimes, start, rollout.waves[index].duration)
+  starts.size <= backlog.waves.size and every index, start in starts {
+    have_room(groups, downtimes, start, backlog.waves[index].duration)
   }
 }
 
 spec fn skips_no_start(
-  rollout: Rollout,
+  backlog: Backlog,
   host: Host,
   groups: [Size],
   downtimes: [Downtime],
   starts: [Instant],
 ) -> Bool {
-  starts.size <= rollout.waves.size and every index, start in starts {
-    every earlier in earliest_for(rollout, starts, index)..start {
-      not may_start(host, groups, downtimes, earlier, rollout.waves[index].duration)
+  starts.size <= backlog.waves.size and every index, start in starts {
+    every earlier in earliest_for(backlog, starts, index)..start {
+      not may_start(host, groups, downtimes, earlier, backlog.waves[index].duration)
     }
   }
 }
@@ -301,15 +301,15 @@ spec fn have_room(groups: [Size], downtimes: [Downtime], start: Int, duration: I
 // If there's any way to fit a host's waves around those before it, they're all placed, and none of
 // them later.
 pub proof fn no_plan_is_better(
-  rollout: Rollout,
+  backlog: Backlog,
   host: Host,
   groups: [Size],
   downtimes: [Downtime],
   answer: Answer,
   other: [Instant],
 ) {
-  require is_the_answer(rollout, host, groups, downtimes, answer)
-  require is_valid_plan(rollout, host, groups, downtimes, other)
+  require is_the_answer(backlog, host, groups, downtimes, answer)
+  require is_valid_plan(backlog, host, groups, downtimes, other)
   claim answer.blocked_by is none
   claim every index, start in answer.starts { start <= other[index] }
 

@@ -1,6 +1,6 @@
 import time
 import ./downtime { Limit }
-import ./plan { Wave }
+import ./plan { Rollout, Wave }
 import ./samples { calendar_of, day, hour }
 import ./spans { Minute }
 
@@ -30,46 +30,46 @@ fn answer(hours: [Int], blocked_by: Obstacle? = none) -> Answer {
 test "a host may be down between another's waves, or before them" {
   rollout = rollout_of(2)
   var downtimes = groups_of(rollout, [1])
-  expect place(rollout, open(5, 20), [0], edit downtimes) == answer([5, 7])
-  expect place(rollout, open(5, 20), [0], edit downtimes) == answer([6, 8])
-  expect place(rollout, open(4, 20), [0], edit downtimes) == answer([4, 9])
-  expect place(rollout, open(5, 20), [], edit downtimes) == answer([5, 7])
+  expect place(rollout.backlog(), open(5, 20), [0], edit downtimes) == answer([5, 7])
+  expect place(rollout.backlog(), open(5, 20), [0], edit downtimes) == answer([6, 8])
+  expect place(rollout.backlog(), open(4, 20), [0], edit downtimes) == answer([4, 9])
+  expect place(rollout.backlog(), open(5, 20), [], edit downtimes) == answer([5, 7])
 }
 
 test "what counts is the real moment" {
   rollout = rollout_of(1)
   var downtimes = groups_of(rollout, [1])
-  expect place(rollout, open(5, 9), [0], edit downtimes) == answer([5])
-  expect place(rollout, open(5, 9, offset: hour), [0], edit downtimes) == answer([4])
-  expect place(rollout, open(3, 9, offset: -2 * hour), [0], edit downtimes) == answer([6])
+  expect place(rollout.backlog(), open(5, 9), [0], edit downtimes) == answer([5])
+  expect place(rollout.backlog(), open(5, 9, offset: hour), [0], edit downtimes) == answer([4])
+  expect place(rollout.backlog(), open(3, 9, offset: -2 * hour), [0], edit downtimes) == answer([6])
 }
 
 test "waiting for one group may run into another, in either order" {
   rollout = rollout_of(1)
   var downtimes = groups_of(rollout, [1, 1])
   for at in 0..6 {
-    _ = place(rollout, open(at, at + 1), [at % 2], edit downtimes)
+    _ = place(rollout.backlog(), open(at, at + 1), [at % 2], edit downtimes)
   }
 
   groups: [Size; 2] = each([0, 1], [1, 0])
-  expect place(rollout, open(0, 9), groups, edit downtimes) == answer([6])
+  expect place(rollout.backlog(), open(0, 9), groups, edit downtimes) == answer([6])
 }
 
 test "an unplaced host takes up no room, and a limit is blamed only if it would fit alone" {
   rollout = rollout_of(2)
   var downtimes = groups_of(rollout, [1])
-  expect place(rollout, open(0, 9), [0], edit downtimes) == answer([0, 2])
-  expect place(rollout, open(0, 2), [0], edit downtimes) == answer([0], :rule(:window))
-  expect place(rollout, open(0, 3), [0], edit downtimes) == answer([1], :limit(0))
-  expect place(rollout, open(0, 4), [0], edit downtimes) == answer([1, 3])
+  expect place(rollout.backlog(), open(0, 9), [0], edit downtimes) == answer([0, 2])
+  expect place(rollout.backlog(), open(0, 2), [0], edit downtimes) == answer([0], :rule(:window))
+  expect place(rollout.backlog(), open(0, 3), [0], edit downtimes) == answer([1], :limit(0))
+  expect place(rollout.backlog(), open(0, 4), [0], edit downtimes) == answer([1, 3])
 }
 
 test "the group and the wave that are blamed come from the first try that fails" {
   rollout = rollout_of(2)
   var downtimes = groups_of(rollout, [1, 1, 1])
-  _ = place(rollout, open(0, 9), [0], edit downtimes)
-  _ = place(rollout, open(1, 9), [1], edit downtimes)
-  expect place(rollout, open(0, 3), [2, 0, 1], edit downtimes) == answer([1], :limit(0))
-  expect place(rollout, open(0, 3), [1, 0, 2], edit downtimes) == answer([], :limit(0))
-  expect place(rollout, open(0, 4), [0, 1, 2], edit downtimes) == answer([], :limit(1))
+  _ = place(rollout.backlog(), open(0, 9), [0], edit downtimes)
+  _ = place(rollout.backlog(), open(1, 9), [1], edit downtimes)
+  expect place(rollout.backlog(), open(0, 3), [2, 0, 1], edit downtimes) == answer([1], :limit(0))
+  expect place(rollout.backlog(), open(0, 3), [1, 0, 2], edit downtimes) == answer([], :limit(0))
+  expect place(rollout.backlog(), open(0, 4), [0, 1, 2], edit downtimes) == answer([], :limit(1))
 }

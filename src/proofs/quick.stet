@@ -118,8 +118,8 @@ spec fn Progress.are_at_windows(self, job: Job, waiting: Hosts, wave: Int, round
 // The first `count` waves are each as early as the rules allow.
 spec fn Track.has_placed(self, count: Int) -> Bool {
   0 <= count <= @starts.size
-    and plan.keeps_the_rules(@rollout, @host, @starts[..count])
-    and plan.wastes_no_time(@rollout, @host, @starts[..count])
+    and plan.keeps_the_rules(@rollout.backlog(), @host, @starts[..count])
+    and plan.wastes_no_time(@rollout.backlog(), @host, @starts[..count])
 }
 
 // The first start that the gap allows, and the first that the deadline doesn't, on the host's
@@ -127,7 +127,7 @@ spec fn Track.has_placed(self, count: Int) -> Bool {
 spec fn Track.earliest(self, wave: Int) -> Int {
   require 0 <= wave <= @starts.size
 
-  plan.earliest_for(@rollout, @starts[..wave], wave) + @host.offset
+  plan.earliest_for(@rollout.backlog(), @starts[..wave], wave) + @host.offset
 }
 
 spec fn Track.too_late(self, wave: Int) -> Int {
@@ -148,7 +148,7 @@ spec fn Track.is_settled(self, count: Int) -> Bool {
 
   match @blocked {
     some(blocked) => @has_placed(blocked.wave)
-      and plan.is_first_to_block(@rollout, @host, @starts[..blocked.wave], blocked.rule)
+      and plan.is_first_to_block(@rollout.backlog(), @host, @starts[..blocked.wave], blocked.rule)
     none => @has_placed(count) and @from == @earliest(count)
   }
 }
@@ -283,6 +283,6 @@ proof fn have_their_plans(progress: Progress, job: Job) {
     track = progress.track(job, host)
     count = track.blocked?.wave else job.rollout.waves.size
     (track.blocked is none or count < job.rollout.waves.size)
-      and is_the_plan(job.rollout, track.host, track.starts[..count], track.blocked?.rule)
+      and is_the_plan(job.rollout.backlog(), track.host, track.starts[..count], track.blocked?.rule)
   }
 }
