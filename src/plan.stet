@@ -14,14 +14,33 @@ pub data Wave { name: Text, duration: Length } where duration >= 1
 pub data Rollout { start: Instant, deadline: Instant, gap: Length, waves: List<Wave> }
 pub data Host { name: Text, offset: time.Offset, calendar: Calendar }
 
-// The waves that a host has yet to have, with the rollout's times.
-pub data Backlog { start: Instant, deadline: Instant, gap: Length, waves: [Wave] }
+// The last wave that a host has had, by its number in the rollout, and when that ended.
+pub data Done { wave: Size, ended: Instant }
 
-pub fn Rollout.backlog(self) -> Backlog {
-  Backlog { start: @start, deadline: @deadline, gap: @gap, waves: @waves }
+// The waves that a host has yet to have, with the rollout's times. `last_ended` is when the wave
+// before them ended, if it has had one.
+pub data Backlog {
+  start: Instant,
+  deadline: Instant,
+  gap: Length,
+  waves: [Wave],
+  last_ended: Instant? = none,
 }
 
-// `starts` has a start for each wave, in order, or else for those before the one that's blocked.
+pub fn Rollout.backlog(self, done: Done? = none) -> Backlog {
+  require if done is some(last) { last.wave < @waves.size } else { true }
+
+  waves = if done is some(last) { @waves[last.wave + 1..] } else { @waves[..] }
+  Backlog { start: @start, deadline: @deadline, gap: @gap, waves, last_ended: done?.ended }
+}
+
+// The first start that the gap allows for the first of the waves.
+pub fn Backlog.earliest(self) -> Int {
+  if @last_ended is some(ended) { max(ended + @gap, Int(@start)) } else { @start }
+}
+
+// `starts` has a start for each wave of a backlog, in order, or else for those before the one
+// that's blocked.
 pub data Placement { starts: List<Instant>, blocked_by: Rule? }
 
 pub fn place(backlog: Backlog, host: Host) -> Placement {
@@ -39,7 +58,7 @@ pub fn place(backlog: Backlog, host: Host) -> Placement {
   for index, wave in backlog.waves {
     invariant starts.size == index and previous_end == ready_for(backlog, starts, index)
 
-    earliest = if index == 0 { Int(previous_end) } else { previous_end + backlog.gap }
+    earliest = if index == 0 { backlog.earliest() } else { previous_end + backlog.gap }
     if previous_end + wave.duration > backlog.deadline {
       return Placement { starts, blocked_by: :deadline }
     }
@@ -65,15 +84,15 @@ pub fn place(backlog: Backlog, host: Host) -> Placement {
 }
 
 // These starts for the first waves are between the rollout's start and its deadline, inside the
-// host's windows, clear of its blackouts, and at least the gap apart.
+// host's windows, clear of its blackouts, and at least the gap after the wave before, even one that
+// the host has already had.
 pub spec fn keeps_the_rules(backlog: Backlog, host: Host, starts: [Instant]) -> Bool {
   starts.size <= backlog.waves.size and every index, start in starts {
     duration = backlog.waves[index].duration
     backlog.start <= start
       and start + duration <= backlog.deadline
       and allows(host.calendar, start + host.offset, duration)
-      and (index == 0
-        or starts[index - 1] + backlog.waves[index - 1].duration + backlog.gap <= start)
+      and if end_before(backlog, starts, index) is some(end) { end + backlog.gap <= start }
   }
 }
 
@@ -111,6 +130,14 @@ pub spec fn is_the_plan(
     }
 }
 
+// When the wave before this one ends, whether it's planned or done.
+spec fn end_before(backlog: Backlog, starts: [Instant], index: Int) -> Int? {
+  require 0 <= index <= starts.size <= backlog.waves.size
+
+  if index > 0 { return starts[index - 1] + backlog.waves[index - 1].duration }
+  Int(try backlog.last_ended)
+}
+
 // When the wave before this one ends, or for the first, when the rollout starts.
 pub spec fn ready_for(backlog: Backlog, starts: [Instant], index: Int) -> Int {
   require 0 <= index <= starts.size <= backlog.waves.size
@@ -121,7 +148,12 @@ pub spec fn ready_for(backlog: Backlog, starts: [Instant], index: Int) -> Int {
 pub spec fn earliest_for(backlog: Backlog, starts: [Instant], index: Int) -> Int {
   require 0 <= index <= starts.size <= backlog.waves.size
 
-  ready_for(backlog, starts, index) + if index == 0 { 0 } else { Int(backlog.gap) }
+  ready = ready_for(backlog, starts, index)
+  if end_before(backlog, starts, index) is some(end) {
+    max(ready, end + backlog.gap)
+  } else {
+    ready
+  }
 }
 
 // If there's any way to fit a host's waves, the planner places them all, and none of them later.

@@ -43,3 +43,31 @@ test "the rule that's reported is the first to leave no start" {
   expect place(two_waves(hour, deadline: monday + day + 3 * hour), host).blocked_by == :blackout
   expect place(two_waves(hour, deadline: monday + 7 * day + 3 * hour), host).blocked_by is none
 }
+
+// The host had the kernel wave, which ended this long before the start.
+fn after_kernel(ago: Int, gap: Length, deadline: Instant = monday + 30 * day) -> Placement {
+  rollout = Rollout { start: monday, deadline, gap, waves }
+  place(rollout.backlog(Done { wave: 0, ended: monday - ago }), host_with())
+}
+
+test "the gap runs from the end of a wave that's done, but nothing begins before the start" {
+  first = monday + 2 * hour
+  expect after_kernel(ago: 6 * day, gap: 0).starts == [first]
+  expect after_kernel(ago: hour, gap: 3 * hour).starts == [first]
+  expect after_kernel(ago: hour - 1, gap: 3 * hour).starts == [first + 1]
+  expect after_kernel(ago: 0, gap: 3 * hour + 1).starts == [first + day]
+}
+
+test "the gap after a wave that's done is blamed only if there's time from the start" {
+  expect after_kernel(hour, 2 * hour, deadline: monday + hour - 1).blocked_by == :deadline
+  expect after_kernel(hour, 2 * hour, deadline: monday + hour).blocked_by == :gap
+  expect after_kernel(hour, 2 * hour, deadline: monday + 2 * hour - 1).blocked_by == :gap
+  expect after_kernel(hour, 2 * hour, deadline: monday + 2 * hour).blocked_by == :window
+}
+
+test "a host that has had every wave is placed, even with no windows" {
+  rollout = Rollout { start: monday, deadline: monday + 1, gap: day, waves }
+  host = Host { name: "db", offset: 0, calendar: calendar_of([]) }
+  expect place(rollout.backlog(Done { wave: 1, ended: monday }), host)
+    == Placement { starts: [], blocked_by: none }
+}

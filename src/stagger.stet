@@ -96,7 +96,7 @@ fn earliest_starts(
   proved require every group in groups { group < downtimes.size }
   claim are_first_starts(backlog, host, groups, downtimes, result)
 
-  var starts = List<Instant>(), earliest: Int = backlog.start
+  var starts = List<Instant>(), earliest = backlog.earliest()
   for index, wave in backlog.waves {
     invariant starts.size == index and earliest == earliest_for(backlog, starts, index)
 

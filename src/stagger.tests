@@ -1,6 +1,6 @@
 import time
 import ./downtime { Limit }
-import ./plan { Rollout, Wave }
+import ./plan { Done, Rollout, Wave }
 import ./samples { calendar_of, day, hour }
 import ./spans { Minute }
 
@@ -72,4 +72,16 @@ test "the group and the wave that are blamed come from the first try that fails"
   expect place(rollout.backlog(), open(0, 3), [2, 0, 1], edit downtimes) == answer([1], :limit(0))
   expect place(rollout.backlog(), open(0, 3), [1, 0, 2], edit downtimes) == answer([], :limit(0))
   expect place(rollout.backlog(), open(0, 4), [0, 1, 2], edit downtimes) == answer([], :limit(1))
+}
+
+test "a host that has to wait for its group still keeps the gap after a wave that's done" {
+  rollout = rollout_of(2)
+  var downtimes = groups_of(rollout, [1])
+  one_left = rollout.backlog(Done { wave: 0, ended: monday })
+  none_left = rollout.backlog(Done { wave: 1, ended: monday })
+  expect place(none_left, open(0, 9), [0], edit downtimes) == answer([])
+  expect place(one_left, open(0, 9), [0], edit downtimes) == answer([1])
+  expect place(one_left, open(0, 9), [0], edit downtimes) == answer([2])
+  expect place(one_left, open(0, 3), [0], edit downtimes) == answer([], :limit(0))
+  expect place(rollout.backlog(), open(0, 9), [0], edit downtimes) == answer([0, 3])
 }
