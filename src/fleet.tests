@@ -52,3 +52,18 @@ test "a name that's used twice is refused, however it's spelled" {
   names[each(0, 8, 19)] = each("a-7", `\u0061-7`)
   expect check(fleet_of(names), each_size()) is none
 }
+
+test "a rollout with `done` is left to the plain reader, wherever the list is cut" {
+  done = each(
+    `{"wave": "kernel", "ended": "2027-01-10T00:00:00Z"}`,
+    `{"name": "c", "team": "pay", "offset": "Z", "windows": []}`,
+    "null",
+  )
+
+  (field, key) = (each(`"name": "b"`, `"windows": []`), each("done", `\u0064one`))
+  for size in 1..200 {
+    text = fleet_of(["a".repeat(size), "b"]).read_all().utf8_lossy()
+    with_done = text.replace(field, "{field}, \"{key}\": {done}")
+    expect check(:memory(with_done.bytes), Sizes { rows_per_piece: 1 }) is none
+  }
+}

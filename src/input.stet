@@ -1,16 +1,23 @@
-// Reads the JSON file that describes a rollout. Every field but `limits` and `groups` is required,
-// and an unknown one is refused, since a misspelled team or list of blackouts would let a wave run
-// during a freeze.
+// Reads the JSON file that describes a rollout. Every field but `limits`, `groups` and `done` is
+// required, and an unknown one is refused, since a misspelled team or list of blackouts would let a
+// wave run during a freeze.
 import json
 import ./calendar { Calendar }
 import ./downtime { Limit }
 import ./groups { Allowance, Group, Groups, Percent }
 import ./notation
-import ./plan { Host, Instant, Length, Rollout, Wave }
+import ./plan { Done, Host, Instant, Length, Rollout, Wave }
 import ./spans { Spans }
 import ./week { Week, Window }
 
-pub data Input { rollout: Rollout, blackouts: BlackoutsByTeam, hosts: List<Host>, groups: Groups }
+// `done` goes by a host's position. It's kept apart so that a host with none takes no more memory.
+pub data Input {
+  rollout: Rollout,
+  blackouts: BlackoutsByTeam,
+  hosts: List<Host>,
+  groups: Groups,
+  done: Map<Size, Done>,
+}
 
 pub type BlackoutsByTeam = Map<Text, Frozen<Spans>>
 
@@ -24,24 +31,29 @@ pub fn parse(source: [u8]) -> Input fails json.Error {
   var groups = Groups { list: read_limits(root), by_host: Map() }
   var numbers = Map<Text, Size>()
   for number, group in groups.list { numbers[group.name] = number }
+  wave_numbers = number_waves(rollout.waves)
 
-  var names = Set<Text>(), position: Size = 0
+  var names = Set<Text>(), done = Map<Size, Done>(), position: Size = 0
   hosts = root.at("hosts").list(f: node => {
+    node.deny_unknown_names(["name", "team", "offset", "windows", "groups", "done"])
     host = read_host(node, blackouts, edit names)
     if node.get("groups") is some(list) { groups.add_host(position, read_groups(list, numbers)) }
+    if node.get("done") is some(last) { done[position] = read_done(last, rollout, wave_numbers) }
     position += 1
     host
   })
 
-  Input { rollout, blackouts, hosts, groups }
+  Input { rollout, blackouts, hosts, groups, done }
 }
 
 // Reads one item of the list of hosts. Whether another has the same name is left to the caller.
-// A host that's in any group is refused, since it can't be planned apart from the others.
+// A host that's in any group is refused, since it can't be planned apart from the others. So is
+// one with `done`, since the quick path would give it every wave.
 pub fn parse_host(source: [u8], blackouts: BlackoutsByTeam) -> Host fails json.Error {
   document = json.parse(source)
   var names = Set<Text>()
   root = document.root()
+  root.deny_unknown_names(["name", "team", "offset", "windows", "groups"])
   if root.get("groups") is some(list) { _ = read_groups(list, Map()) }
   read_host(root, blackouts, edit names)
 }
@@ -123,7 +135,6 @@ fn read_host(host: json.Node, blackouts_by_team: BlackoutsByTeam, edit names: Se
     blackouts_by_team.get(host.at("team").text()) == result.calendar.blackouts
   }
 
-  host.deny_unknown_names(["name", "team", "offset", "windows", "groups"])
   name = read_new_name(host.at("name"), edit names)
 
   team = host.at("team")
@@ -133,6 +144,23 @@ fn read_host(host: json.Node, blackouts_by_team: BlackoutsByTeam, edit names: Se
   zone = host.at("offset")
   offset = notation.parse_offset(zone.text()) else fail zone.error("must be like +05:30 or -08:00")
   Host { name, offset, calendar: Calendar { week: read_week(host.at("windows")), blackouts } }
+}
+
+fn number_waves(waves: [Wave]) -> Map<Text, Size> {
+  var numbers = Map<Text, Size>()
+  for number, wave in waves { numbers[wave.name] = number }
+  numbers
+}
+
+fn read_done(done: json.Node, rollout: Rollout, wave_numbers: Map<Text, Size>) -> Done {
+  if not done.has_value() { fail done.error("must be an object, or be left out") }
+  done.deny_unknown_names(["wave", "ended"])
+
+  name = done.at("wave")
+  wave = wave_numbers.get(name.text()) else fail name.error("must be listed in waves")
+  ended = read_instant(done.at("ended"))
+  if ended > rollout.start { fail done.at("ended").error("can't be after the start") }
+  Done { wave, ended }
 }
 
 fn read_week(list: json.Node) -> Week {

@@ -115,3 +115,35 @@ test "a null isn't reported as if the field were required" {
   text = with_groups.replace(each(`{"db": 1, "site": "25%"}`, `["site", "db"]`), "null")
   expect reason_for_refusing(text).ends_with("or be left out")
 }
+
+const last_wave = `{"wave": "firmware", "ended": "2027-01-11T01:00:00+01:00"}`
+const with_done = sample.replace(`"windows": []`, "\"windows\": [], \"done\": {last_wave}")
+
+test "a wave may have ended at the start, and nothing is kept for a host that has had none" {
+  input = parse(with_done)
+  expect input.done == Map.of_pairs([(Size(1), Done { wave: 1, ended: input.rollout.start })])
+}
+
+fn done_refused_at(text: Str, replacement: Str) -> Text {
+  _ = parse(with_done.replace(text, replacement)) catch e { return e.path }
+  "nowhere"
+}
+
+test done_refused_at {
+  `"wave": "firmware"`, `"wave": "\u006bernel"`          => "nowhere"
+  `"wave": "firmware"`, `"wave": "Firmware"`             => "hosts[1].done.wave"
+  `"wave": "firmware"`, `"wave": "firmware "`            => "hosts[1].done.wave"
+  `"wave": "firmware"`, `"wave": 1`                      => "hosts[1].done.wave"
+  `"wave": "firmware", `, ""                             => "hosts[1].done.wave"
+  `"wave": "firmware"`, `"wave": "firmware", "by": "me"` => "hosts[1].done.by"
+  "2027-01-11T01", "0000-01-01T01"                       => "nowhere"
+  "T01:00:00+01:00", "T01:01:00+01:00"                   => "hosts[1].done.ended"
+  "T01:00:00+01:00", "T00:00:00-00:01"                   => "hosts[1].done.ended"
+  "T01:00:00+01:00", "T00:00:30+01:00"                   => "hosts[1].done.ended"
+  "T01:00:00+01:00", ""                                  => "hosts[1].done.ended"
+  `, "ended": "2027-01-11T01:00:00+01:00"`, ""           => "hosts[1].done.ended"
+  last_wave, "\{}"                                       => "hosts[1].done.wave"
+  last_wave, "null"                                      => "hosts[1].done"
+  last_wave, `"firmware"`                                => "hosts[1].done"
+  last_wave, "[{last_wave}]"                             => "hosts[1].done"
+}

@@ -52,7 +52,7 @@ fn run(file: cli.File?) -> u8 {
 }
 
 // The plain reader says what the first mistake is, and takes any input that the quick one doesn't,
-// such as a rollout with limits, whose hosts have to be planned one after another.
+// such as a rollout with limits, whose hosts have to be planned one after another, or with `done`.
 fn run_plainly(text: [u8]) -> u8 {
   given = input.parse(text)
   var unplaced = 0

@@ -371,3 +371,188 @@ test "a limit of no hosts is refused" with scenarios {
   stderr = "rollout: limits.db must be a whole number from 1 up, or from \"1%\" to \"100%\"\n"
   expect_run(rollout, CommandResult { exit_code: 2, stderr })
 }
+
+// The cases that came with the request for `done`.
+
+fn february(hosts: Str) -> Text {
+  """
+    \{"start": "2027-02-01T00:00:00Z", "deadline": "2027-03-01T00:00:00Z", "gap": "2d",
+     "waves": [\{"name": "kernel", "duration": "90m"}, \{"name": "firmware", "duration": "3h"},
+       \{"name": "agent", "duration": "30m"}],
+     "blackouts": \{"ops": []}, "hosts": [{hosts}]}
+    """
+}
+
+test "a host carries on after the wave that it has had, and others get every wave" with scenarios {
+  hosts = """
+    \{"name": "db-1", "team": "ops", "offset": "+01:00", "windows": ["Sat 22:00-04:00"],
+      "done": \{"wave": "kernel", "ended": "2027-01-16T23:30:00+01:00"}},
+    \{"name": "db-2", "team": "ops", "offset": "+01:00", "windows": ["Sat 22:00-04:00"]}
+    """
+
+  stdout = """
+    done\tdb-1\tkernel\t-\t2027-01-16T23:30:00+01:00
+    placed\tdb-1\tfirmware\t2027-02-07T00:00:00+01:00\t2027-02-07T03:00:00+01:00
+    placed\tdb-1\tagent\t2027-02-13T22:00:00+01:00\t2027-02-13T22:30:00+01:00
+    placed\tdb-2\tkernel\t2027-02-07T00:00:00+01:00\t2027-02-07T01:30:00+01:00
+    placed\tdb-2\tfirmware\t2027-02-13T22:00:00+01:00\t2027-02-14T01:00:00+01:00
+    placed\tdb-2\tagent\t2027-02-20T22:00:00+01:00\t2027-02-20T22:30:00+01:00
+
+    """
+
+  rollout = february(hosts).replace(`"ops": []`, `"ops": ["2027-02-06"]`)
+  expect_run(rollout, CommandResult { exit_code: 0, stdout })
+}
+
+test "a wave that's done needn't fit the windows, and its end is in the host's own time"
+    with scenarios {
+  hosts = """
+    \{"name": "web-1", "team": "ops", "offset": "-08:00", "windows": ["Mon-Fri 02:00-03:00"],
+      "done": \{"wave": "firmware", "ended": "2027-01-20T03:15:00Z"}}
+    """
+
+  stdout = """
+    done\tweb-1\tfirmware\t-\t2027-01-19T19:15:00-08:00
+    placed\tweb-1\tagent\t2027-02-01T02:00:00-08:00\t2027-02-01T02:30:00-08:00
+
+    """
+
+  expect_run(february(hosts), CommandResult { exit_code: 0, stdout })
+}
+
+test "a host that has had every wave has just that row, even with no windows" with scenarios {
+  hosts = """
+    \{"name": "old-1", "team": "ops", "offset": "+05:30", "windows": [],
+      "done": \{"wave": "agent", "ended": "2027-01-27T18:30:00Z"}},
+    \{"name": "web-1", "team": "ops", "offset": "Z", "windows": ["Tue 02:00-05:00"],
+      "done": \{"wave": "kernel", "ended": "2027-01-12T03:30:00Z"}}
+    """
+
+  stdout = """
+    done\told-1\tagent\t-\t2027-01-28T00:00:00+05:30
+    done\tweb-1\tkernel\t-\t2027-01-12T03:30:00Z
+    placed\tweb-1\tfirmware\t2027-02-02T02:00:00Z\t2027-02-02T05:00:00Z
+    placed\tweb-1\tagent\t2027-02-09T02:00:00Z\t2027-02-09T02:30:00Z
+
+    """
+
+  expect_run(february(hosts), CommandResult { exit_code: 0, stdout })
+}
+
+test "an unplaced host has no row for the wave that it has had" with scenarios {
+  hosts = """
+    \{"name": "web-1", "team": "ops", "offset": "Z", "windows": ["Tue 02:00-04:00"],
+      "done": \{"wave": "kernel", "ended": "2027-01-12T03:30:00Z"}},
+    \{"name": "db-1", "team": "ops", "offset": "Z", "windows": ["Sat 22:00-04:00"],
+      "done": \{"wave": "kernel", "ended": "2027-01-16T23:30:00Z"}},
+    \{"name": "db-2", "team": "ops", "offset": "Z", "windows": ["Sat 22:00-04:00"],
+      "done": \{"wave": "firmware", "ended": "2027-01-24T01:00:00Z"}}
+    """
+
+  stdout = """
+    done\tdb-2\tfirmware\t-\t2027-01-24T01:00:00Z
+    placed\tdb-2\tagent\t2027-02-06T22:00:00Z\t2027-02-06T22:30:00Z
+    unplaced\tweb-1\tfirmware\twindow\tno window that's left has room for it
+    unplaced\tdb-1\tagent\twindow\tno window that's left has room for it (firmware can't end before 2027-02-07T01:00:00Z)
+
+    """
+
+  stderr = "rollout: 2 of 3 hosts couldn't be placed\n"
+  rollout = february(hosts).replace("2027-03-01", "2027-02-10")
+  expect_run(rollout, CommandResult { exit_code: 1, stdout, stderr })
+}
+
+test "hosts count in a percentage however many waves they have left" with scenarios {
+  hosts = """
+    \{"name": "db-1", "team": "ops", "offset": "Z", "windows": ["Sat 22:00-04:00"], "groups": ["db"],
+      "done": \{"wave": "agent", "ended": "2027-01-23T22:30:00Z"}},
+    \{"name": "db-2", "team": "ops", "offset": "Z", "windows": ["Sat 22:00-04:00"], "groups": ["db"],
+      "done": \{"wave": "firmware", "ended": "2027-01-24T01:00:00Z"}},
+    \{"name": "db-3", "team": "ops", "offset": "Z", "windows": ["Sat 22:00-04:00"], "groups": ["db"],
+      "done": \{"wave": "kernel", "ended": "2027-01-16T23:30:00Z"}},
+    \{"name": "db-4", "team": "ops", "offset": "Z", "windows": ["Sat 22:00-04:00"], "groups": ["db"]}
+    """
+
+  stdout = """
+    done\tdb-1\tagent\t-\t2027-01-23T22:30:00Z
+    done\tdb-2\tfirmware\t-\t2027-01-24T01:00:00Z
+    placed\tdb-2\tagent\t2027-02-06T22:00:00Z\t2027-02-06T22:30:00Z
+    done\tdb-3\tkernel\t-\t2027-01-16T23:30:00Z
+    placed\tdb-3\tfirmware\t2027-02-06T22:00:00Z\t2027-02-07T01:00:00Z
+    placed\tdb-3\tagent\t2027-02-13T22:00:00Z\t2027-02-13T22:30:00Z
+    placed\tdb-4\tkernel\t2027-02-06T22:30:00Z\t2027-02-07T00:00:00Z
+    placed\tdb-4\tfirmware\t2027-02-13T22:00:00Z\t2027-02-14T01:00:00Z
+    placed\tdb-4\tagent\t2027-02-20T22:00:00Z\t2027-02-20T22:30:00Z
+
+    """
+
+  rollout = february(hosts).replace(`"hosts"`, `"limits": {"db": "50%"}, "hosts"`)
+  expect_run(rollout, CommandResult { exit_code: 0, stdout })
+}
+
+test "the wave that's done has to be named exactly" with scenarios {
+  hosts = """
+    \{"name": "db-1", "team": "ops", "offset": "Z", "windows": ["Sat 22:00-04:00"],
+      "done": \{"wave": "kernel", "ended": "2027-01-16T23:30:00Z"}},
+    \{"name": "db-2", "team": "ops", "offset": "Z", "windows": ["Sat 22:00-04:00"],
+      "done": \{"wave": "Kernel", "ended": "2027-01-16T23:30:00Z"}}
+    """
+
+  stderr = "rollout: hosts[1].done.wave must be listed in waves\n"
+  expect_run(february(hosts), CommandResult { exit_code: 2, stderr })
+}
+
+test "a wave that's done can't have ended after the start" with scenarios {
+  hosts = """
+    \{"name": "db-2", "team": "ops", "offset": "Z", "windows": ["Sat 22:00-04:00"],
+      "done": \{"wave": "agent", "ended": "2027-01-31T16:01:00-08:00"}},
+    \{"name": "db-1", "team": "ops", "offset": "Z", "windows": ["Sat 22:00-04:00"],
+      "done": \{"wave": "kernel", "ended": "2027-01-16T23:30:00Z"}}
+    """
+
+  stderr = "rollout: hosts[0].done.ended can't be after the start\n"
+  expect_run(february(hosts), CommandResult { exit_code: 2, stderr })
+}
+
+test "a wave that's done needs its end" with scenarios {
+  hosts = """
+    \{"name": "db-1", "team": "ops", "offset": "Z", "windows": ["Sat 22:00-04:00"],
+      "done": \{"wave": "kernel", "ended": "2027-01-16T23:30:00Z"}},
+    \{"name": "db-2", "team": "ops", "offset": "Z", "windows": ["Sat 22:00-04:00"],
+      "done": \{"wave": "kernel"}}
+    """
+
+  stderr = "rollout: hosts[1].done.ended is needed\n"
+  expect_run(february(hosts), CommandResult { exit_code: 2, stderr })
+}
+
+// Rule 4 outranks the request's "as if they were the host's only ones" (NOTES.md).
+test "a wave that ended just before the start is still followed by the gap" with scenarios {
+  hosts = """
+    \{"name": "a", "team": "ops", "offset": "Z", "windows": ["Mon-Sun 00:00-24:00"],
+      "done": \{"wave": "firmware", "ended": "2027-01-31T23:00:00Z"}},
+    \{"name": "b", "team": "ops", "offset": "Z", "windows": ["Mon-Sun 00:00-24:00"],
+      "done": \{"wave": "firmware", "ended": "2027-02-01T00:00:00Z"}}
+    """
+
+  stdout = """
+    done\ta\tfirmware\t-\t2027-01-31T23:00:00Z
+    placed\ta\tagent\t2027-02-02T23:00:00Z\t2027-02-02T23:30:00Z
+    unplaced\tb\tagent\tgap\tthe gap leaves too little time for it
+
+    """
+
+  stderr = "rollout: 1 of 2 hosts couldn't be placed\n"
+  rollout = february(hosts).replace("2027-03-01", "2027-02-03")
+  expect_run(rollout, CommandResult { exit_code: 1, stdout, stderr })
+}
+
+test "a wave that ended before the year 0 on its host's clock is printed in UTC" with scenarios {
+  hosts = """
+    \{"name": "a", "team": "ops", "offset": "-08:00", "windows": ["Mon-Sun 00:00-24:00"],
+      "done": \{"wave": "agent", "ended": "0000-01-01T00:00:00Z"}}
+    """
+
+  stdout = "done\ta\tagent\t-\t0000-01-01T00:00:00Z\n"
+  expect_run(february(hosts), CommandResult { exit_code: 0, stdout })
+}

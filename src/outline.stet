@@ -102,7 +102,8 @@ fn closing_quote(text: [u8], opening: Size) -> Size? {
   none
 }
 
-// Returns where the host that begins at `from` ends. It has no objects inside it.
+// Returns where the host that begins at `from` ends. One with `done` is cut short at that object's
+// end, and so is left to the plain reader.
 pub fn find_host_end(text: [u8], from: Size) -> Size? {
   if text.get(from) != '{' { return none }
   var at = from + 1
@@ -120,7 +121,8 @@ const space = ascii_set(" \t\r\n")
 // Returns where the first host from `from` on begins, in text from anywhere inside the list.
 //
 // That's a brace, a quote and the start of a field's name. If the brace were in a string, the quote
-// would end that string, and no letter or backslash could follow it.
+// would end that string, and no letter or backslash could follow it. A host's `done` looks the
+// same, but a piece that begins or ends there can't be read, and so the plain reader takes over.
 pub fn find_host(text: [u8], from: Size) -> Size? {
   var at = from
   loop {

@@ -1,13 +1,14 @@
 // The plain way to write the plan, which output.stet has to match. Its rows have tabs between their
 // columns, and are in each host's own time:
 //
+//   done      HOST  WAVE  -      END
 //   placed    HOST  WAVE  START  END
 //   unplaced  HOST  WAVE  RULE   WHY
 import ./calendar { Rule }
 import ./downtime { Downtime }
 import ./input { Input }
 import ./notation { format_instant }
-import ./plan { Backlog, Host, Instant }
+import ./plan { Backlog, Done, Host, Instant, Rollout }
 import ./stagger
 
 // Plans each host and passes its rows to `add`, with the unplaced hosts last. Returns their number.
@@ -17,10 +18,14 @@ pub fn write_plan<E>(given: Input, add: fn([u8]) fails E) -> Size {
   var downtimes = groups.map(group => Downtime(group.limit(), rollout, group.host_count))
   var unplaced = List<Text>()
   for position, host in given.hosts {
-    backlog = rollout.backlog()
+    done = given.done.get(position)
+    backlog = rollout.backlog(done)
     answer = stagger.place(backlog, host, given.groups.of_host(position), edit downtimes)
     match answer.blocked_by {
-      none => add(placed_rows(backlog, host, answer.starts))
+      none => {
+        if done is some(last) { add(done_row(rollout, host, last)) }
+        add(placed_rows(backlog, host, answer.starts))
+      }
       some(:rule(rule)) => unplaced.push(unplaced_row(backlog, host, answer.starts, rule))
       some(:limit(group)) =>
         unplaced.push(limit_row(backlog, host, answer.starts, groups[group].name))
@@ -29,6 +34,11 @@ pub fn write_plan<E>(given: Input, add: fn([u8]) fails E) -> Size {
 
   for row in unplaced { add(row) }
   unplaced.size
+}
+
+fn done_row(rollout: Rollout, host: Host, done: Done) -> Text {
+  ended = format_instant(done.ended, host.offset)
+  "done\t{host.name}\t{rollout.waves[done.wave].name}\t-\t{ended}\n"
 }
 
 pub fn placed_rows(backlog: Backlog, host: Host, starts: [Instant]) -> Text {
