@@ -17,8 +17,17 @@ const origin_seconds = 1_801_440_000
 
 data ModelWindow { first_day: Int, days: Int, opens: Int, length: Int }
 data ModelBlackout { first_day: Int, last_day: Int }
-data ModelHost { offset: Int, team: Int, windows: List<ModelWindow>, groups: List<Int> = [] }
 data ModelLimit { number: Int, is_percent: Bool }
+
+// A host has had the first `had` waves. If that's any, the last of them ended at `ended`.
+data ModelHost {
+  offset: Int,
+  team: Int,
+  windows: List<ModelWindow>,
+  groups: List<Int> = [],
+  had: Int = 0,
+  ended: Int = 0,
+}
 
 data World {
   start: Int,
@@ -100,6 +109,17 @@ fn any_world_with_groups() -> World {
   World { ..world, hosts, limits }
 }
 
+// Many of the waves that are done ended less than the gap before the start.
+fn World.part_done(self) -> World {
+  hosts = @hosts.map(host => ModelHost {
+    ..host,
+    had: Sim.below(@durations.size + 1),
+    ended: @start - near_grid(sim.one_of([1, 4, 40])),
+  })
+
+  World { ..self, hosts }
+}
+
 fn clock_text(minutes: Int) -> Text { "{(minutes / 60).zero_pad(2)}:{(minutes % 60).zero_pad(2)}" }
 
 fn offset_text(offset: Int) -> Text {
@@ -147,9 +167,11 @@ fn World.json(self) -> Text {
 
   for index, host in @hosts {
     groups = host.groups.map(group => "\"g{group}\"")
+    done = "\"wave\":\"w{host.had - 1}\",\"ended\":\"{time_text(host.ended, 0)}\""
     hosts.push(
       "\{\"name\":\"h{index}\",\"team\":\"t{host.team}\",\"offset\":\"{offset_text(host.offset)}\","
         + (if groups.is_empty() { "" } else { "\"groups\":[{groups.join(",")}]," })
+        + (if host.had == 0 { "" } else { "\"done\":\{{done}}," })
         + "\"windows\":[{host.windows.map(window => window_json(window)).join(",")}]}"
     )
   }
@@ -190,11 +212,11 @@ fn first_run(marks: [Bool], from: Int, deadline: Int, duration: Int) -> Int? {
   none
 }
 
-// The starts of the waves, up to the first that doesn't fit in the free minutes.
-fn World.starts(self, free: [Bool]) -> List<Int> {
-  var starts = List<Int>(), from = @start
-  for duration in @durations {
-    start = first_run(free, from, @deadline, duration) else break
+// The starts of the waves that are left, up to the first that doesn't fit in the free minutes.
+fn World.starts(self, host: ModelHost, free: [Bool]) -> List<Int> {
+  var starts = List<Int>(), from = if host.had == 0 { @start } else { host.ended + @gap }
+  for duration in @durations[host.had..] {
+    start = first_run(free, max(from, @start), @deadline, duration) else break
     starts.push(start)
     from = start + duration + @gap
   }
@@ -203,11 +225,12 @@ fn World.starts(self, free: [Bool]) -> List<Int> {
 }
 
 // The rule that blocks the wave after these, on a host with no groups.
-fn World.rule(self, open: [Bool], starts: [Int]) -> Str {
-  duration = @durations[starts.size]
-  end = if starts.last() is some(last) { last + @durations[starts.size - 1] } else { @start }
-  from = if starts.is_empty() { end } else { end + @gap }
-  if end + duration > @deadline {
+fn World.rule(self, host: ModelHost, open: [Bool], starts: [Int]) -> Str {
+  wave = host.had + starts.size
+  duration = @durations[wave]
+  end = if starts.last() is some(last) { last + @durations[wave - 1] } else { host.ended }
+  from = if wave == 0 { @start } else { max(end + @gap, @start) }
+  if max(end, @start) + duration > @deadline {
     "deadline"
   } else if from + duration > @deadline {
     "gap"
@@ -228,11 +251,11 @@ fn World.most_down(self, group: Int) -> Int {
 }
 
 fn World.limit_row(self, number: Int, starts: [Int], group: Int) -> Text {
-  row =
-    "unplaced\th{number}\tw{starts.size}\tlimit\ttoo many hosts of g{group} would be down at once"
+  wave = @hosts[number].had + starts.size
+  row = "unplaced\th{number}\tw{wave}\tlimit\ttoo many hosts of g{group} would be down at once"
   last = starts.last() else return row
-  end = time_text(last + @durations[starts.size - 1], @hosts[number].offset)
-  "{row} (w{starts.size - 1} can't end before {end})"
+  end = time_text(last + @durations[wave - 1], @hosts[number].offset)
+  "{row} (w{wave - 1} can't end before {end})"
 }
 
 // The rows for a host, with no explanation unless it's for a limit. `down` has how many of each
@@ -240,9 +263,9 @@ fn World.limit_row(self, number: Int, starts: [Int], group: Int) -> Text {
 fn World.rows(self, number: Int, edit down: [List<u8>]) -> List<Text> {
   host = @hosts[number]
   (open, clear) = @marks(host)
-  var free = copy clear, starts = @starts(clear)
-  if starts.size < @durations.size {
-    return ["unplaced\th{number}\tw{starts.size}\t{@rule(open, starts)}"]
+  var free = copy clear, starts = @starts(host, clear)
+  if host.had + starts.size < @durations.size {
+    return ["unplaced\th{number}\tw{host.had + starts.size}\t{@rule(host, open, starts)}"]
   }
 
   for group in host.groups {
@@ -251,12 +274,17 @@ fn World.rows(self, number: Int, edit down: [List<u8>]) -> List<Text> {
       if down[group][minute] >= most { free[minute] = false }
     }
 
-    starts = @starts(free)
-    if starts.size < @durations.size { return [@limit_row(number, starts, group)] }
+    starts = @starts(host, free)
+    if host.had + starts.size < @durations.size { return [@limit_row(number, starts, group)] }
   }
 
   var rows = List<Text>()
-  for index, start in starts {
+  if host.had > 0 {
+    rows.push("done\th{number}\tw{host.had - 1}\t-\t{time_text(host.ended, host.offset)}")
+  }
+
+  for index in host.had..@durations.size {
+    start = starts[index - host.had]
     end = start + @durations[index]
     for group in host.groups {
       for edit count in down[group][start..end] { count += 1 }
@@ -288,7 +316,7 @@ fn expect_the_models_plan(world: World) -> (Text, Size) {
   unplaced = report.write_plan(given, rows => output.extend(rows))
   printed = output.utf8_lossy()
   actual = printed.lines().map(row => {
-    is_whole = row.starts_with("placed") or row.contains("\tlimit\t")
+    is_whole = not row.starts_with("unplaced") or row.contains("\tlimit\t")
     "{if is_whole { row } else { row.cut_last('\t').0 }}"
   })
 
@@ -316,4 +344,13 @@ test "the plan matches a minute-by-minute model" (_seed: u64) {
 test "a plan with limits matches the model too" (_seed: u64) {
   set_time_limit(120s)
   _ = expect_the_models_plan(any_world_with_groups())
+}
+
+test "a plan that carries on from earlier waves matches the model" (_seed: u64) {
+  _ = expect_the_models_plan(any_world().part_done())
+}
+
+test "so does one that carries on within limits" (_seed: u64) {
+  set_time_limit(120s)
+  _ = expect_the_models_plan(any_world_with_groups().part_done())
 }
