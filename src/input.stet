@@ -147,12 +147,27 @@ fn read_host(host: json.Node, blackouts_by_team: BlackoutsByTeam, edit names: Se
 }
 
 fn number_waves(waves: [Wave]) -> Map<Text, Size> {
+  claim are_numbers_of(result, waves)
+
   var numbers = Map<Text, Size>()
   for number, wave in waves { numbers[wave.name] = number }
   numbers
 }
 
+spec fn are_numbers_of(numbers: Map<Text, Size>, waves: [Wave]) -> Bool {
+  every name, number in numbers { number < waves.size and waves[number].name == name }
+}
+
 fn read_done(done: json.Node, rollout: Rollout, wave_numbers: Map<Text, Size>) -> Done {
+  proved require are_numbers_of(wave_numbers, rollout.waves)
+
+  // It's the wave with that very name, and it's over before any wave of this plan can begin.
+  claim if succeeds {
+    result.wave < rollout.waves.size
+      and rollout.waves[result.wave].name == done.at("wave").text()
+      and result.ended <= rollout.start
+  }
+
   if not done.has_value() { fail done.error("must be an object, or be left out") }
   done.deny_unknown_names(["wave", "ended"])
 

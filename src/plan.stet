@@ -30,6 +30,11 @@ pub data Backlog {
 pub fn Rollout.backlog(self, done: Done? = none) -> Backlog {
   require if done is some(last) { last.wave < @waves.size } else { true }
 
+  // Each wave is either one that the host has had or in its backlog, once and in order.
+  claim @waves == (if done is some(last) { @waves[..last.wave + 1] } else { [] }) + result.waves
+  claim result.start == @start and result.deadline == @deadline and result.gap == @gap
+  claim result.last_ended == done?.ended
+
   waves = if done is some(last) { @waves[last.wave + 1..] } else { @waves[..] }
   Backlog { start: @start, deadline: @deadline, gap: @gap, waves, last_ended: done?.ended }
 }
@@ -154,6 +159,12 @@ pub spec fn earliest_for(backlog: Backlog, starts: [Instant], index: Int) -> Int
   } else {
     ready
   }
+}
+
+// Planning again doesn't cut a host's rest short, or put a wave in the past.
+pub proof fn rests_after_done(rollout: Rollout, done: Done, host: Host, starts: [Instant]) {
+  require done.wave < rollout.waves.size, keeps_the_rules(rollout.backlog(done), host, starts)
+  claim every start in starts { start - done.ended >= rollout.gap and start >= rollout.start }
 }
 
 // If there's any way to fit a host's waves, the planner places them all, and none of them later.
