@@ -1,6 +1,6 @@
 # rollout
 
-Places patch waves in each host's weekly maintenance windows, around its team's blackout dates and with a gap between waves. It can also limit how many hosts of a group are down at once. Each wave starts as early as it can. Hosts that don't fit before the deadline are listed, with the rule that blocked them.
+Places patch waves in each host's weekly maintenance windows, around its team's blackout dates and with a gap between waves. It can also limit how many hosts of a group are down at once, and carry on from the waves that a host has already had. Each wave starts as early as it can. Hosts that don't fit before the deadline are listed, with the rule that blocked them.
 
     stet build -o tmp/rollout
     tmp/rollout examples/january.json    # or give it the JSON on standard input
@@ -16,23 +16,29 @@ rollout: 2 of 4 hosts couldn't be placed
 ```
 
 ## Input
-See [examples/january.json](examples/january.json). Every field but `limits` and `groups` is required, and an unknown one is refused.
+See [examples/january.json](examples/january.json). Every field but `limits`, `groups` and `done` is required, and an unknown one is refused.
 
 | Field | What it holds |
 |-|-|
 | `start`, `deadline` | RFC 3339 times on a whole minute. No wave begins before the start or ends after the deadline. |
 | `gap` | The least time from one wave's end to the next one's start on a host, such as `90m`, `36h` or `2d`. |
-| `waves` | Each wave's `name` and `duration`, in order. Every host gets every wave. |
+| `waves` | Each wave's `name` and `duration`, in order. Every host gets every wave that it hasn't had. |
 | `blackouts` | Each team's dates, such as `2027-01-17` or `2027-01-29..2027-02-02`, which includes both ends. List a team that has none with `[]`. |
 | `limits` | The most hosts of each group that may be down at once, as in `{"db": 1, "site-a": "25%"}`. A percentage is of all the group's hosts, rounded down, but is at least one. |
-| `hosts` | Each host's `name`, `team`, UTC `offset` (`+05:30`, `-08:00` or `Z`) and weekly `windows`, and any `groups` that it's in, as in `["db", "site-a"]`. |
+| `hosts` | Each host's `name`, `team`, UTC `offset` (`+05:30`, `-08:00` or `Z`) and weekly `windows`, any `groups` that it's in, as in `["db", "site-a"]`, and what it has `done`. |
 
 A window is written as `Sat 22:00-04:00`, which closes on Sunday, or as `Mon-Fri 02:00-05:00` or `Sat-Sun 00:00-24:00`. Windows that touch count as one. Windows and blackout dates go by the host's own clock, whose offset is fixed, so there's no daylight saving time.
 
 A host is down from a wave's start until its end. Hosts are planned one at a time, each around those before it, so list the most urgent first. An unplaced host takes up no room in its groups.
 
+To plan again from a new `start`, give each host the last wave that it has had and when that ended, which can't be after the start:
+
+    "done": {"wave": "kernel", "ended": "2027-01-16T23:30:00+01:00"}
+
+Only the waves after that one are planned, and the first of them still waits for the gap after `ended`. The host counts in its groups' percentages however many waves it has left.
+
 ## Output
-Columns are separated by tabs, and times are the host's own. A `placed` row has the host, the wave, its start and its end. An unplaced host has just one row, after all those, with the wave that didn't fit and the first of these rules that left it no start:
+Columns are separated by tabs, and times are the host's own. A `placed` row has the host, the wave, its start and its end. If the host has `done`, a `done` row comes just before those, with the host, that wave, `-` and when it ended. A host that has had every wave gets only that row, and counts as placed. An unplaced host has just one row, after all those, with the wave that didn't fit and the first of these rules that left it no start:
 
 1. `deadline`: it would end too late, even if it began at the start or right after the wave before.
 2. `gap`: it would end too late once the gap has passed.
@@ -44,10 +50,11 @@ Those are for a host that wouldn't fit even without its groups. Any other gets t
 The exit code is 0 if every host is placed, 1 if any isn't, 2 for input that can't be used, and 3 if the plan is incomplete, because output was lost or the file changed while the plan was being printed. It's 141 if the output's reader goes away, as `head` does. The count of unplaced hosts goes to standard error.
 
 ## What's proved
-There are two planners. The command uses the quick one (src/quick.stet) for nearly every host, and the plain one (src/plan.stet) for a host that has an escape in its JSON, more than eight windows or a list of `groups`, and for any rollout with `limits`. **Both are proved,** on every host and rollout, leaving groups aside, once the input has been read as numbers of minutes:
+There are two planners. The command uses the quick one (src/quick.stet) for nearly every host, and the plain one (src/plan.stet) for a host that has an escape in its JSON, more than eight windows or a list of `groups`, and for any rollout with `limits` or `done`. **Both are proved,** on every host and rollout, leaving groups aside, once the input has been read as numbers of minutes:
 - Jumping to the next window gives the same start as trying every minute in order, or blames the same rule. The plain search is proved equal to src/scan.stet, and the quick planner to the plain one.
 - Every minute of a wave is inside a window and outside all blackouts. Joining a host's windows and a team's blackouts neither gains nor loses a minute, whether into sorted spans or into the quick planner's runs and table of days.
-- Successive waves are at least the gap apart, and lie between the start and the deadline.
+- Successive waves are at least the gap apart, even if the earlier one is `done`. Those that are planned lie between the start and the deadline.
+- A placed host has one start for each wave after the one that's `done`, and none for that one or any before it.
 - If there's any way to fit a host's waves, they're all placed, and no valid plan starts any of them earlier.
 - An unplaced host's rule is the first of the four that blocks its wave.
 - Placing a host always ends, and never crashes, unless memory runs out. That doesn't cover reading it, building the table of blackouts or printing its rows.
@@ -62,6 +69,7 @@ src/stagger.stet then fits a host around the others in its groups. These are pro
 
 These are proved of the code around the planners:
 - Both readers find a host's blackouts by the exact name of its team.
+- A `done` that's accepted stands for the wave with exactly that name, and ended no later than the start.
 - The file is cut into pieces. Each host that the reader hands over from a piece is answered once and in order, with its own plan: its starts go to the printer, or else it joins the unplaced (src/planner.stet).
 - Packing unplaced hosts into a block, and unpacking it, gives each back once, in order and unchanged. Holding text back for the next write loses, repeats and reorders no byte.
 
@@ -79,14 +87,15 @@ It's also checked that blackouts are whole days, as their table needs, and so ar
 - Reading the JSON, its dates and its windows, finding where each host begins and ends, and finding names that are used twice. The quick reader is compared with the plain one.
 - That the reader hands every host to a planner, with the team, offset and windows that it read for it.
 - Reading limits and groups, counting each group's hosts, and giving src/stagger.stet each host in order, with its own groups and their limits.
+- That a valid `done` is accepted, that it reaches the planner with its own host, and that the quick path leaves any rollout that has one to the plain path.
 - Turning an answer into rows of text. The quick printer is compared with the plain one.
 - Passing each piece's rows and each block of unplaced hosts to the output just once, and that the cores never wait for each other forever. Simulations try different orders of the cores.
-- That the plain path's loop over all the hosts (src/report.stet) prints each once. It runs in place of the pieces if the rollout has `limits`, or the key `hosts` is written with an escape.
+- That the plain path's loop over all the hosts (src/report.stet) prints each once. It runs in place of the pieces if the rollout has `limits` or `done`, or the key `hosts` is written with an escape.
 
-One test compares whole plans from both paths, from JSON to rows, with a separate minute-by-minute model, and another does so for plans with limits. test/groups.sh follows the printed plan for 100,000 hosts, and counts how many are down.
+One test compares whole plans from both paths, from JSON to rows, with a separate minute-by-minute model, and others do so for plans with limits, with `done` and with both. test/groups.sh follows the printed plan for 100,000 hosts, and counts how many are down. test/done.sh plans as many again from halfway, and expects the waves that are left to stay where they were.
 
 ## Speed
-A file with no `limits` is read twice, in pieces and on all cores: once to check it, and once to print the plan. Between the two, nothing is kept of a host but four bytes for its name. These times are for a year's rollout of 12 waves, on four cores, with the plan written to a file:
+A file with no `limits` or `done` is read twice, in pieces and on all cores: once to check it, and once to print the plan. Between the two, nothing is kept of a host but four bytes for its name. These times are for a year's rollout of 12 waves, on four cores, with the plan written to a file:
 
     stet build bench/fleet.stet -o tmp/fleet
     tmp/fleet 1000000 > tmp/fleet.json
@@ -113,6 +122,15 @@ A rollout with `limits` is read whole, and planned on one core. `tmp/fleet 10000
 | A million hosts, and 25% of a site | 9 s | 1.2 GB |
 
 A host looks at each of its windows that a group has already filled. So where a site's hosts share their windows and fill them all year, the 100,000 take 2 s with one window a day, and 8 s with four. With a limit so tight that the plan runs for decades, they take half a minute or more.
+
+A rollout in which any host has `done` is also read whole, and planned on one core. With the first wave done on every host:
+
+| Input | Time | Memory |
+|-|-:|-:|
+| 100,000 hosts | 0.5 s | 110 MB |
+| The same with 25% of a site | 1 s | 175 MB |
+| A million hosts | 5 s | 1 GB |
+| Five million hosts, which is near the size limit | 24 s | 5 GB |
 
 To time one search of the plain planner against the per-minute scan:
 
