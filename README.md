@@ -50,47 +50,53 @@ Those are for a host that wouldn't fit even without its groups. Any other gets t
 The exit code is 0 if every host is placed, 1 if any isn't, 2 for input that can't be used, and 3 if the plan is incomplete, because output was lost or the file changed while the plan was being printed. It's 141 if the output's reader goes away, as `head` does. The count of unplaced hosts goes to standard error.
 
 ## What's proved
-There are two planners. The command uses the quick one (src/quick.stet) for nearly every host, and the plain one (src/plan.stet) for a host that has an escape in its JSON, more than eight windows or a list of `groups`, and for any rollout with `limits` or `done`. **Both are proved,** on every host and rollout, leaving groups aside, once the input has been read as numbers of minutes:
+A rollout takes one of two paths:
+- The **plain path** takes any rollout with `limits` or `done`, or whose key `hosts` is written with an escape. It reads the input whole, and uses the plain planner (src/plan.stet).
+- The **quick path** takes the rest. It reads the hosts in pieces, and uses the quick planner (src/quick.stet) for all but a few unusual ones, which go to the plain planner.
+
+The proofs are mostly about placing waves. On both paths, reading the input's times and windows and printing the rows are only tested. A host's clock always means its fixed offset, so nothing here allows for daylight saving time.
+
+**These are proved of both planners,** for every host and rollout, leaving groups aside:
 - Jumping to the next window gives the same start as trying every minute in order, or blames the same rule. The plain search is proved equal to src/scan.stet, and the quick planner to the plain one.
-- Every minute of a wave is inside a window and outside all blackouts. Joining a host's windows and a team's blackouts neither gains nor loses a minute, whether into sorted spans or into the quick planner's runs and table of days.
+- Every minute of a wave is inside a window and outside all blackouts. Joining windows that touch or overlap neither gains nor loses a minute, and nor does joining blackouts.
 - Successive waves are at least the gap apart, even if the earlier one is `done`. Those that are planned lie between the start and the deadline.
 - A placed host has one start for each wave after the one that's `done`, and none for that one or any before it.
 - If there's any way to fit a host's waves, they're all placed, and no valid plan starts any of them earlier.
 - An unplaced host's rule is the first of the four that blocks its wave.
 - Placing a host always ends, and never crashes, unless memory runs out. That doesn't cover reading it, building the table of blackouts or printing its rows.
 
-src/stagger.stet then fits a host around the others in its groups. These are proved of it, for any host and any waves that its groups already have:
+With `limits`, src/stagger.stet then fits each host around the hosts before it in its groups. These are proved, for any host and any waves that its groups already have:
 - At no minute does a group have more waves under way than its limit. A placed host's waves are all counted in each of its groups, and an unplaced one's in none.
 - Each wave keeps the rules above, and starts at the first minute at which it can and all the host's groups have room until it ends.
-- If there's any way to fit a host's waves around the others, they're all placed.
+- If there's any way to fit a host's waves around the hosts before it, they're all placed. Those hosts never move, so listing the hosts in another order may place more.
 - A host that wouldn't fit without its groups gets the plain planner's answer. Any other unplaced host fits with the groups that it lists before the one that's blamed, and the wave that's named has no start once that one is added.
 - A percentage is rounded down, but to no less than one host.
 - Finding a host's answer always ends, and never crashes, unless memory runs out. Counting its waves in its groups is only proved to end.
 
 These are proved of the code around the planners:
 - Both readers find a host's blackouts by the exact name of its team.
-- A `done` that's accepted stands for the wave with exactly that name, and ended no later than the start.
-- The file is cut into pieces. Each host that the reader hands over from a piece is answered once and in order, with its own plan: its starts go to the printer, or else it joins the unplaced (src/planner.stet).
-- Packing unplaced hosts into a block, and unpacking it, gives each back once, in order and unchanged. Holding text back for the next write loses, repeats and reorders no byte.
+- A `done` that's accepted stands for the wave with exactly that name, and the time that's read for its `ended` is no later than the start.
+- On the quick path, each host that the reader hands over is answered once and in order, with its own plan (src/planner.stet).
+- The quick path holds back unplaced hosts and some text, to write them later. Packing and unpacking a block of those hosts, or holding back that text, loses, repeats and reorders nothing.
 
-### Checked on every run
-"Every host is in the answer once" isn't proved from input to output. These checks back it up:
-- The pieces have to cover each byte of the list of hosts just once, or the plain reader takes over. It's proved that no other pieces pass that check.
+### Checked on every run of the quick path
+"Every host is in the answer once" isn't proved from input to output. On the plain path, and so for any rollout with `limits` or `done`, it's only tested. On the quick path, these checks back it up:
+- The pieces have to cover each byte of the list of hosts just once, or the plain path takes over. It's proved that no other pieces pass that check.
 - A piece that's read again has to have the same checksum, or the plan stops with exit code 3.
 - The cores have to hand over and write every piece once and in order, and the placed and unplaced hosts have to add up to the number that the first reading found. Otherwise the program crashes, with exit code 101. The same reader counts both times, so this wouldn't catch a host that it always skips.
 
-The rest of the file has to have the same checksum after the hosts are checked as before, or the plain reader takes over. So new hosts aren't planned with old blackouts.
+The rest of the file is read before and after the hosts are checked. It has to have the same checksum both times, or the plain path takes over. So new hosts aren't planned with old blackouts.
 
-It's also checked that blackouts are whole days, as their table needs, and so are indexes and ranges outside the planners.
+The quick path also checks that blackouts are whole days. On both paths, if a bug took an index or a sum out of range, the program would crash rather than go on.
 
 ### Only tested
 - Reading the JSON, its dates and its windows, finding where each host begins and ends, and finding names that are used twice. The quick reader is compared with the plain one.
 - That the reader hands every host to a planner, with the team, offset and windows that it read for it.
 - Reading limits and groups, counting each group's hosts, and giving src/stagger.stet each host in order, with its own groups and their limits.
-- That a valid `done` is accepted, that it reaches the planner with its own host, and that the quick path leaves any rollout that has one to the plain path.
+- That a valid `done` is accepted, that its `ended` is read as written, that it reaches the planner with its own host, and that the quick path leaves any rollout that has one to the plain path.
 - Turning an answer into rows of text. The quick printer is compared with the plain one.
 - Passing each piece's rows and each block of unplaced hosts to the output just once, and that the cores never wait for each other forever. Simulations try different orders of the cores.
-- That the plain path's loop over all the hosts (src/report.stet) prints each once. It runs in place of the pieces if the rollout has `limits` or `done`, or the key `hosts` is written with an escape.
+- That the plain path's loop over all the hosts (src/report.stet) prints each once.
 
 One test compares whole plans from both paths, from JSON to rows, with a separate minute-by-minute model, and others do so for plans with limits, with `done` and with both. test/groups.sh follows the printed plan for 100,000 hosts, and counts how many are down. test/done.sh plans as many again from halfway, and expects the waves that are left to stay where they were.
 
