@@ -556,3 +556,43 @@ test "a wave that ended before the year 0 on its host's clock is printed in UTC"
   stdout = "done\ta\tagent\t-\t0000-01-01T00:00:00Z\n"
   expect_run(february(hosts), CommandResult { exit_code: 0, stdout })
 }
+
+// The cases that came with the report of broken names and repeated keys.
+
+fn one_wave(blackouts: Str, hosts: Str) -> Text {
+  """
+    \{"start": "2027-01-11T00:00:00Z", "deadline": "2027-02-01T00:00:00Z", "gap": "2d",
+     "waves": [\{"name": "kernel", "duration": "1h"}], "blackouts": {blackouts}, "hosts": [{hosts}]}
+    """
+}
+
+const db_1 = `{"name": "db-1", "team": "ops", "offset": "Z", "windows": ["Mon-Sun 00:00-06:00"]}`
+
+test "half a surrogate pair is refused, and isn't taken for another name" with scenarios {
+  rollout = each(
+    one_wave(`{"caf\udce8": ["2027-01-11"]}`, db_1.replace("ops", `caf\udce9`)),
+    one_wave(`{"ops": []}`, db_1.replace("db-1", `a\udce9`)),
+    one_wave(`{"ops": [], "caf\udce8": [], "caf\udce9": []}`, db_1),
+  )
+
+  at = try rollout.find_bytes(`\udce`)
+  stderr = "rollout: the input has half of a surrogate pair at byte {at}\n"
+  expect_run(rollout, CommandResult { exit_code: 2, stderr })
+}
+
+test "a whole pair and U+FFFD are valid, and `Sat-Sun 22:00-04:00` is two nights" with scenarios {
+  rollout = """
+    \{"start": "2027-01-11T00:00:00Z", "deadline": "2027-02-01T00:00:00Z", "gap": "0m",
+     "waves": [\{"name": "kernel", "duration": "5h"}, \{"name": "firmware", "duration": "5h"}],
+     "blackouts": \{"ops": []}, "hosts": [\{"name": "a\\ud83d\\ude00\\ufffd\\\\udce9", "team": "ops",
+     "offset": "Z", "windows": ["Sat-Sun 22:00-04:00"]}]}
+    """
+
+  stdout = """
+    placed\ta\u{1f600}\u{fffd}\\udce9\tkernel\t2027-01-16T22:00:00Z\t2027-01-17T03:00:00Z
+    placed\ta\u{1f600}\u{fffd}\\udce9\tfirmware\t2027-01-17T22:00:00Z\t2027-01-18T03:00:00Z
+
+    """
+
+  expect_run(rollout, CommandResult { exit_code: 0, stdout })
+}
