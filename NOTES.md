@@ -36,6 +36,7 @@
 - A host's offset holds for the whole plan, with no daylight saving time. A Berlin host with `+01:00` and `Sat 02:00-04:00` is patched until 05:00 by its own clock in April, with no warning.
 - Rows follow the order of the hosts in the input.
 - Names are compared exactly. Two hosts or two waves can't share one, and theirs and a group's can't be blank or have control characters.
+- An escape for half of a surrogate pair is refused in any key or string, with its byte, counted from 0. That's reported before any other mistake. A whole pair is valid, and so is U+FFFD.
 - The deadline has to be after the start, and there has to be a wave. A wave takes at least a minute, and the gap may be `0m`.
 - A window that opens and closes at the same time is refused, since it could mean no time or a whole day.
 - A range of days may cross the weekend, as `Fri-Mon` does, and days' names may be in any case. `Mon-Mon` is just Monday.

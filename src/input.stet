@@ -8,6 +8,7 @@ import ./groups { Allowance, Group, Groups, Percent }
 import ./notation
 import ./plan { Done, Host, Instant, Length, Rollout, Wave }
 import ./spans { Spans }
+import ./strict_json
 import ./week { Week, Window }
 
 // `done` goes by a host's position. It's kept apart so that a host with none takes no more memory.
@@ -22,7 +23,7 @@ pub data Input {
 pub type BlackoutsByTeam = Map<Text, Frozen<Spans>>
 
 pub fn parse(source: [u8]) -> Input fails json.Error {
-  document = json.parse(source)
+  document = strict_json.parse(source)
   root = document.root()
   root.deny_unknown_names(["start", "deadline", "gap", "waves", "blackouts", "limits", "hosts"])
 
@@ -50,7 +51,7 @@ pub fn parse(source: [u8]) -> Input fails json.Error {
 // A host that's in any group is refused, since it can't be planned apart from the others. So is
 // one with `done`, since the quick path would give it every wave.
 pub fn parse_host(source: [u8], blackouts: BlackoutsByTeam) -> Host fails json.Error {
-  document = json.parse(source)
+  document = strict_json.parse(source)
   var names = Set<Text>()
   root = document.root()
   root.deny_unknown_names(["name", "team", "offset", "windows", "groups"])
