@@ -596,3 +596,22 @@ test "a whole pair and U+FFFD are valid, and `Sat-Sun 22:00-04:00` is two nights
 
   expect_run(rollout, CommandResult { exit_code: 0, stdout })
 }
+
+test "a repeated key is refused with its place, however it's escaped" with scenarios {
+  db_2 = db_1.replace("db-1", "db-2")
+  usual = one_wave(`{"ops": []}`, "{db_1}, {db_2}")
+  (rollout, place) = each(
+    (
+      usual.replace(`"ops": []`, `"ops": [], "web": [], "\u006fps": ["2027-01-11"]`),
+      "blackouts.ops",
+    ),
+    (usual.replace(`"db-2",`, `"db-2", "team": "ops",`), "hosts[1].team"),
+    (usual.replace(`"hosts"`, `"limits": {"db": 1, "db": 2}, "hosts"`), "limits.db"),
+    (usual.replace(`"hosts"`, `"gap": "2d", "hosts"`), "gap"),
+  )
+
+  expect_run(rollout, CommandResult {
+    exit_code: 2,
+    stderr: "rollout: {place} is a duplicate key\n",
+  })
+}
