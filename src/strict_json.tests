@@ -73,3 +73,52 @@ test "a key or a string is refused for a surrogate just if it has half a pair" (
     }
   }
 }
+
+// A field of each kind in the rollouts above: the text that it begins with, and the object that
+// it's in.
+const fields: [(Str, Str); 21] = [
+  (`"start"`, ""),
+  (`"deadline"`, ""),
+  (`"gap"`, ""),
+  (`"waves"`, ""),
+  (`"name": "kernel"`, "waves[0]."),
+  (`"duration": "2h"`, "waves[1]."),
+  (`"blackouts"`, ""),
+  (`"ops": [`, "blackouts."),
+  (`"web"`, "blackouts."),
+  (`"limits"`, ""),
+  (`"db": 1`, "limits."),
+  (`"hosts"`, ""),
+  (`"name": "db-1"`, "hosts[0]."),
+  (`"team"`, "hosts[0]."),
+  (`"offset"`, "hosts[0]."),
+  (`"name": "db-2"`, "hosts[1]."),
+  (`"windows": ["Tue`, "hosts[1]."),
+  (`"groups"`, "hosts[1]."),
+  (`"done"`, "hosts[1]."),
+  (`"wave":`, "hosts[1].done."),
+  (`"ended"`, "hosts[1].done."),
+]
+
+test "any key that's repeated is refused with its place, however it's written" (_seed: u64) {
+  rollout = each(quick_rollout, plain_rollout)
+  for (field, object) in fields {
+    at = rollout.find_bytes(field) else continue
+    key = field[1..].cut('"').0
+    var written = ""
+    for char in key.chars {
+      written.add(if Sim.below(4) == 0 { `\u` + Int(char).hex(4) } else { "{char}" })
+    }
+
+    value = sim.one_of([`"ops"`, "[]", `{"wave": [{"wave": 1}]}`, "null"])
+    expect refusal("{rollout[..at]}\"{written}\": {value}, {rollout[at..]}")
+      == "{object}{key} is a duplicate key"
+  }
+}
+
+test "the first repeat is the one that's named, even beside a value too deep to read" {
+  deep = "[".repeat(200) + "]".repeat(200)
+  expect refusal(`{"a": [[], {"b": 1, "c": 1, "b": 1}], "a": 1}`) == "a[1].b is a duplicate key"
+  expect refusal(`{"a": 1, "a": {"b": 1, "b": 1}}`) == "a is a duplicate key"
+  expect refusal("\{\"a\": {deep}, \"b\": 1, \"b\": 1}") == "b is a duplicate key"
+}
