@@ -42,6 +42,6 @@
 - A range of days may cross the weekend, as `Fri-Mon` does, and days' names may be in any case. `Mon-Mon` is just Monday.
 - A host with no windows is accepted, and listed as unplaced.
 - A time whose local date would be outside the years 0 to 9999 is printed in UTC.
-- Only the first mistake in the input is reported, and then no plan is printed. A key that's repeated in an object is reported without its name or place.
+- Only the first mistake in the input is reported, and then no plan is printed. A key that's repeated in an object, however it's escaped, is reported with its place, and before any mistake in a value.
 - Input of 1 GiB or more is refused, without reading the rest of it.
 - The file mustn't be rewritten in place during a run, since one over 64 KB may be read again as its plan is printed. If a host's text is no longer what was checked, the plan stops with exit code 3, perhaps in the middle of a row, and mustn't be used. Once printing has begun, a change to anything else, such as a new blackout, goes unnoticed, and the plan is that of the file as it was. A file that's replaced by a rename is safe, and so is input from a pipe.

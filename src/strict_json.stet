@@ -1,4 +1,4 @@
-// Parses JSON for both readers, so that no name is read as another.
+// Parses JSON for both readers, so that no name is read as another, and each refusal says where.
 import json
 
 pub fn parse(source: [u8]) -> json.Doc fails json.Error {
@@ -7,7 +7,30 @@ pub fn parse(source: [u8]) -> json.Doc fails json.Error {
     fail json.Error { path: "", reason: "has half of a surrogate pair at byte {at}" }
   }
 
-  json.parse(source)
+  json.parse(source) catch e {
+    // The library doesn't say where a key is repeated, so the text is read again to find it.
+    if e.cause is :duplicate_name {
+      options = json.Options { allow_duplicates: true, keep_deeper_raw: true }
+      refuse_repeated_key(json.parse_with(source, options).root())
+    }
+
+    fail e
+  }
+}
+
+// Fails at the first key that its object has already had. The parser limits the depth.
+fn refuse_repeated_key(node: json.Node) fails json.Error {
+  for item in node.as_list() else json.no_items { refuse_repeated_key(item) }
+
+  var keys = Set<Text>()
+  for member in node.as_object() else json.no_members {
+    if keys.has(member.name) {
+      fail json.Error { ..member.value.error("is a duplicate key"), cause: :duplicate_name }
+    }
+
+    keys.add(member.name)
+    refuse_repeated_key(member.value)
+  }
 }
 
 const escape_size = `\ud800`.size
