@@ -1,17 +1,17 @@
 # Notes
 
 ## Open questions about the spec
-- **Does the gap hold after a wave that a host has already had?** The request for `done` says to plan the waves that are left "as if they were the host's only ones", and a first wave doesn't wait for the gap. But then a host whose wave ended just before the new start could get the next one at once, which breaks rule 4 and SPEC.md. So the gap holds: the next wave starts no earlier than the gap after `ended`. The two readings differ only if `ended` is less than the gap before the start.
+None.
 
 ## Rules that must always hold
 1. Jumping to the next window start gives the same placement as trying every minute in order, with or without groups.
 2. No wave runs outside its host's windows.
 3. No wave overlaps a blackout of its host's team.
 4. Successive waves on a host are at least the gap apart, even if the earlier one is `done`. All that are planned lie between the start and the deadline.
-5. A host is left unplaced only if there's no way to fit its waves around those of the hosts placed before it, and is reported with the first rule that blocked it.
+5. A host is left unplaced only if there's no way to fit its waves around those under way and those of the hosts placed before it, and is reported with the first rule that blocked it.
 6. Every host is in the answer once, either with a start for each wave that it has left or as unplaced.
 7. A plan comes from one version of the input, even if the file is rewritten during the run.
-8. At no minute are more of a group's hosts down than its limit.
+8. No planned wave ever takes a group over its limit, counting the waves under way. Those alone may put it over.
 9. A rollout without `limits` or `groups` pays nothing for them: it gets the same answer, as fast and in as little memory.
 10. A wave that a host has had is never planned for it again, and a placed host gets each of the others once.
 11. A rollout without `done` pays nothing for it: it gets the same answer, as fast and in as little memory.
@@ -19,13 +19,15 @@
 ## Other rules
 - A wave doesn't wait for the whole fleet. One host may start its second wave before another has had its first.
 - The rollout's first wave doesn't wait for the gap.
-- A host's `done` names the last wave that it has had, and all before that one are finished too. Its `ended` may be the start itself or any earlier time, and isn't checked against the host's windows or blackouts.
-- If the first wave that a host has left doesn't fit, its row doesn't mention the one that's done. The rule is "deadline" if it's too long even from the start, and "gap" if it's only the gap after `ended` that leaves too little time.
-- A host that has had every wave counts as placed, even with no windows, and takes up no room in its groups.
+- A host's `done` names the last wave that it has had, and all before that one are finished too. Its `ended` may be any time up to that wave's duration after the start, and isn't checked against the deadline, windows or blackouts.
+- The gap holds after a wave that's `done`: the next starts no earlier than the gap after `ended`.
+- A wave whose `ended` is after the start is under way. Its host is down, in all its groups, from the start until `ended`, wherever it's listed and whether it's placed or not. If that puts a group at or over its limit, the group's other waves wait until there's room.
+- If the first wave that a host has left doesn't fit, its row doesn't mention the one that's done. The rule is "deadline" if it would end too late even from the start, or from `ended` if that's later, and "gap" if it's only the gap after `ended` that leaves too little time.
+- A host that has had every wave counts as placed, even with no windows. It takes up no room in its groups once the last has ended.
 - Hosts compete only within a group. Any number of hosts with no groups may be patched at the same time.
 - Hosts are planned one at a time, all their waves, in the order of the input. A later host never moves an earlier one, but may take an earlier time that's free.
 - A host is down from a wave's start until its end, by the real moment, and not between waves. Another may start in the minute that it ends.
-- A host whose later wave doesn't fit is given no start times, so that nobody leaves it half patched. It takes up no room in its groups.
+- A host whose later wave doesn't fit is given no start times, so that nobody leaves it half patched. It takes up no room in its groups, but for a wave that's under way.
 - The rule that's reported is the first of deadline, gap, window and blackout that leaves the wave no start. Only the wave that didn't fit is looked at, so if a blackout delays one wave until there's no time for the next, the rule is "gap" or "deadline".
 - The rule is "limit" just when the host would fit without its groups. The group that's blamed is the last of the fewest of them, in the order that it lists them, with which it doesn't fit.
 - A limit is a whole number from 1 up, however large, or a whole percentage from `"1%"` to `"100%"`. A percentage is of all the group's hosts, placed or not and however many waves they have left, rounded down, but is at least one host.
