@@ -8,24 +8,37 @@ pub type Limit = Size where it >= 1
 
 type PageLength = Minute where it >= 1
 
-// `full` has the minutes at which the group is at its limit, and is all that a search looks at.
-// Adding to a tally moves its later steps, so each page of time has its own.
+// `full` has the minutes at which the group is at or over its limit, and is all that a search looks
+// at. Adding to a tally moves its later steps, so each page of time has its own.
 pub type Downtime {
   pub readonly limit: Limit,
   full: Spans,
   pages: Map<Int, Tally>,
   page_length: PageLength,
-  pub readonly outages: ProofOnly<List<Span>> = proof_only([]),
+  pub readonly outages: ProofOnly<List<Span>>,
+  pub readonly under_way: ProofOnly<List<Span>>,
 }
-  // At no minute are more of the group's hosts down than its limit.
-  claim every minute: Int { down_at(@outages, minute) <= @limit }
-  // `full` and the pages agree with the outages.
+  // Wherever more of the group's hosts are down than its limit, all their waves were under way.
   claim every minute: Int {
-    covers(@full.items, minute) == (down_at(@outages, minute) == @limit)
+    down_at(@outages, minute) <= @limit or down_at(@outages, minute) == down_at(@under_way, minute)
   }
-  claim every minute: Int {
-    down_in(@pages, minute.floor_div(@page_length), minute) == down_at(@outages, minute)
-  }
+  claim agree(@full, @pages, @page_length, @limit, @outages)
+
+// `full` and the pages agree with the outages.
+spec fn agree(
+  full: Spans,
+  pages: Map<Int, Tally>,
+  page_length: PageLength,
+  limit: Limit,
+  outages: [Span],
+) -> Bool {
+  (every minute: Int {
+    covers(full.items, minute) == (down_at(outages, minute) >= limit)
+  })
+    and every minute: Int {
+      down_in(pages, minute.floor_div(page_length), minute) == down_at(outages, minute)
+    }
+}
 
 spec fn down_in(pages: Map<Int, Tally>, page: Int, minute: Int) -> Int {
   if pages.get(page) is some(tally) { down_at(tally.outages, minute) } else { 0 }
@@ -39,20 +52,36 @@ pub spec fn Downtime.has_room(self, start: Int, duration: Int) -> Bool {
 // A group with no more waves than this, over all its hosts, keeps them in one page to save memory.
 const few_outages = 1000
 
-// The rollout and the number of hosts only affect the speed.
-pub fn Downtime.new(limit: Limit, rollout: Rollout, host_count: Size) -> Downtime {
-  claim result.limit == limit and result.outages.is_empty()
+// The waves that are under way count even if they're over the limit. The rollout and the number of
+// hosts only affect the speed.
+pub fn Downtime.new(
+  limit: Limit,
+  rollout: Rollout,
+  host_count: Size,
+  under_way: [Span] = [],
+) -> Downtime {
+  claim result.limit == limit and result.outages == under_way and result.under_way == under_way
+
+  page_length = page_length_for(rollout, host_count)
+  var full = Spans.of([]), pages = Map<Int, Tally>()
+  for at, outage in under_way {
+    invariant agree(full, pages, page_length, limit, under_way[..at])
+
+    count(outage, edit full, edit pages, page_length, limit, proof_only(under_way[..at]))
+  }
 
   Downtime {
     limit,
-    full: Spans.of([]),
-    pages: Map(),
-    page_length: page_length_for(rollout, host_count),
+    full,
+    pages,
+    page_length,
+    outages: proof_only(under_way),
+    under_way: proof_only(under_way),
   }
 }
 
 fn page_length_for(rollout: Rollout, host_count: Size) -> PageLength {
-  if host_count * rollout.waves.size <= few_outages { return rollout.deadline }
+  if host_count * rollout.waves.size <= few_outages { return 1 << 40 }
 
   // No wave is in more than two pages.
   var length: PageLength = minutes_per_day
@@ -69,33 +98,45 @@ pub fn Downtime.first_room(self, from: Minute, duration: Minute) -> Minute {
   @full.first_gap(from, duration)
 }
 
-// Records that a host is down.
+// Records that a host is down for a wave that's planned.
 pub fn Downtime.add(edit self, outage: Span) {
   proved require @has_room(outage.from, outage.until - outage.from)
   claim @outages == old @outages + [outage] and @limit == old @limit
+
+  count(outage, edit @full, edit @pages, @page_length, @limit, @outages)
+  @outages = proof_only(@outages + [outage])
+}
+
+fn count(
+  outage: Span,
+  edit full: Spans,
+  edit pages: Map<Int, Tally>,
+  page_length: PageLength,
+  limit: Limit,
+  outages: ProofOnly<List<Span>>,
+) {
+  proved require agree(full, pages, page_length, limit, outages)
+  claim agree(full, pages, page_length, limit, outages + [outage])
 
   var from = outage.from
   while from < outage.until {
     invariant outage.from <= from <= outage.until
     invariant every minute: Int {
-      down_in(@pages, minute.floor_div(@page_length), minute)
-        == down_at(@outages, minute) + if outage.from <= minute < from { 1 } else { 0 }
+      down_in(pages, minute.floor_div(page_length), minute)
+        == down_at(outages, minute) + if outage.from <= minute < from { 1 } else { 0 }
     }
 
     invariant every minute: Int {
-      covers(@full.items, minute)
-        == (down_at(@outages, minute) + (if outage.from <= minute < from { 1 } else { 0 })
-          == @limit)
+      covers(full.items, minute)
+        == (down_at(outages, minute) + (if outage.from <= minute < from { 1 } else { 0 }) >= limit)
     }
 
     decreases outage.until - from
 
-    page = from / @page_length
-    until = min((page + 1) * @page_length, outage.until)
-    prove every minute in from..until { minute.floor_div(@page_length) == page }
-    @pages.get_or_insert(page, Tally()).add(Span { from, until }, @limit, edit @full)
+    page = from / page_length
+    until = min((page + 1) * page_length, outage.until)
+    prove every minute in from..until { minute.floor_div(page_length) == page }
+    pages.get_or_insert(page, Tally()).add(Span { from, until }, limit, edit full)
     from = until
   }
-
-  @outages = proof_only(@outages + [outage])
 }

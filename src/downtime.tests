@@ -3,7 +3,14 @@ import ./plan { Wave }
 import ./samples { day }
 
 fn downtime_of(limit: Limit, page_length: PageLength) -> Downtime {
-  Downtime { limit, full: Spans.of([]), pages: Map(), page_length }
+  Downtime {
+    limit,
+    full: Spans.of([]),
+    pages: Map(),
+    page_length,
+    outages: proof_only([]),
+    under_way: proof_only([]),
+  }
 }
 
 test "there's no room only where the limit is reached, and there is as soon as an outage ends" {
@@ -36,4 +43,13 @@ test "a wave of a thousand years takes no more pages than a short one" {
   var downtime = Downtime(1, rollout, host_count: each(1, 10_000))
   downtime.add(Span { from: day, until: day + duration })
   expect downtime.pages.size <= 2 and downtime.first_room(day, 1) == day + duration
+}
+
+test "waves under way may be over the limit, and there's room once enough have ended" {
+  waves: List<Wave> = [Wave { name: "a", duration: day }]
+  rollout = Rollout { start: day + 60, deadline: day + 61, gap: 0, waves }
+  under_way = [30, day, 10, 30].map(left => Span { from: day + 60, until: day + 60 + left })
+  (limit, wait) = each((Limit(1), day), (2, 30), (3, 30), (4, 10), (5, 0))
+  downtime = Downtime(limit, rollout, host_count: each(4, 10_000), under_way)
+  expect downtime.first_room(rollout.start, 1) == rollout.start + wait
 }

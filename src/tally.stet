@@ -46,7 +46,6 @@ pub fn Tally.new() -> Tally {
 
 // Counts one more host as down for this span, and adds the minutes that reach the limit to `full`.
 pub fn Tally.add(edit self, outage: Span, limit: Size, edit full: Spans) {
-  proved require every minute in outage.from..outage.until { down_at(@outages, minute) < limit }
   claim @outages == old @outages + [outage]
   claim every minute: Int {
     covers(full.items, minute)
