@@ -1,5 +1,7 @@
 // The groups of a rollout's hosts, and how many of each may be down at once.
-import ./downtime { Limit }
+import ./downtime { Downtime, Limit }
+import ./plan { Done, Rollout }
+import ./spans { Span }
 import ./stagger
 
 pub type Percent = Int where 1 <= it <= 100
@@ -37,4 +39,21 @@ pub fn Groups.of_host(self, position: Size) -> List<Size> {
   claim stagger.are_distinct(result)
 
   if @by_host.get(position) is some(numbers) { numbers.keys() } else { [] }
+}
+
+// Each group's downtime before any host is planned, which is that of the waves under way. `done`
+// goes by a host's position.
+pub fn Groups.downtimes(self, rollout: Rollout, done: Map<Size, Done>) -> List<Downtime> {
+  var under_way = @list.map(_ => List<Span>())
+  for position, last in done {
+    if last.ended <= rollout.start { continue }
+    for group in @of_host(position) {
+      under_way[group].push(Span { from: rollout.start, until: last.ended })
+    }
+  }
+
+  List.filled_by(@list.size, number => {
+    group = @list[number]
+    Downtime(group.limit(), rollout, group.host_count, under_way[number])
+  })
 }

@@ -162,11 +162,11 @@ spec fn are_numbers_of(numbers: Map<Text, Size>, waves: [Wave]) -> Bool {
 fn read_done(done: json.Node, rollout: Rollout, wave_numbers: Map<Text, Size>) -> Done {
   proved require are_numbers_of(wave_numbers, rollout.waves)
 
-  // It's the wave with that very name, and it's over before any wave of this plan can begin.
+  // It's the wave with that very name, and it began no later than the start.
   claim if succeeds {
     result.wave < rollout.waves.size
       and rollout.waves[result.wave].name == done.at("wave").text()
-      and result.ended <= rollout.start
+      and result.ended - rollout.waves[result.wave].duration <= rollout.start
   }
 
   if not done.has_value() { fail done.error("must be an object, or be left out") }
@@ -175,7 +175,10 @@ fn read_done(done: json.Node, rollout: Rollout, wave_numbers: Map<Text, Size>) -
   name = done.at("wave")
   wave = wave_numbers.get(name.text()) else fail name.error("must be listed in waves")
   ended = read_instant(done.at("ended"))
-  if ended > rollout.start { fail done.at("ended").error("can't be after the start") }
+  if ended > rollout.start + rollout.waves[wave].duration {
+    fail done.at("ended").error("can't be after the start by more than the wave's duration")
+  }
+
   Done { wave, ended }
 }
 

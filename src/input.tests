@@ -137,8 +137,10 @@ test done_refused_at {
   `"wave": "firmware", `, ""                             => "hosts[1].done.wave"
   `"wave": "firmware"`, `"wave": "firmware", "by": "me"` => "hosts[1].done.by"
   "2027-01-11T01", "0000-01-01T01"                       => "nowhere"
-  "T01:00:00+01:00", "T01:01:00+01:00"                   => "hosts[1].done.ended"
-  "T01:00:00+01:00", "T00:00:00-00:01"                   => "hosts[1].done.ended"
+  "T01:00:00+01:00", "T01:01:00+01:00"                   => "nowhere"
+  "T01:00:00+01:00", "T03:00:00+01:00"                   => "nowhere"
+  "T01:00:00+01:00", "T03:01:00+01:00"                   => "hosts[1].done.ended"
+  "T01:00:00+01:00", "T02:00:00-00:01"                   => "hosts[1].done.ended"
   "T01:00:00+01:00", "T00:00:30+01:00"                   => "hosts[1].done.ended"
   "T01:00:00+01:00", ""                                  => "hosts[1].done.ended"
   `, "ended": "2027-01-11T01:00:00+01:00"`, ""           => "hosts[1].done.ended"

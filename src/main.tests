@@ -502,7 +502,7 @@ test "the wave that's done has to be named exactly" with scenarios {
   expect_run(february(hosts), CommandResult { exit_code: 2, stderr })
 }
 
-test "a wave that's done can't have ended after the start" with scenarios {
+test "a wave that's done may end after the start" with scenarios {
   hosts = """
     \{"name": "db-2", "team": "ops", "offset": "Z", "windows": ["Sat 22:00-04:00"],
       "done": \{"wave": "agent", "ended": "2027-01-31T16:01:00-08:00"}},
@@ -510,8 +510,15 @@ test "a wave that's done can't have ended after the start" with scenarios {
       "done": \{"wave": "kernel", "ended": "2027-01-16T23:30:00Z"}}
     """
 
-  stderr = "rollout: hosts[0].done.ended can't be after the start\n"
-  expect_run(february(hosts), CommandResult { exit_code: 2, stderr })
+  stdout = """
+    done\tdb-2\tagent\t-\t2027-02-01T00:01:00Z
+    done\tdb-1\tkernel\t-\t2027-01-16T23:30:00Z
+    placed\tdb-1\tfirmware\t2027-02-06T22:00:00Z\t2027-02-07T01:00:00Z
+    placed\tdb-1\tagent\t2027-02-13T22:00:00Z\t2027-02-13T22:30:00Z
+
+    """
+
+  expect_run(february(hosts), CommandResult { exit_code: 0, stdout })
 }
 
 test "a wave that's done needs its end" with scenarios {
@@ -614,4 +621,77 @@ test "a repeated key is refused with its place, however it's escaped" with scena
     exit_code: 2,
     stderr: "rollout: {place} is a duplicate key\n",
   })
+}
+
+// The cases that came with the request for waves under way.
+
+test "a wave under way keeps its host down, even for hosts that are listed before it"
+    with scenarios {
+  rollout = """
+    \{"start": "2027-01-11T00:00:00Z", "deadline": "2027-02-01T00:00:00Z", "gap": "2d",
+     "waves": [\{"name": "kernel", "duration": "1h"}, \{"name": "firmware", "duration": "30m"}],
+     "blackouts": \{"ops": []}, "limits": \{"db": 1}, "hosts": [
+     \{"name": "db-1", "team": "ops", "offset": "Z", "windows": ["Mon-Sun 00:00-06:00"], "groups": ["db"]},
+     \{"name": "db-2", "team": "ops", "offset": "+01:00", "windows": ["Mon-Sun 00:00-06:00"], "groups": ["db"],
+       "done": \{"wave": "kernel", "ended": "2027-01-11T01:30:00+01:00"}},
+     \{"name": "web-1", "team": "ops", "offset": "Z", "windows": ["Mon-Sun 00:00-06:00"],
+       "done": \{"wave": "kernel", "ended": "2027-01-11T01:00:00Z"}}]}
+    """
+
+  stdout = """
+    placed\tdb-1\tkernel\t2027-01-11T00:30:00Z\t2027-01-11T01:30:00Z
+    placed\tdb-1\tfirmware\t2027-01-13T01:30:00Z\t2027-01-13T02:00:00Z
+    done\tdb-2\tkernel\t-\t2027-01-11T01:30:00+01:00
+    placed\tdb-2\tfirmware\t2027-01-13T01:30:00+01:00\t2027-01-13T02:00:00+01:00
+    done\tweb-1\tkernel\t-\t2027-01-11T01:00:00Z
+    placed\tweb-1\tfirmware\t2027-01-13T01:00:00Z\t2027-01-13T01:30:00Z
+
+    """
+
+  expect_run(rollout, CommandResult { exit_code: 0, stdout })
+}
+
+test "waves under way may be over a limit, and count even if their host is unplaced"
+    with scenarios {
+  rollout = """
+    \{"start": "2027-01-11T00:00:00Z", "deadline": "2027-01-11T01:20:00Z", "gap": "10m",
+     "waves": [\{"name": "kernel", "duration": "1h"}, \{"name": "firmware", "duration": "30m"}],
+     "blackouts": \{"ops": []}, "limits": \{"db": 1}, "hosts": [
+     \{"name": "db-1", "team": "ops", "offset": "Z", "windows": ["Mon-Sun 00:00-06:00"], "groups": ["db"],
+       "done": \{"wave": "kernel", "ended": "2027-01-10T03:00:00Z"}},
+     \{"name": "db-2", "team": "ops", "offset": "Z", "windows": ["Mon-Sun 00:00-06:00"], "groups": ["db"],
+       "done": \{"wave": "firmware", "ended": "2027-01-11T00:20:00Z"}},
+     \{"name": "db-3", "team": "ops", "offset": "Z", "windows": ["Mon-Sun 00:00-06:00"], "groups": ["db"],
+       "done": \{"wave": "kernel", "ended": "2027-01-11T00:45:00Z"}},
+     \{"name": "web-1", "team": "ops", "offset": "Z", "windows": ["Mon-Sun 00:00-06:00"],
+       "done": \{"wave": "kernel", "ended": "2027-01-11T00:51:00Z"}}]}
+    """
+
+  stdout = """
+    done\tdb-1\tkernel\t-\t2027-01-10T03:00:00Z
+    placed\tdb-1\tfirmware\t2027-01-11T00:45:00Z\t2027-01-11T01:15:00Z
+    done\tdb-2\tfirmware\t-\t2027-01-11T00:20:00Z
+    unplaced\tdb-3\tfirmware\tgap\tthe gap leaves too little time for it
+    unplaced\tweb-1\tfirmware\tdeadline\tit's longer than the time that's left
+
+    """
+
+  stderr = "rollout: 2 of 4 hosts couldn't be placed\n"
+  expect_run(rollout, CommandResult { exit_code: 1, stdout, stderr })
+}
+
+test "a wave can't have longer to run than its duration" with scenarios {
+  rollout = """
+    \{"start": "2027-01-11T00:00:00Z", "deadline": "2027-02-01T00:00:00Z", "gap": "2d",
+     "waves": [\{"name": "kernel", "duration": "1h"}, \{"name": "firmware", "duration": "30m"}],
+     "blackouts": \{"ops": []}, "hosts": [
+     \{"name": "db-1", "team": "ops", "offset": "Z", "windows": ["Mon-Sun 00:00-06:00"],
+       "done": \{"wave": "kernel", "ended": "2027-01-11T01:00:00Z"}},
+     \{"name": "db-2", "team": "ops", "offset": "Z", "windows": ["Mon-Sun 00:00-06:00"],
+       "done": \{"wave": "firmware", "ended": "2027-01-11T00:31:00Z"}}]}
+    """
+
+  stderr =
+    "rollout: hosts[1].done.ended can't be after the start by more than the wave's duration\n"
+  expect_run(rollout, CommandResult { exit_code: 2, stderr })
 }

@@ -14,11 +14,12 @@ pub data Wave { name: Text, duration: Length } where duration >= 1
 pub data Rollout { start: Instant, deadline: Instant, gap: Length, waves: List<Wave> }
 pub data Host { name: Text, offset: time.Offset, calendar: Calendar }
 
-// The last wave that a host has had, by its number in the rollout, and when that ended.
+// The last wave that a host has had, by its number in the rollout, and when that ended. If that's
+// after the rollout's start, the wave is under way.
 pub data Done { wave: Size, ended: Instant }
 
 // The waves that a host has yet to have, with the rollout's times. `last_ended` is when the wave
-// before them ended, if it has had one.
+// before them ended, if it has had one. If that wave is under way, the backlog starts when it ends.
 pub data Backlog {
   start: Instant,
   deadline: Instant,
@@ -32,11 +33,13 @@ pub fn Rollout.backlog(self, done: Done? = none) -> Backlog {
 
   // Each wave is either one that the host has had or in its backlog, once and in order.
   claim @waves == (if done is some(last) { @waves[..last.wave + 1] } else { [] }) + result.waves
-  claim result.start == @start and result.deadline == @deadline and result.gap == @gap
+  claim result.start == max(@start, done?.ended else @start)
+  claim result.deadline == @deadline and result.gap == @gap
   claim result.last_ended == done?.ended
 
   waves = if done is some(last) { @waves[last.wave + 1..] } else { @waves[..] }
-  Backlog { start: @start, deadline: @deadline, gap: @gap, waves, last_ended: done?.ended }
+  start = max(@start, done?.ended else @start)
+  Backlog { start, deadline: @deadline, gap: @gap, waves, last_ended: done?.ended }
 }
 
 // The first start that the gap allows for the first of the waves.
@@ -143,7 +146,7 @@ spec fn end_before(backlog: Backlog, starts: [Instant], index: Int) -> Int? {
   Int(try backlog.last_ended)
 }
 
-// When the wave before this one ends, or for the first, when the rollout starts.
+// When the wave before this one ends, or for the first, when the backlog starts.
 pub spec fn ready_for(backlog: Backlog, starts: [Instant], index: Int) -> Int {
   require 0 <= index <= starts.size <= backlog.waves.size
 

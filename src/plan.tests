@@ -65,6 +65,15 @@ test "the gap after a wave that's done is blamed only if there's time from the s
   expect after_kernel(hour, 2 * hour, deadline: monday + 2 * hour).blocked_by == :window
 }
 
+test "a wave that's under way is followed by the gap, and the deadline is judged from its end" {
+  expect after_kernel(ago: -30, gap: 2 * hour).starts == [monday + 2 * hour + 30]
+  expect after_kernel(-30, hour, deadline: monday + 1).blocked_by == :deadline
+  expect after_kernel(-30, hour, deadline: monday + 89).blocked_by == :deadline
+  expect after_kernel(-30, hour, deadline: monday + 90).blocked_by == :gap
+  expect after_kernel(-30, hour, deadline: monday + 149).blocked_by == :gap
+  expect after_kernel(-30, hour, deadline: monday + 150).blocked_by == :window
+}
+
 test "a host that has had every wave is placed, even with no windows" {
   rollout = Rollout { start: monday, deadline: monday + 1, gap: day, waves }
   host = Host { name: "db", offset: 0, calendar: calendar_of([]) }

@@ -5,7 +5,6 @@
 //   placed    HOST  WAVE  START  END
 //   unplaced  HOST  WAVE  RULE   WHY
 import ./calendar { Rule }
-import ./downtime { Downtime }
 import ./input { Input }
 import ./notation { format_instant }
 import ./plan { Backlog, Done, Host, Instant, Rollout }
@@ -15,7 +14,7 @@ import ./stagger
 pub fn write_plan<E>(given: Input, add: fn([u8]) fails E) -> Size {
   rollout = given.rollout
   groups = given.groups.list
-  var downtimes = groups.map(group => Downtime(group.limit(), rollout, group.host_count))
+  var downtimes = given.groups.downtimes(rollout, given.done)
   var unplaced = List<Text>()
   for position, host in given.hosts {
     done = given.done.get(position)
