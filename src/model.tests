@@ -109,12 +109,17 @@ fn any_world_with_groups() -> World {
   World { ..world, hosts, limits }
 }
 
-// Many of the waves that are done ended less than the gap before the start.
+// Many of the waves that are done ended less than the gap before the start, and many are under way.
 fn World.part_done(self) -> World {
-  hosts = @hosts.map(host => ModelHost {
-    ..host,
-    had: Sim.below(@durations.size + 1),
-    ended: @start - near_grid(sim.one_of([1, 4, 40])),
+  hosts = @hosts.map(host => {
+    had = Sim.below(@durations.size + 1)
+    ended = if had > 0 and Sim.below(2) == 0 {
+      @start + min(near_grid(12), @durations[had - 1])
+    } else {
+      @start - near_grid(sim.one_of([1, 4, 40]))
+    }
+
+    ModelHost { ..host, had, ended }
   })
 
   World { ..self, hosts }
@@ -258,6 +263,19 @@ fn World.limit_row(self, number: Int, starts: [Int], group: Int) -> Text {
   "{row} (w{wave - 1} can't end before {end})"
 }
 
+// How many of each group's hosts are down in each minute, for waves that are under way.
+fn World.down_already(self) -> List<List<u8>> {
+  var down = @limits.map(_ => List.filled(days_marked * day, u8(0)))
+  for host in @hosts {
+    if host.had == 0 { continue }
+    for group in host.groups {
+      for minute in @start..host.ended { down[group][minute] += 1 }
+    }
+  }
+
+  down
+}
+
 // The rows for a host, with no explanation unless it's for a limit. `down` has how many of each
 // group's hosts are down in each minute.
 fn World.rows(self, number: Int, edit down: [List<u8>]) -> List<Text> {
@@ -321,7 +339,7 @@ fn expect_the_models_plan(world: World) -> (Text, Size) {
   })
 
   var expected = List<Text>()
-  var down = world.limits.map(_ => List.filled(days_marked * day, u8(0)))
+  var down = world.down_already()
   for number in 0..world.hosts.size { expected += world.rows(number, edit down) }
   expect actual == expected.sorted_by(row => row.starts_with("unplaced"))
   expect unplaced == expected.count(row => row.starts_with("unplaced"))
@@ -353,4 +371,12 @@ test "a plan that carries on from earlier waves matches the model" (_seed: u64) 
 test "so does one that carries on within limits" (_seed: u64) {
   set_time_limit(120s)
   _ = expect_the_models_plan(any_world_with_groups().part_done())
+}
+
+test "so does one whose hosts are open while other hosts' waves are under way" (_seed: u64) {
+  set_time_limit(120s)
+  world = any_world_with_groups().part_done()
+  always_open = ModelWindow { first_day: 0, days: 7, opens: 0, length: day }
+  hosts = world.hosts.map(host => ModelHost { ..host, windows: [always_open] })
+  _ = expect_the_models_plan(World { ..world, hosts })
 }

@@ -5,8 +5,7 @@
 set -eu
 export LC_ALL=C
 
-# No window is open at noon, so no wave is under way.
-halfway=2027-06-02T12:00:00Z
+halfway=2027-06-02
 
 # Prints the rollout from the start $1, with what each host has had by the `done` rows in the file $2.
 # With a limit $3, each host is in a service of ten that has it.
@@ -37,12 +36,13 @@ fleet() {
   ' "$2"
 }
 
-# Turns each host's rows from before the halfway point into one `done` row.
+# Turns each host's waves that begin before the hour $1 of that day, in UTC, into one `done` row.
 follow() {
-  awk -F '\t' -v halfway="$halfway" '
-    had && ($2 != host || $5 > halfway) { print had; had = "" }
+  awk -F '\t' -v halfway="$halfway" -v hour="$1" '
+    { is_left = $4 >= sprintf("%sT%02d", halfway, hour + substr($4, 20, 3)) }
+    had && ($2 != host || is_left) { print had; had = "" }
     { host = $2 }
-    $5 > halfway { print; next }
+    is_left { print; next }
     { had = "done\t" $2 "\t" $3 "\t-\t" $5 }
     END { if (had) print had }
   ' plan
@@ -51,11 +51,16 @@ follow() {
 for limit in "" '"10%"'; do
   fleet 2027-01-02T00:00:00Z /dev/null "$limit" > first.json
   timeout 30 "$PROGRAM" first.json > plan
-  follow > expected
-  [ "$(grep -c '^done' expected)" = 99009 ]
-  grep -q '^done.*w11' expected
 
-  fleet "$halfway" expected "$limit" > again.json
-  timeout 30 "$PROGRAM" again.json > again
-  cmp expected again
+  # No window is open at noon, so no wave is under way. At 02:00, many are.
+  for hour in 12 02; do
+    follow $hour > expected
+    [ "$(grep -c '^done' expected)" = 99009 ]
+    grep -q '^done.*w11' expected
+    grep -q "^done.*${halfway}T0[34]:..:00Z" expected
+
+    fleet "${halfway}T$hour:00:00Z" expected "$limit" > again.json
+    timeout 30 "$PROGRAM" again.json > again
+    cmp expected again
+  done
 done
