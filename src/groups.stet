@@ -3,6 +3,7 @@ import ./downtime { Downtime, Limit }
 import ./plan { Done, Rollout }
 import ./spans { Span }
 import ./stagger
+import ./tally { down_at }
 
 pub type Percent = Int where 1 <= it <= 100
 
@@ -44,10 +45,37 @@ pub fn Groups.of_host(self, position: Size) -> List<Size> {
 // Each group's downtime before any host is planned, which is that of the waves under way. `done`
 // goes by a host's position.
 pub fn Groups.downtimes(self, rollout: Rollout, done: Map<Size, Done>) -> List<Downtime> {
-  var under_way = @list.map(_ => List<Span>())
-  for position, last in done {
+  // A host is down in all its groups from the start until its wave ends, and no other is.
+  claim result.size == @list.size and every number, downtime in result {
+    downtime.outages == downtime.under_way and every minute: Int {
+      down_at(downtime.outages, minute) == @still_down(number, rollout, done.entry_list(), minute)
+    }
+  }
+
+  var under_way = List.filled(@list.size, List<Span>())
+  for at in 0..done.size {
+    invariant under_way.size == @list.size and every number, outages in under_way {
+      every minute: Int {
+        down_at(outages, minute) == @still_down(number, rollout, done.entry_list()[..at], minute)
+      }
+    }
+
+    position = done.key_at(at)
+    last = done.value_at(at)
     if last.ended <= rollout.start { continue }
-    for group in @of_host(position) {
+    groups = @of_host(position)
+    spec before = under_way
+    for count, group in groups {
+      invariant under_way.size == @list.size and every number, outages in under_way {
+        outages
+          == before[number]
+            + if groups[..count].has(number) {
+              [Span { from: rollout.start, until: last.ended }][..]
+            } else {
+              []
+            }
+      }
+
       under_way[group].push(Span { from: rollout.start, until: last.ended })
     }
   }
@@ -56,4 +84,18 @@ pub fn Groups.downtimes(self, rollout: Rollout, done: Map<Size, Done>) -> List<D
     group = @list[number]
     Downtime(group.limit(), rollout, group.host_count, under_way[number])
   })
+}
+
+spec fn Groups.still_down(
+  self,
+  group: Int,
+  rollout: Rollout,
+  done: [MapEntry<Size, Done>],
+  minute: Int,
+) -> Int {
+  done.count(
+    host => @by_host.get(host.key) is some(groups)
+      and (any number in groups { number == group })
+      and rollout.start <= minute < host.value.ended
+  )
 }
