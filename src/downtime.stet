@@ -12,6 +12,7 @@ type PageLength = Minute where it >= 1
 // at. Adding to a tally moves its later steps, so each page of time has its own.
 pub type Downtime {
   pub readonly limit: Limit,
+  pub readonly host_count: Size,
   full: Spans,
   pages: Map<Int, Tally>,
   page_length: PageLength,
@@ -49,6 +50,12 @@ pub spec fn Downtime.has_room(self, start: Int, duration: Int) -> Bool {
   every minute in start..start + duration { down_at(@outages, minute) < @limit }
 }
 
+pub spec fn have_room(groups: [Size], downtimes: [Downtime], start: Int, duration: Int) -> Bool {
+  every group in groups {
+    group < downtimes.size and downtimes[group].has_room(start, duration)
+  }
+}
+
 // A group with no more waves than this, over all its hosts, keeps them in one page to save memory.
 const few_outages = 1000
 
@@ -72,6 +79,7 @@ pub fn Downtime.new(
 
   Downtime {
     limit,
+    host_count,
     full,
     pages,
     page_length,

@@ -5,6 +5,7 @@ import ./samples { day }
 fn downtime_of(limit: Limit, page_length: PageLength) -> Downtime {
   Downtime {
     limit,
+    host_count: 0,
     full: Spans.of([]),
     pages: Map(),
     page_length,

@@ -47,7 +47,7 @@ pub inline fn first_slot(calendar: Calendar, search: Search) -> Slot {
 }
 
 // Returns the first start at which the windows have room for a wave that ends by the deadline.
-fn first_room(week: Week, from: Minute, deadline: Minute, duration: Minute) -> Minute? {
+pub fn first_room(week: Week, from: Minute, deadline: Minute, duration: Minute) -> Minute? {
   require duration >= 1
   claim if result is some(found) {
     from <= found <= deadline - duration and is_within_windows(week, found, duration)

@@ -695,3 +695,36 @@ test "a wave can't have longer to run than its duration" with scenarios {
     "rollout: hosts[1].done.ended can't be after the start by more than the wave's duration\n"
   expect_run(rollout, CommandResult { exit_code: 2, stderr })
 }
+
+// The case that came with the report of slow plans.
+
+test "hosts that share a site's full windows still go by their own team, offset and done"
+    with scenarios {
+  rollout = """
+    \{"start": "2027-01-11T00:00:00Z", "deadline": "2027-01-14T00:00:00Z", "gap": "1d",
+     "waves": [\{"name": "kernel", "duration": "1h"}, \{"name": "firmware", "duration": "20m"}],
+     "blackouts": \{"ops": ["2027-01-11"], "web": []}, "limits": \{"site": 1}, "hosts": [
+     \{"name": "a", "team": "ops", "offset": "Z", "windows": ["Mon-Sun 02:00-03:50"], "groups": ["site"]},
+     \{"name": "b", "team": "ops", "offset": "Z", "windows": ["Mon-Sun 02:00-03:50"], "groups": ["site"]},
+     \{"name": "c", "team": "ops", "offset": "Z", "windows": ["Mon-Sun 02:00-03:50"], "groups": ["site"],
+       "done": \{"wave": "kernel", "ended": "2027-01-09T03:00:00Z"}},
+     \{"name": "d", "team": "web", "offset": "Z", "windows": ["Mon-Sun 02:00-03:50"], "groups": ["site"]},
+     \{"name": "e", "team": "ops", "offset": "-02:00", "windows": ["Mon-Sun 02:00-03:50"], "groups": ["site"]}]}
+    """
+
+  stdout = """
+    placed\ta\tkernel\t2027-01-12T02:00:00Z\t2027-01-12T03:00:00Z
+    placed\ta\tfirmware\t2027-01-13T03:00:00Z\t2027-01-13T03:20:00Z
+    done\tc\tkernel\t-\t2027-01-09T03:00:00Z
+    placed\tc\tfirmware\t2027-01-12T03:00:00Z\t2027-01-12T03:20:00Z
+    placed\td\tkernel\t2027-01-11T02:00:00Z\t2027-01-11T03:00:00Z
+    placed\td\tfirmware\t2027-01-12T03:20:00Z\t2027-01-12T03:40:00Z
+    placed\te\tkernel\t2027-01-12T02:00:00-02:00\t2027-01-12T03:00:00-02:00
+    placed\te\tfirmware\t2027-01-13T03:00:00-02:00\t2027-01-13T03:20:00-02:00
+    unplaced\tb\tfirmware\tlimit\ttoo many hosts of site would be down at once (kernel can't end before 2027-01-13T03:00:00Z)
+
+    """
+
+  stderr = "rollout: 1 of 5 hosts couldn't be placed\n"
+  expect_run(rollout, CommandResult { exit_code: 1, stdout, stderr })
+}

@@ -109,6 +109,35 @@ fn any_world_with_groups() -> World {
   World { ..world, hosts, limits }
 }
 
+// Enough hosts to fill their short windows for weeks, so that later ones use the dead ends that
+// earlier ones found. They differ in each of the things that those are remembered by.
+fn any_crowded_world() -> World {
+  world = any_world()
+  opens = near_grid(8)
+  windows = List.filled_by(2, _ => ModelWindow {
+    first_day: 0,
+    days: 7,
+    opens: opens + 30 * Sim.below(3),
+    length: 60 + 30 * Sim.below(3),
+  })
+
+  hosts = List.filled_by(70, _ => ModelHost {
+    offset: sim.one_of([0, 0, 0, 30]),
+    team: Sim.below(2),
+    windows: [windows[Sim.below(2)]],
+    groups: if Sim.below(2) == 0 { [0, 1] } else { any_groups(3) },
+  })
+
+  World {
+    ..world,
+    deadline: world.start + 21 * day,
+    gap: sim.one_of([0, 60, 2 * day]),
+    durations: List.filled_by(1 + Sim.below(2), _ => sim.one_of([20, 30, 60])),
+    hosts,
+    limits: List.filled_by(3, _ => ModelLimit { number: 1 + Sim.below(2), is_percent: false }),
+  }
+}
+
 // Many of the waves that are done ended less than the gap before the start, and many are under way.
 fn World.part_done(self) -> World {
   hosts = @hosts.map(host => {
@@ -379,4 +408,10 @@ test "so does one whose hosts are open while other hosts' waves are under way" (
   always_open = ModelWindow { first_day: 0, days: 7, opens: 0, length: day }
   hosts = world.hosts.map(host => ModelHost { ..host, windows: [always_open] })
   _ = expect_the_models_plan(World { ..world, hosts })
+}
+
+test "a plan whose groups fill their windows matches the model" (_seed: u64) {
+  set_time_limit(120s)
+  world = any_crowded_world()
+  _ = expect_the_models_plan(if Sim.below(3) == 0 { world.part_done() } else { world })
 }

@@ -8,18 +8,18 @@ import ./calendar { Rule }
 import ./input { Input }
 import ./notation { format_instant }
 import ./plan { Backlog, Done, Host, Instant, Rollout }
-import ./stagger
+import ./stagger { Bookings }
 
 // Plans each host and passes its rows to `add`, with the unplaced hosts last. Returns their number.
 pub fn write_plan<E>(given: Input, add: fn([u8]) fails E) -> Size {
   rollout = given.rollout
   groups = given.groups.list
-  var downtimes = given.groups.downtimes(rollout, given.done)
+  var bookings = Bookings(given.groups.downtimes(rollout, given.done))
   var unplaced = List<Text>()
   for position, host in given.hosts {
     done = given.done.get(position)
     backlog = rollout.backlog(done)
-    answer = stagger.place(backlog, host, given.groups.of_host(position), edit downtimes)
+    answer = stagger.place(backlog, host, given.groups.of_host(position), edit bookings)
     match answer.blocked_by {
       none => {
         if done is some(last) { add(done_row(rollout, host, last)) }

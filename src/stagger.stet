@@ -1,7 +1,8 @@
 // Places hosts one at a time, each around those before it, so that no group has too many down.
 // Times here are in UTC.
 import ./calendar { Rule, Search, allows }
-import ./downtime { Downtime }
+import ./dead_ends { DeadEnds }
+import ./downtime { Downtime, have_room }
 import ./jump
 import ./plan { Backlog, Host, Instant, Length, earliest_for, is_the_plan, keeps_the_rules }
 import ./spans { Span }
@@ -14,34 +15,44 @@ pub type Obstacle = rule(Rule) | limit(group: Size)
 // `starts` has a start for each wave, in order, or else for those before the one that's blocked.
 pub data Answer { starts: List<Instant>, blocked_by: Obstacle? }
 
+// When each group's hosts are down so far, and the starts that this is known to rule out.
+pub type Bookings { pub readonly downtimes: List<Downtime>, dead_ends: DeadEnds }
+  claim @dead_ends.hold_for(@downtimes)
+
+pub fn Bookings.new(take downtimes: List<Downtime>) -> Bookings {
+  claim identical(result.downtimes, downtimes)
+
+  Bookings { downtimes, dead_ends: DeadEnds() }
+}
+
 // Plans a host, and if all its waves fit, adds them to the downtime of each of its groups.
-pub fn place(backlog: Backlog, host: Host, groups: [Size], edit downtimes: [Downtime]) -> Answer {
-  require groups.all(group => group < downtimes.size)
+pub fn place(backlog: Backlog, host: Host, groups: [Size], edit bookings: Bookings) -> Answer {
+  require groups.all(group => group < bookings.downtimes.size)
   proved require are_distinct(groups)
-  claim is_the_answer(backlog, host, groups, old downtimes, result)
+  claim is_the_answer(backlog, host, groups, (old bookings).downtimes, result)
 
   // A placed host's waves are added to each of its groups, and nothing else changes.
-  claim every group, downtime in downtimes {
+  claim every group, downtime in bookings.downtimes {
     is_added = result.blocked_by is none and groups.has(group)
-    downtime.limit == (old downtimes)[group].limit
+    downtime.limit == (old bookings).downtimes[group].limit
       and downtime.outages
-        == (old downtimes)[group].outages
+        == (old bookings).downtimes[group].outages
           + if is_added { outages_of(backlog, result.starts) } else { [] }
   }
 
   claim terminates
 
-  answer = find_answer(backlog, host, groups, downtimes)
+  answer = find_answer(backlog, host, groups, bookings.downtimes, edit bookings.dead_ends)
   if answer.blocked_by is none {
     for at, group in groups {
-      invariant every other, downtime in downtimes {
-        downtime.limit == (old downtimes)[other].limit
+      invariant every other, downtime in bookings.downtimes {
+        downtime.limit == (old bookings).downtimes[other].limit
           and downtime.outages
-            == (old downtimes)[other].outages
+            == (old bookings).downtimes[other].outages
               + if groups[..at].has(other) { outages_of(backlog, answer.starts) } else { [] }
       }
 
-      add_waves(backlog, answer.starts, edit downtimes[group])
+      add_waves(backlog, answer.starts, edit bookings.downtimes[group])
     }
   }
 
@@ -49,8 +60,16 @@ pub fn place(backlog: Backlog, host: Host, groups: [Size], edit downtimes: [Down
 }
 
 // Tries the host with no groups, then with its first, then with its first two, and so on.
-fn find_answer(backlog: Backlog, host: Host, groups: [Size], downtimes: [Downtime]) -> Answer {
+fn find_answer(
+  backlog: Backlog,
+  host: Host,
+  groups: [Size],
+  downtimes: [Downtime],
+  edit dead_ends: DeadEnds,
+) -> Answer {
   proved require every group in groups { group < downtimes.size }
+  proved require dead_ends.hold_for(downtimes)
+  claim dead_ends.hold_for(downtimes)
   claim is_the_answer(backlog, host, groups, downtimes, result)
   claim never panics
   claim terminates
@@ -67,7 +86,7 @@ fn find_answer(backlog: Backlog, host: Host, groups: [Size], downtimes: [Downtim
     invariant are_first_starts(backlog, host, groups[..at], downtimes, starts)
 
     if has_room_for(backlog, starts, downtimes[group]) { continue }
-    starts = earliest_starts(backlog, host, groups[..=at], downtimes)
+    starts = earliest_starts(backlog, host, groups[..=at], downtimes, edit dead_ends)
     if starts.size < backlog.waves.size { return Answer { starts, blocked_by: :limit(group) } }
   }
 
@@ -92,16 +111,26 @@ fn earliest_starts(
   host: Host,
   groups: [Size],
   downtimes: [Downtime],
+  edit dead_ends: DeadEnds,
 ) -> List<Instant> {
   proved require every group in groups { group < downtimes.size }
+  proved require dead_ends.hold_for(downtimes)
+  claim dead_ends.hold_for(downtimes)
   claim are_first_starts(backlog, host, groups, downtimes, result)
 
   var starts = List<Instant>(), earliest = backlog.earliest()
   for index, wave in backlog.waves {
     invariant starts.size == index and earliest == earliest_for(backlog, starts, index)
 
-    start =
-      first_start(host, groups, downtimes, earliest, backlog.deadline, wave.duration) else break
+    start = first_start(
+      host,
+      groups,
+      downtimes,
+      edit dead_ends,
+      earliest,
+      backlog.deadline,
+      wave.duration,
+    ) else break
     starts.push(start)
     earliest = start + wave.duration + backlog.gap
   }
@@ -109,18 +138,25 @@ fn earliest_starts(
   starts
 }
 
+// Looking up the dead ends costs several jumps, so a search first makes this many. It looks again
+// each time that it has made twice as many, in case that's for a reason that isn't remembered.
+const few_jumps = 8
+
 // Jumps to where the host's calendar has room, and then to where each group has, until none of
 // them moves the start.
 fn first_start(
   host: Host,
   groups: [Size],
   downtimes: [Downtime],
+  edit dead_ends: DeadEnds,
   earliest: Int,
   deadline: Instant,
   duration: Length,
 ) -> Instant? {
   proved require every group in groups { group < downtimes.size }
   proved require duration >= 1, minutes_per_day <= earliest <= 1 << 40
+  proved require dead_ends.hold_for(downtimes)
+  claim dead_ends.hold_for(downtimes)
   claim if result is some(found) {
     earliest <= found <= deadline - duration and may_start(host, groups, downtimes, found, duration)
   }
@@ -129,7 +165,7 @@ fn first_start(
     not may_start(host, groups, downtimes, earlier, duration)
   }
 
-  var from = earliest
+  var from = earliest, jumps = 0, next_look = few_jumps
   while from + duration <= deadline {
     invariant earliest <= from <= 1 << 40
     invariant every earlier in earliest..from {
@@ -152,6 +188,12 @@ fn first_start(
     }
 
     if from == start { return start }
+
+    jumps += 1
+    if jumps == next_look {
+      from = dead_ends.skip(host, groups, downtimes, from, deadline, duration)
+      next_look *= 2
+    }
   }
 
   none
@@ -290,12 +332,6 @@ spec fn may_start(
 ) -> Bool {
   allows(host.calendar, start + host.offset, duration)
     and have_room(groups, downtimes, start, duration)
-}
-
-spec fn have_room(groups: [Size], downtimes: [Downtime], start: Int, duration: Int) -> Bool {
-  every group in groups {
-    group < downtimes.size and downtimes[group].has_room(start, duration)
-  }
 }
 
 // If there's any way to fit a host's waves around those before it, they're all placed, and none of

@@ -1,0 +1,161 @@
+// Remembers the starts that hosts have ruled out, so that the next host like them jumps over every
+// window that its groups have filled. A group only gets fuller, so none of this goes out of date.
+// Times here are in UTC.
+import time
+import ./calendar { Calendar, Search, allows, is_within_windows }
+import ./downtime { Downtime, have_room }
+import ./jump
+import ./plan { Host, Instant, Length }
+import ./spans { Span, Spans, covers }
+import ./week { Week, minutes_per_day }
+
+// A search's position, to which any offset can be added.
+pub type Start = Int where minutes_per_day <= it <= 1 << 40
+
+pub type DeadEnds { by_week: Map<(Week, time.Offset), RuledOut> }
+
+// The starts that are no use to hosts with some windows and offset. Those in `by_group` hold for
+// any team, so a site may have many. Those in `by_team` also span the room that a group has left in
+// a team's blackouts, or while another group is full.
+type RuledOut {
+  by_group: Map<(Size, Length), Spans>,
+  by_team: Map<(Frozen<Spans>, List<Size>, Length), Spans>,
+}
+
+// A smaller group, such as a service, can't fill many windows. It's left out, so that hosts which
+// differ only in that share what they find.
+const large_group = 50
+
+pub fn DeadEnds.new() -> DeadEnds {
+  claim every downtimes: List<Downtime> { result.hold_for(downtimes) }
+
+  DeadEnds { by_week: Map() }
+}
+
+// Passes over the starts that the host's calendar and its large groups rule out.
+pub fn DeadEnds.skip(
+  edit self,
+  host: Host,
+  groups: [Size],
+  downtimes: [Downtime],
+  from: Start,
+  deadline: Instant,
+  duration: Length,
+) -> Start {
+  proved require @hold_for(downtimes), duration >= 1
+  proved require every group in groups { group < downtimes.size }
+  claim @hold_for(downtimes) and from <= result
+  claim every start in from..result {
+    not (allows(host.calendar, start + host.offset, duration)
+      and have_room(groups, downtimes, start, duration))
+  }
+
+  large = groups.filter(group => downtimes[group].host_count >= large_group)
+  if large.is_empty() { return from }
+
+  empty = RuledOut { by_group: Map(), by_team: Map() }
+  edit ruled_out = @by_week.get_or_insert((host.calendar.week, host.offset), empty)
+  edit known =
+    ruled_out.by_team.get_or_insert((host.calendar.blackouts, large, duration), Spans.of([]))
+
+  var at = from
+  while at + duration <= deadline {
+    decreases max(deadline - at, 0)
+
+    at = known.first_gap(at, 1)
+    search = Search { from: at + host.offset, deadline: deadline + host.offset, duration }
+    :starts(local) = jump.first_slot(host.calendar, search) else {
+      at = max(at, deadline - duration + 1)
+      break
+    }
+
+    start = local - host.offset
+    at = start
+    for group in large {
+      room = downtimes[group].first_room(at, duration)
+      if room == at { continue }
+      edit filled = ruled_out.by_group.get_or_insert((group, duration), Spans.of([]))
+      at = skip_filled(edit filled, host, downtimes[group], room, deadline, duration)
+    }
+
+    if at == start { break }
+  }
+
+  if from < at { known.add(Span { from, until: at }) }
+  at
+}
+
+// Passes over the starts that the host's windows and one group rule out, and adds them to `known`.
+fn skip_filled(
+  edit known: Spans,
+  host: Host,
+  downtime: Downtime,
+  from: Start,
+  deadline: Instant,
+  duration: Length,
+) -> Start {
+  proved require duration >= 1
+  proved require are_filled(known, host.calendar.week, host.offset, downtime, duration)
+  claim are_filled(known, host.calendar.week, host.offset, downtime, duration)
+  claim from <= result and every start in from..result {
+    is_filled(start, host.calendar.week, host.offset, downtime, duration)
+  }
+
+  var at = from
+  while at + duration <= deadline {
+    decreases max(deadline - at, 0)
+
+    at = known.first_gap(at, 1)
+    local = jump.first_room(
+      host.calendar.week,
+      at + host.offset,
+      deadline + host.offset,
+      duration,
+    ) else {
+      at = max(at, deadline - duration + 1)
+      break
+    }
+
+    start = local - host.offset
+    at = downtime.first_room(start, duration)
+    if at == start { break }
+  }
+
+  if from < at { known.add(Span { from, until: at }) }
+  at
+}
+
+// No start that's remembered could be used by a host that it's remembered for.
+pub spec fn DeadEnds.hold_for(self, downtimes: [Downtime]) -> Bool {
+  every key, ruled_out in @by_week { ruled_out.hold_for(key.0, key.1, downtimes) }
+}
+
+spec fn RuledOut.hold_for(self, week: Week, offset: Int, downtimes: [Downtime]) -> Bool {
+  (every key, starts in @by_group {
+    key.0 < downtimes.size and are_filled(starts, week, offset, downtimes[key.0], key.1)
+  })
+    and every key, starts in @by_team {
+      every start: Int {
+        if covers(starts.items, start) {
+          not (allows(Calendar { week, blackouts: key.0 }, start + offset, key.2)
+            and have_room(key.1, downtimes, start, key.2))
+        }
+      }
+    }
+}
+
+spec fn are_filled(
+  starts: Spans,
+  week: Week,
+  offset: Int,
+  downtime: Downtime,
+  duration: Int,
+) -> Bool {
+  every start: Int {
+    if covers(starts.items, start) { is_filled(start, week, offset, downtime, duration) }
+  }
+}
+
+spec fn is_filled(start: Int, week: Week, offset: Int, downtime: Downtime, duration: Int) -> Bool {
+  not (is_within_windows(week, start + offset, duration) and downtime.has_room(start, duration))
+}
