@@ -72,7 +72,7 @@ pub fn DeadEnds.skip(
     start = local - host.offset
     at = start
     for group in large {
-      room = downtimes[group].first_room(at, duration)
+      room = downtimes[group].skip_full(at, duration)
       if room == at { continue }
       edit filled = ruled_out.by_group.get_or_insert((group, duration), Spans.of([]))
       at = skip_filled(edit filled, host, downtimes[group], room, deadline, duration)
@@ -117,7 +117,7 @@ fn skip_filled(
     }
 
     start = local - host.offset
-    at = downtime.first_room(start, duration)
+    at = downtime.skip_full(start, duration)
     if at == start { break }
   }
 

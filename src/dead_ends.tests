@@ -17,7 +17,7 @@ fn any_host() -> Host {
 fn can_start(host: Host, groups: [Size], downtimes: [Downtime], start: Int, duration: Int) -> Bool {
   search = Search { from: start + host.offset, deadline: start + host.offset + duration, duration }
   jump.first_slot(host.calendar, search) is :starts(_)
-    and groups.all(group => downtimes[group].first_room(start, duration) == start)
+    and groups.all(group => downtimes[group].skip_full(start, duration) == start)
 }
 
 test "whoever has searched before, a host is taken to the first start that it can use" (

@@ -8,12 +8,15 @@ pub type Limit = Size where it >= 1
 
 type PageLength = Minute where it >= 1
 
+const pages_per_chapter = 128
+
 // `full` has the minutes at which the group is at or over its limit, and is all that a search looks
-// at. Adding to a tally moves its later steps, so each page of time has its own.
+// at. Adding to a sorted list moves all that's later in it, so each page of time has its own tally,
+// and each chapter of pages has its own part of `full`.
 pub type Downtime {
   pub readonly limit: Limit,
   pub readonly host_count: Size,
-  full: Spans,
+  full: Map<Int, Spans>,
   pages: Map<Int, Tally>,
   page_length: PageLength,
   pub readonly outages: ProofOnly<List<Span>>,
@@ -27,18 +30,29 @@ pub type Downtime {
 
 // `full` and the pages agree with the outages.
 spec fn agree(
-  full: Spans,
+  full: Map<Int, Spans>,
   pages: Map<Int, Tally>,
   page_length: PageLength,
   limit: Limit,
   outages: [Span],
 ) -> Bool {
-  (every minute: Int {
-    covers(full.items, minute) == (down_at(outages, minute) >= limit)
+  (every chapter: Int {
+    every minute: Int {
+      is_full_in(full, chapter, minute)
+        == (is_in(chapter, page_length, minute) and down_at(outages, minute) >= limit)
+    }
   })
     and every minute: Int {
       down_in(pages, minute.floor_div(page_length), minute) == down_at(outages, minute)
     }
+}
+
+spec fn is_in(chapter: Int, page_length: PageLength, minute: Int) -> Bool {
+  minute.floor_div(pages_per_chapter * page_length) == chapter
+}
+
+spec fn is_full_in(full: Map<Int, Spans>, chapter: Int, minute: Int) -> Bool {
+  full.get(chapter) is some(spans) and covers(spans.items, minute)
 }
 
 spec fn down_in(pages: Map<Int, Tally>, page: Int, minute: Int) -> Int {
@@ -70,7 +84,7 @@ pub fn Downtime.new(
   claim result.limit == limit and result.outages == under_way and result.under_way == under_way
 
   page_length = page_length_for(rollout, host_count)
-  var full = Spans.of([]), pages = Map<Int, Tally>()
+  var full = Map<Int, Spans>(), pages = Map<Int, Tally>()
   for at, outage in under_way {
     invariant agree(full, pages, page_length, limit, under_way[..at])
 
@@ -97,13 +111,30 @@ fn page_length_for(rollout: Rollout, host_count: Size) -> PageLength {
   length
 }
 
-// Returns the first start, from this one on, at which another host may be down for this long.
-pub fn Downtime.first_room(self, from: Minute, duration: Minute) -> Minute {
+// A group can have a great many scraps of room that are too short for a wave. A search stops after
+// about this many, so that its caller sees that it's a long one, and looks at the dead ends.
+const most_spans_per_skip = 2000
+
+// Moves on from this start, unless another host may then be down for this long. It nearly always
+// gets to the first start with room, and never goes past it.
+pub fn Downtime.skip_full(self, from: Minute, duration: Minute) -> Minute {
   proved require duration >= 1
-  claim from <= result and @has_room(result, duration)
+  claim from <= result and (result == from) == @has_room(from, duration)
   claim every earlier in from..result { not @has_room(earlier, duration) }
 
-  @full.first_gap(from, duration)
+  chapter_length = pages_per_chapter * @page_length
+  var start = from, chapter = from / chapter_length, passed = 0
+  while chapter * chapter_length < start + duration {
+    if @full.get(chapter) is some(spans) {
+      start = spans.first_gap(start, duration)
+      passed += spans.items.size
+      if start > from and passed >= most_spans_per_skip { break }
+    }
+
+    chapter += 1
+  }
+
+  start
 }
 
 // Records that a host is down for a wave that's planned.
@@ -117,7 +148,7 @@ pub fn Downtime.add(edit self, outage: Span) {
 
 fn count(
   outage: Span,
-  edit full: Spans,
+  edit full: Map<Int, Spans>,
   edit pages: Map<Int, Tally>,
   page_length: PageLength,
   limit: Limit,
@@ -134,9 +165,13 @@ fn count(
         == down_at(outages, minute) + if outage.from <= minute < from { 1 } else { 0 }
     }
 
-    invariant every minute: Int {
-      covers(full.items, minute)
-        == (down_at(outages, minute) + (if outage.from <= minute < from { 1 } else { 0 }) >= limit)
+    invariant every chapter: Int {
+      every minute: Int {
+        is_full_in(full, chapter, minute)
+          == (is_in(chapter, page_length, minute)
+            and down_at(outages, minute) + (if outage.from <= minute < from { 1 } else { 0 })
+              >= limit)
+      }
     }
 
     decreases outage.until - from
@@ -144,7 +179,9 @@ fn count(
     page = from / page_length
     until = min((page + 1) * page_length, outage.until)
     prove every minute in from..until { minute.floor_div(page_length) == page }
-    pages.get_or_insert(page, Tally()).add(Span { from, until }, limit, edit full)
+    prove every minute in from..until { is_in(page / pages_per_chapter, page_length, minute) }
+    edit spans = full.get_or_insert_by(page / pages_per_chapter, () => Spans.of([]))
+    pages.get_or_insert(page, Tally()).add(Span { from, until }, limit, edit spans)
     from = until
   }
 }

@@ -79,8 +79,15 @@ pub fn Spans.first_gap(self, from: Minute, length: Minute) -> Minute {
   claim from <= result and is_gap(@items, result, length)
   claim every earlier in from..result { not is_gap(@items, earlier, length) }
 
+  // A search that runs through several sets enters most of them before their first span ends.
+  first = if @items.first() is some(span) and from < span.until {
+    0
+  } else {
+    @items.partition_point(item => item.until <= from)
+  }
+
   var start = from
-  for at in @items.partition_point(span => span.until <= from)..@items.size {
+  for at in first..@items.size {
     // No earlier minute begins such a gap.
     invariant every earlier in from..start { not is_gap(@items, earlier, length) }
 

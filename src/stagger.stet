@@ -99,7 +99,7 @@ fn has_room_for(backlog: Backlog, starts: [Instant], downtime: Downtime) -> Bool
     == every index, start in starts { downtime.has_room(start, backlog.waves[index].duration) }
 
   for index, start in starts {
-    if downtime.first_room(start, backlog.waves[index].duration) != start { return false }
+    if downtime.skip_full(start, backlog.waves[index].duration) != start { return false }
   }
 
   true
@@ -184,7 +184,7 @@ fn first_start(
       invariant start <= from <= 1 << 40
       invariant if from == start { have_room(groups[..at], downtimes, start, duration) }
 
-      from = downtimes[group].first_room(from, duration)
+      from = downtimes[group].skip_full(from, duration)
     }
 
     if from == start { return start }
