@@ -21,6 +21,7 @@ pub fn Outline.of(source: Source, first_look: Size = 128 * 1024) -> Outline? {
 
   size = source.size()
   (from, fields_before) = try look(size, first_look, depth => find_opening(source.read(0, depth)))
+  if fields_before >= field_count { return none }
   tail_size = try look(size - from, first_look, depth => {
     depth - (try find_closing(source.read(size - depth, size), field_count - 1 - fields_before))
   })
