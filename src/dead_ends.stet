@@ -7,6 +7,7 @@ import ./downtime { Downtime, have_room }
 import ./jump
 import ./plan { Host, Instant, Length }
 import ./spans { Span, Spans, covers }
+import ./tally { down_at }
 import ./week { Week, minutes_per_day }
 
 // A search's position, to which any offset can be added.
@@ -17,10 +18,9 @@ pub type DeadEnds { by_week: Map<(Week, time.Offset), RuledOut> }
 // The starts that are no use to hosts with some windows and offset. Those in `by_group` hold for
 // any team, so a site may have many. Those in `by_team` also span the room that a group has left in
 // a team's blackouts, or while another group is full.
-type RuledOut {
-  by_group: Map<(Size, Length), Spans>,
-  by_team: Map<(Frozen<Spans>, List<Size>, Length), Spans>,
-}
+type RuledOut { by_group: ByGroup, by_team: Map<(Frozen<Spans>, List<Size>, Length), Spans> }
+
+type ByGroup = Map<(Size, Length), Spans>
 
 // A smaller group, such as a service, can't fill many windows. It's left out, so that hosts which
 // differ only in that share what they find.
@@ -46,8 +46,7 @@ pub fn DeadEnds.skip(
   proved require every group in groups { group < downtimes.size }
   claim @hold_for(downtimes) and from <= result
   claim every start in from..result {
-    not (allows(host.calendar, start + host.offset, duration)
-      and have_room(groups, downtimes, start, duration))
+    not may_start(host.calendar, host.offset, groups, downtimes, start, duration)
   }
 
   large = groups.filter(group => downtimes[group].host_count >= large_group)
@@ -57,24 +56,70 @@ pub fn DeadEnds.skip(
   edit ruled_out = @by_week.get_or_insert((host.calendar.week, host.offset), empty)
   edit known =
     ruled_out.by_team.get_or_insert((host.calendar.blackouts, large, duration), Spans.of([]))
+  skip_for_team(
+    edit known,
+    edit ruled_out.by_group,
+    host,
+    large,
+    downtimes,
+    from,
+    deadline,
+    duration,
+  )
+}
+
+// Passes over the starts that the host's calendar and these groups rule out, and adds them to
+// `known`.
+fn skip_for_team(
+  edit known: Spans,
+  edit by_group: ByGroup,
+  host: Host,
+  groups: [Size],
+  downtimes: [Downtime],
+  from: Start,
+  deadline: Instant,
+  duration: Length,
+) -> Start {
+  proved require every group in groups { group < downtimes.size }
+  proved require duration >= 1
+  proved require are_dead_ends(known, host.calendar, host.offset, groups, downtimes, duration)
+  proved require are_all_filled(by_group, host.calendar.week, host.offset, downtimes)
+  claim are_dead_ends(known, host.calendar, host.offset, groups, downtimes, duration)
+  claim are_all_filled(by_group, host.calendar.week, host.offset, downtimes)
+  claim from <= result and every start in from..result {
+    not may_start(host.calendar, host.offset, groups, downtimes, start, duration)
+  }
 
   var at = from
-  while at + duration <= deadline {
+  loop {
+    invariant from <= at and every start in from..at {
+      not may_start(host.calendar, host.offset, groups, downtimes, start, duration)
+    }
+
+    invariant are_all_filled(by_group, host.calendar.week, host.offset, downtimes)
     decreases max(deadline - at, 0)
 
     at = known.first_gap(at, 1)
+    if at + duration > deadline { break }
+
     search = Search { from: at + host.offset, deadline: deadline + host.offset, duration }
     :starts(local) = jump.first_slot(host.calendar, search) else {
-      at = max(at, deadline - duration + 1)
+      at = deadline - duration + 1
       break
     }
 
     start = local - host.offset
     at = start
-    for group in large {
+    for group in groups {
+      invariant start <= at and every earlier in from..at {
+        not may_start(host.calendar, host.offset, groups, downtimes, earlier, duration)
+      }
+
+      invariant are_all_filled(by_group, host.calendar.week, host.offset, downtimes)
+
       room = downtimes[group].skip_full(at, duration)
       if room == at { continue }
-      edit filled = ruled_out.by_group.get_or_insert((group, duration), Spans.of([]))
+      edit filled = by_group.get_or_insert((group, duration), Spans.of([]))
       at = skip_filled(edit filled, host, downtimes[group], room, deadline, duration)
     }
 
@@ -102,17 +147,23 @@ fn skip_filled(
   }
 
   var at = from
-  while at + duration <= deadline {
+  loop {
+    invariant from <= at and every start in from..at {
+      is_filled(start, host.calendar.week, host.offset, downtime, duration)
+    }
+
     decreases max(deadline - at, 0)
 
     at = known.first_gap(at, 1)
+    if at + duration > deadline { break }
+
     local = jump.first_room(
       host.calendar.week,
       at + host.offset,
       deadline + host.offset,
       duration,
     ) else {
-      at = max(at, deadline - duration + 1)
+      at = deadline - duration + 1
       break
     }
 
@@ -131,17 +182,41 @@ pub spec fn DeadEnds.hold_for(self, downtimes: [Downtime]) -> Bool {
 }
 
 spec fn RuledOut.hold_for(self, week: Week, offset: Int, downtimes: [Downtime]) -> Bool {
-  (every key, starts in @by_group {
-    key.0 < downtimes.size and are_filled(starts, week, offset, downtimes[key.0], key.1)
-  })
-    and every key, starts in @by_team {
-      every start: Int {
-        if covers(starts.items, start) {
-          not (allows(Calendar { week, blackouts: key.0 }, start + offset, key.2)
-            and have_room(key.1, downtimes, start, key.2))
-        }
-      }
+  are_all_filled(@by_group, week, offset, downtimes) and every key, starts in @by_team {
+    are_dead_ends(starts, Calendar { week, blackouts: key.0 }, offset, key.1, downtimes, key.2)
+  }
+}
+
+spec fn are_dead_ends(
+  starts: Spans,
+  calendar: Calendar,
+  offset: Int,
+  groups: [Size],
+  downtimes: [Downtime],
+  duration: Int,
+) -> Bool {
+  every start: Int {
+    if covers(starts.items, start) {
+      not may_start(calendar, offset, groups, downtimes, start, duration)
     }
+  }
+}
+
+spec fn may_start(
+  calendar: Calendar,
+  offset: Int,
+  groups: [Size],
+  downtimes: [Downtime],
+  start: Int,
+  duration: Int,
+) -> Bool {
+  allows(calendar, start + offset, duration) and have_room(groups, downtimes, start, duration)
+}
+
+spec fn are_all_filled(by_group: ByGroup, week: Week, offset: Int, downtimes: [Downtime]) -> Bool {
+  every key, starts in by_group {
+    key.0 < downtimes.size and are_filled(starts, week, offset, downtimes[key.0], key.1)
+  }
 }
 
 spec fn are_filled(
@@ -158,4 +233,16 @@ spec fn are_filled(
 
 spec fn is_filled(start: Int, week: Week, offset: Int, downtime: Downtime, duration: Int) -> Bool {
   not (is_within_windows(week, start + offset, duration) and downtime.has_room(start, duration))
+}
+
+// Booking more waves opens no dead end.
+pub proof fn still_hold(dead_ends: DeadEnds, before: [Downtime], after: [Downtime]) {
+  require dead_ends.hold_for(before), after.size == before.size
+  require every group, downtime in after {
+    downtime.limit == before[group].limit and every minute: Int {
+      down_at(downtime.outages, minute) >= down_at(before[group].outages, minute)
+    }
+  }
+
+  claim dead_ends.hold_for(after)
 }

@@ -125,10 +125,25 @@ pub fn Downtime.skip_full(self, from: Minute, duration: Minute) -> Minute {
   chapter_length = pages_per_chapter * @page_length
   var start = from, chapter = from / chapter_length, passed = 0
   while chapter * chapter_length < start + duration {
+    // No earlier start has room, and the chapters so far have nothing in this one's way.
+    invariant from <= start and 0 <= chapter and 0 <= passed <= most_spans_per_skip
+    invariant every earlier in from..start { not @has_room(earlier, duration) }
+    invariant every minute in start..min(start + duration, chapter * chapter_length) {
+      down_at(@outages, minute) < @limit
+    }
+
+    decreases (1 << 50) - chapter
+
+    prove every minute in chapter * chapter_length..(chapter + 1) * chapter_length {
+      is_full_in(@full, chapter, minute) == (down_at(@outages, minute) >= @limit)
+    }
+
     if @full.get(chapter) is some(spans) {
       start = spans.first_gap(start, duration)
-      passed += spans.items.size
-      if start > from and passed >= most_spans_per_skip { break }
+      if start > from {
+        passed += spans.items.size
+        if passed >= most_spans_per_skip { break }
+      }
     }
 
     chapter += 1

@@ -1,7 +1,7 @@
 // Places hosts one at a time, each around those before it, so that no group has too many down.
 // Times here are in UTC.
 import ./calendar { Rule, Search, allows }
-import ./dead_ends { DeadEnds }
+import ./dead_ends { DeadEnds, still_hold }
 import ./downtime { Downtime, have_room }
 import ./jump
 import ./plan { Backlog, Host, Instant, Length, earliest_for, is_the_plan, keeps_the_rules }
@@ -54,6 +54,9 @@ pub fn place(backlog: Backlog, host: Host, groups: [Size], edit bookings: Bookin
 
       add_waves(backlog, answer.starts, edit bookings.downtimes[group])
     }
+
+    // Without this, the claim on Bookings takes a long search.
+    proof still_hold(bookings.dead_ends, (old bookings).downtimes, bookings.downtimes)
   }
 
   answer
@@ -172,6 +175,8 @@ fn first_start(
       not may_start(host, groups, downtimes, earlier, duration)
     }
 
+    invariant dead_ends.hold_for(downtimes)
+    invariant 0 <= jumps <= from and next_look <= 2 * jumps + few_jumps and jumps < next_look
     decreases max(deadline - from, 0)
 
     search = Search { from: from + host.offset, deadline: deadline + host.offset, duration }
