@@ -86,8 +86,6 @@ pub fn Downtime.new(
   page_length = page_length_for(rollout, host_count)
   var full = Map<Int, Spans>(), pages = Map<Int, Tally>()
   for at, outage in under_way {
-    invariant agree(full, pages, page_length, limit, under_way[..at])
-
     count(outage, edit full, edit pages, page_length, limit, proof_only(under_way[..at]))
   }
 

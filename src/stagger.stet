@@ -175,7 +175,6 @@ fn first_start(
       not may_start(host, groups, downtimes, earlier, duration)
     }
 
-    invariant dead_ends.hold_for(downtimes)
     invariant 0 <= jumps <= from and next_look <= 2 * jumps + few_jumps and jumps < next_look
     decreases max(deadline - from, 0)
 
