@@ -11,16 +11,20 @@ import ./tally { down_at }
 import ./week { Week, minutes_per_day }
 
 // A search's position, to which any offset can be added.
-pub type Start = Int where minutes_per_day <= it <= 1 << 40
+type Start = Int where minutes_per_day <= it <= 1 << 40
 
 pub type DeadEnds { by_week: Map<(Week, time.Offset), RuledOut> }
 
 // The starts that are no use to hosts with some windows and offset. Those in `by_group` hold for
 // any team, so a site may have many. Those in `by_team` also span the room that a group has left in
 // a team's blackouts, or while another group is full.
-type RuledOut { by_group: ByGroup, by_team: Map<(Frozen<Spans>, List<Size>, Length), Spans> }
+type RuledOut { by_group: ByGroup, by_team: ByTeam }
 
+// The key is a group's number and a wave's duration.
 type ByGroup = Map<(Size, Length), Spans>
+
+// The key is a team's blackouts, the numbers of a host's large groups, and a wave's duration.
+type ByTeam = Map<(Frozen<Spans>, List<Size>, Length), Spans>
 
 // A smaller group, such as a service, can't fill many windows. It's left out, so that hosts which
 // differ only in that share what they find.
@@ -32,7 +36,11 @@ pub fn DeadEnds.new() -> DeadEnds {
   DeadEnds { by_week: Map() }
 }
 
-// Passes over the starts that the host's calendar and its large groups rule out.
+// Finding a team's record means hashing its blackouts, and this many cost about as much as a jump.
+const blackouts_per_jump = 16
+
+// Passes over starts that the host's calendar and its large groups rule out. `jumps` is how many
+// the search has made so far, and only affects the speed.
 pub fn DeadEnds.skip(
   edit self,
   host: Host,
@@ -41,6 +49,7 @@ pub fn DeadEnds.skip(
   from: Start,
   deadline: Instant,
   duration: Length,
+  jumps: Size,
 ) -> Start {
   proved require @hold_for(downtimes), duration >= 1
   proved require every group in groups { group < downtimes.size }
@@ -49,11 +58,27 @@ pub fn DeadEnds.skip(
     not may_start(host.calendar, host.offset, groups, downtimes, start, duration)
   }
 
-  large = groups.filter(group => downtimes[group].host_count >= large_group)
+  var large = List<Size>()
+  for group in groups {
+    invariant every kept in large { groups.has(kept) }
+
+    if downtimes[group].host_count >= large_group { large.push(group) }
+  }
+
   if large.is_empty() { return from }
 
   empty = RuledOut { by_group: Map(), by_team: Map() }
   edit ruled_out = @by_week.get_or_insert((host.calendar.week, host.offset), empty)
+  if host.calendar.blackouts.items.size > jumps * blackouts_per_jump {
+    var at = from
+    for group in large {
+      edit filled = ruled_out.by_group.get_or_insert((group, duration), Spans.of([]))
+      at = skip_filled(edit filled, host, downtimes[group], at, deadline, duration)
+    }
+
+    return at
+  }
+
   edit known =
     ruled_out.by_team.get_or_insert((host.calendar.blackouts, large, duration), Spans.of([]))
   skip_for_team(
@@ -90,7 +115,7 @@ fn skip_for_team(
     not may_start(host.calendar, host.offset, groups, downtimes, start, duration)
   }
 
-  var at = from
+  var at = from, last_full: Size? = none
   loop {
     invariant from <= at and every start in from..at {
       not may_start(host.calendar, host.offset, groups, downtimes, start, duration)
@@ -119,8 +144,15 @@ fn skip_for_team(
 
       room = downtimes[group].skip_full(at, duration)
       if room == at { continue }
-      edit filled = by_group.get_or_insert((group, duration), Spans.of([]))
-      at = skip_filled(edit filled, host, downtimes[group], room, deadline, duration)
+      at = room
+
+      // A group's own record is no help while others are full in turn.
+      if last_full == group {
+        edit filled = by_group.get_or_insert((group, duration), Spans.of([]))
+        at = skip_filled(edit filled, host, downtimes[group], room, deadline, duration)
+      }
+
+      last_full = group
     }
 
     if at == start { break }

@@ -143,7 +143,7 @@ fn earliest_starts(
 
 // Looking up the dead ends costs several jumps, so a search first makes this many. It looks again
 // each time that it has made twice as many, in case that's for a reason that isn't remembered.
-const few_jumps = 8
+const few_jumps = 16
 
 // Jumps to where the host's calendar has room, and then to where each group has, until none of
 // them moves the start.
@@ -195,7 +195,7 @@ fn first_start(
 
     jumps += 1
     if jumps == next_look {
-      from = dead_ends.skip(host, groups, downtimes, from, deadline, duration)
+      from = dead_ends.skip(host, groups, downtimes, from, deadline, duration, jumps)
       next_look *= 2
     }
   }
