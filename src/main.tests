@@ -533,7 +533,6 @@ test "a wave that's done needs its end" with scenarios {
   expect_run(february(hosts), CommandResult { exit_code: 2, stderr })
 }
 
-// Rule 4 outranks the request's "as if they were the host's only ones" (NOTES.md).
 test "a wave that ended just before the start is still followed by the gap" with scenarios {
   hosts = """
     \{"name": "a", "team": "ops", "offset": "Z", "windows": ["Mon-Sun 00:00-24:00"],

@@ -1,4 +1,5 @@
-// Rule 6, where it rests on the cores. These fleets fill several groups, pieces, writes and blocks.
+// That every host is in the answer once, where that rests on the cores. These fleets fill several
+// groups, pieces, writes and blocks.
 import sim
 import tasks
 import ./fleet { Sizes }
