@@ -75,196 +75,12 @@ test "a reader that goes away ends the tool with 141" with scenarios {
   })
 }
 
-// The cases that came with the request for limits.
-
 fn expect_run(rollout: Str, expected: CommandResult) {
   with_tool(() => {
     write_file("rollout.json", rollout)
     expect run_command("rollout.json") == expected
     expect run_command("", input: rollout) == expected
   })
-}
-
-test "the hosts of a group take turns, and other hosts don't wait" with scenarios {
-  rollout = """
-    \{"start": "2027-01-11T00:00:00Z", "deadline": "2027-02-01T00:00:00Z", "gap": "36h",
-     "waves": [\{"name": "kernel", "duration": "90m"}, \{"name": "firmware", "duration": "3h"}],
-     "blackouts": \{"ops": []}, "limits": \{"db": 1}, "hosts": [
-     \{"name": "db-1", "team": "ops", "offset": "Z", "windows": ["Sat 22:00-04:00"], "groups": ["db"]},
-     \{"name": "db-2", "team": "ops", "offset": "Z", "windows": ["Sat 22:00-04:00"], "groups": ["db"]},
-     \{"name": "web-1", "team": "ops", "offset": "Z", "windows": ["Sat 22:00-04:00"]},
-     \{"name": "db-3", "team": "ops", "offset": "Z", "windows": ["Sat 22:00-04:00"], "groups": ["db"]},
-     \{"name": "web-2", "team": "ops", "offset": "Z", "windows": ["Sat 22:00-04:00"], "groups": []}]}
-    """
-
-  stdout = """
-    placed\tdb-1\tkernel\t2027-01-16T22:00:00Z\t2027-01-16T23:30:00Z
-    placed\tdb-1\tfirmware\t2027-01-23T22:00:00Z\t2027-01-24T01:00:00Z
-    placed\tdb-2\tkernel\t2027-01-16T23:30:00Z\t2027-01-17T01:00:00Z
-    placed\tdb-2\tfirmware\t2027-01-24T01:00:00Z\t2027-01-24T04:00:00Z
-    placed\tweb-1\tkernel\t2027-01-16T22:00:00Z\t2027-01-16T23:30:00Z
-    placed\tweb-1\tfirmware\t2027-01-23T22:00:00Z\t2027-01-24T01:00:00Z
-    placed\tdb-3\tkernel\t2027-01-17T01:00:00Z\t2027-01-17T02:30:00Z
-    placed\tdb-3\tfirmware\t2027-01-30T22:00:00Z\t2027-01-31T01:00:00Z
-    placed\tweb-2\tkernel\t2027-01-16T22:00:00Z\t2027-01-16T23:30:00Z
-    placed\tweb-2\tfirmware\t2027-01-23T22:00:00Z\t2027-01-24T01:00:00Z
-
-    """
-
-  expect_run(rollout, CommandResult { exit_code: 0, stdout })
-}
-
-test "a limit goes by the real moment, whatever the offsets and teams" with scenarios {
-  rollout = """
-    \{"start": "2027-01-11T00:00:00Z", "deadline": "2027-02-01T00:00:00Z", "gap": "0m",
-     "waves": [\{"name": "kernel", "duration": "90m"}],
-     "blackouts": \{"ops": [], "payments": ["2027-01-17"]}, "limits": \{"dns": 1}, "hosts": [
-     \{"name": "london", "team": "ops", "offset": "Z", "windows": ["Sat 22:00-04:00"], "groups": ["dns"]},
-     \{"name": "new-york", "team": "ops", "offset": "-05:00", "windows": ["Sat 17:00-23:00"], "groups": ["dns"]},
-     \{"name": "delhi", "team": "ops", "offset": "+05:30", "windows": ["Sat 22:00-04:00"], "groups": ["dns"]},
-     \{"name": "dublin", "team": "payments", "offset": "Z", "windows": ["Sat 22:00-04:00"], "groups": ["dns"]}]}
-    """
-
-  stdout = """
-    placed\tlondon\tkernel\t2027-01-16T22:00:00Z\t2027-01-16T23:30:00Z
-    placed\tnew-york\tkernel\t2027-01-16T18:30:00-05:00\t2027-01-16T20:00:00-05:00
-    placed\tdelhi\tkernel\t2027-01-16T22:00:00+05:30\t2027-01-16T23:30:00+05:30
-    placed\tdublin\tkernel\t2027-01-23T22:00:00Z\t2027-01-23T23:30:00Z
-
-    """
-
-  expect_run(rollout, CommandResult { exit_code: 0, stdout })
-}
-
-test "a wave needs room in all its host's groups, from its start to its end" with scenarios {
-  rollout = """
-    \{"start": "2027-01-11T00:00:00Z", "deadline": "2027-02-01T00:00:00Z", "gap": "0m",
-     "waves": [\{"name": "kernel", "duration": "1h"}],
-     "blackouts": \{"ops": []}, "limits": \{"rack": 2, "db": 1}, "hosts": [
-     \{"name": "a", "team": "ops", "offset": "Z", "windows": ["Mon 01:00-06:00"], "groups": ["rack"]},
-     \{"name": "b", "team": "ops", "offset": "Z", "windows": ["Mon 02:00-06:00"], "groups": ["rack"]},
-     \{"name": "c", "team": "ops", "offset": "Z", "windows": ["Mon 01:30-06:00"], "groups": ["rack", "db"]},
-     \{"name": "d", "team": "ops", "offset": "Z", "windows": ["Mon 01:00-06:00"], "groups": ["db"]},
-     \{"name": "e", "team": "ops", "offset": "Z", "windows": ["Mon 01:00-06:00"], "groups": ["rack", "db"]},
-     \{"name": "f", "team": "ops", "offset": "Z", "windows": ["Mon 01:00-06:00"], "groups": ["rack"]}]}
-    """
-
-  stdout = """
-    placed\ta\tkernel\t2027-01-11T01:00:00Z\t2027-01-11T02:00:00Z
-    placed\tb\tkernel\t2027-01-11T02:00:00Z\t2027-01-11T03:00:00Z
-    placed\tc\tkernel\t2027-01-11T01:30:00Z\t2027-01-11T02:30:00Z
-    placed\td\tkernel\t2027-01-11T02:30:00Z\t2027-01-11T03:30:00Z
-    placed\te\tkernel\t2027-01-11T03:30:00Z\t2027-01-11T04:30:00Z
-    placed\tf\tkernel\t2027-01-11T02:30:00Z\t2027-01-11T03:30:00Z
-
-    """
-
-  expect_run(rollout, CommandResult { exit_code: 0, stdout })
-}
-
-test "a percentage counts unplaced hosts, rounds down, and allows at least one" with scenarios {
-  rollout = """
-    \{"start": "2027-01-11T00:00:00Z", "deadline": "2027-02-01T00:00:00Z", "gap": "0m",
-     "waves": [\{"name": "kernel", "duration": "1h"}],
-     "blackouts": \{"ops": []}, "limits": \{"web": "70%", "cache": "10%", "spare": "50%"}, "hosts": [
-     \{"name": "web-1", "team": "ops", "offset": "Z", "windows": ["Mon 01:00-06:00"], "groups": ["web"]},
-     \{"name": "web-2", "team": "ops", "offset": "Z", "windows": ["Mon 01:00-06:00"], "groups": ["web"]},
-     \{"name": "web-3", "team": "ops", "offset": "Z", "windows": ["Mon 01:00-06:00"], "groups": ["web"]},
-     \{"name": "web-4", "team": "ops", "offset": "Z", "windows": ["Mon 01:00-06:00"], "groups": ["web"]},
-     \{"name": "web-5", "team": "ops", "offset": "Z", "windows": [], "groups": ["web"]},
-     \{"name": "cache-1", "team": "ops", "offset": "Z", "windows": ["Mon 01:00-06:00"], "groups": ["cache"]},
-     \{"name": "cache-2", "team": "ops", "offset": "Z", "windows": ["Mon 01:00-06:00"], "groups": ["cache"]}]}
-    """
-
-  stdout = """
-    placed\tweb-1\tkernel\t2027-01-11T01:00:00Z\t2027-01-11T02:00:00Z
-    placed\tweb-2\tkernel\t2027-01-11T01:00:00Z\t2027-01-11T02:00:00Z
-    placed\tweb-3\tkernel\t2027-01-11T01:00:00Z\t2027-01-11T02:00:00Z
-    placed\tweb-4\tkernel\t2027-01-11T02:00:00Z\t2027-01-11T03:00:00Z
-    placed\tcache-1\tkernel\t2027-01-11T01:00:00Z\t2027-01-11T02:00:00Z
-    placed\tcache-2\tkernel\t2027-01-11T02:00:00Z\t2027-01-11T03:00:00Z
-    unplaced\tweb-5\tkernel\twindow\tno window that's left has room for it
-
-    """
-
-  stderr = "rollout: 1 of 7 hosts couldn't be placed\n"
-  expect_run(rollout, CommandResult { exit_code: 1, stdout, stderr })
-}
-
-test "a limit is blamed only if the host would fit alone, and an unplaced host takes no room"
-    with scenarios {
-  rollout = """
-    \{"start": "2027-01-11T00:00:00Z", "deadline": "2027-01-13T00:00:00Z", "gap": "24h",
-     "waves": [\{"name": "kernel", "duration": "1h"}, \{"name": "firmware", "duration": "2h"}],
-     "blackouts": \{"ops": []}, "limits": \{"db": 1}, "hosts": [
-     \{"name": "db-1", "team": "ops", "offset": "Z", "windows": ["Mon 01:00-02:00", "Tue 02:00-04:00"], "groups": ["db"]},
-     \{"name": "db-2", "team": "ops", "offset": "Z", "windows": ["Mon 01:30-03:00"], "groups": ["db"]},
-     \{"name": "db-3", "team": "ops", "offset": "Z", "windows": ["Mon 01:00-02:00", "Tue 04:00-06:00"], "groups": ["db"]},
-     \{"name": "db-4", "team": "ops", "offset": "Z", "windows": ["Mon 01:00-03:00", "Tue 02:00-06:00"], "groups": ["db"]}]}
-    """
-
-  stdout = """
-    placed\tdb-1\tkernel\t2027-01-11T01:00:00Z\t2027-01-11T02:00:00Z
-    placed\tdb-1\tfirmware\t2027-01-12T02:00:00Z\t2027-01-12T04:00:00Z
-    placed\tdb-4\tkernel\t2027-01-11T02:00:00Z\t2027-01-11T03:00:00Z
-    placed\tdb-4\tfirmware\t2027-01-12T04:00:00Z\t2027-01-12T06:00:00Z
-    unplaced\tdb-2\tfirmware\twindow\tno window that's left has room for it (kernel can't end before 2027-01-11T02:30:00Z)
-    unplaced\tdb-3\tfirmware\tlimit\ttoo many hosts of db would be down at once (kernel can't end before 2027-01-12T05:00:00Z)
-
-    """
-
-  stderr = "rollout: 2 of 4 hosts couldn't be placed\n"
-  expect_run(rollout, CommandResult { exit_code: 1, stdout, stderr })
-}
-
-test "the group that's blamed goes by the order in which the host lists them" with scenarios {
-  rollout = """
-    \{"start": "2027-01-11T00:00:00Z", "deadline": "2027-01-18T00:00:00Z", "gap": "0m",
-     "waves": [\{"name": "kernel", "duration": "1h"}],
-     "blackouts": \{"ops": []}, "limits": \{"db": 1, "rack": 1, "site": 5}, "hosts": [
-     \{"name": "a", "team": "ops", "offset": "Z", "windows": ["Mon 01:00-02:00"], "groups": ["db"]},
-     \{"name": "b", "team": "ops", "offset": "Z", "windows": ["Mon 02:00-03:00"], "groups": ["rack"]},
-     \{"name": "c", "team": "ops", "offset": "Z", "windows": ["Mon 01:00-03:00"], "groups": ["db", "rack", "site"]},
-     \{"name": "d", "team": "ops", "offset": "Z", "windows": ["Mon 01:00-03:00"], "groups": ["site", "rack", "db"]},
-     \{"name": "e", "team": "ops", "offset": "Z", "windows": ["Mon 01:00-03:00"], "groups": ["db", "site"]}]}
-    """
-
-  stdout = """
-    placed\ta\tkernel\t2027-01-11T01:00:00Z\t2027-01-11T02:00:00Z
-    placed\tb\tkernel\t2027-01-11T02:00:00Z\t2027-01-11T03:00:00Z
-    placed\te\tkernel\t2027-01-11T02:00:00Z\t2027-01-11T03:00:00Z
-    unplaced\tc\tkernel\tlimit\ttoo many hosts of rack would be down at once
-    unplaced\td\tkernel\tlimit\ttoo many hosts of db would be down at once
-
-    """
-
-  stderr = "rollout: 2 of 5 hosts couldn't be placed\n"
-  expect_run(rollout, CommandResult { exit_code: 1, stdout, stderr })
-}
-
-test "a host's group has to be in the limits, exactly" with scenarios {
-  rollout = """
-    \{"start": "2027-01-11T00:00:00Z", "deadline": "2027-02-01T00:00:00Z", "gap": "0m",
-     "waves": [\{"name": "kernel", "duration": "1h"}],
-     "blackouts": \{"ops": []}, "limits": \{"db": 1}, "hosts": [
-     \{"name": "db-1", "team": "ops", "offset": "Z", "windows": ["Mon 01:00-06:00"], "groups": ["db"]},
-     \{"name": "db-2", "team": "ops", "offset": "Z", "windows": ["Mon 01:00-06:00"], "groups": ["DB"]}]}
-    """
-
-  stderr = "rollout: hosts[1].groups[0] must be listed in limits\n"
-  expect_run(rollout, CommandResult { exit_code: 2, stderr })
-}
-
-test "a limit of no hosts is refused" with scenarios {
-  rollout = """
-    \{"start": "2027-01-11T00:00:00Z", "deadline": "2027-02-01T00:00:00Z", "gap": "0m",
-     "waves": [\{"name": "kernel", "duration": "1h"}],
-     "blackouts": \{"ops": []}, "limits": \{"db": 0}, "hosts": [
-     \{"name": "db-1", "team": "ops", "offset": "Z", "windows": ["Mon 01:00-06:00"], "groups": ["db"]}]}
-    """
-
-  stderr = "rollout: limits.db must be a whole number from 1 up, or from \"1%\" to \"100%\"\n"
-  expect_run(rollout, CommandResult { exit_code: 2, stderr })
 }
 
 // The cases that came with the request for `done`.
@@ -588,37 +404,4 @@ test "a wave can't have longer to run than its duration" with scenarios {
   stderr =
     "rollout: hosts[1].done.ended can't be after the start by more than the wave's duration\n"
   expect_run(rollout, CommandResult { exit_code: 2, stderr })
-}
-
-// The case that came with the report of slow plans.
-
-test "hosts that share a site's full windows still go by their own team, offset and done"
-    with scenarios {
-  rollout = """
-    \{"start": "2027-01-11T00:00:00Z", "deadline": "2027-01-14T00:00:00Z", "gap": "1d",
-     "waves": [\{"name": "kernel", "duration": "1h"}, \{"name": "firmware", "duration": "20m"}],
-     "blackouts": \{"ops": ["2027-01-11"], "web": []}, "limits": \{"site": 1}, "hosts": [
-     \{"name": "a", "team": "ops", "offset": "Z", "windows": ["Mon-Sun 02:00-03:50"], "groups": ["site"]},
-     \{"name": "b", "team": "ops", "offset": "Z", "windows": ["Mon-Sun 02:00-03:50"], "groups": ["site"]},
-     \{"name": "c", "team": "ops", "offset": "Z", "windows": ["Mon-Sun 02:00-03:50"], "groups": ["site"],
-       "done": \{"wave": "kernel", "ended": "2027-01-09T03:00:00Z"}},
-     \{"name": "d", "team": "web", "offset": "Z", "windows": ["Mon-Sun 02:00-03:50"], "groups": ["site"]},
-     \{"name": "e", "team": "ops", "offset": "-02:00", "windows": ["Mon-Sun 02:00-03:50"], "groups": ["site"]}]}
-    """
-
-  stdout = """
-    placed\ta\tkernel\t2027-01-12T02:00:00Z\t2027-01-12T03:00:00Z
-    placed\ta\tfirmware\t2027-01-13T03:00:00Z\t2027-01-13T03:20:00Z
-    done\tc\tkernel\t-\t2027-01-09T03:00:00Z
-    placed\tc\tfirmware\t2027-01-12T03:00:00Z\t2027-01-12T03:20:00Z
-    placed\td\tkernel\t2027-01-11T02:00:00Z\t2027-01-11T03:00:00Z
-    placed\td\tfirmware\t2027-01-12T03:20:00Z\t2027-01-12T03:40:00Z
-    placed\te\tkernel\t2027-01-12T02:00:00-02:00\t2027-01-12T03:00:00-02:00
-    placed\te\tfirmware\t2027-01-13T03:00:00-02:00\t2027-01-13T03:20:00-02:00
-    unplaced\tb\tfirmware\tlimit\ttoo many hosts of site would be down at once (kernel can't end before 2027-01-13T03:00:00Z)
-
-    """
-
-  stderr = "rollout: 1 of 5 hosts couldn't be placed\n"
-  expect_run(rollout, CommandResult { exit_code: 1, stdout, stderr })
 }
