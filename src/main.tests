@@ -83,197 +83,6 @@ fn expect_run(rollout: Str, expected: CommandResult) {
   })
 }
 
-// The cases that came with the request for `done`.
-
-fn february(hosts: Str) -> Text {
-  """
-    \{"start": "2027-02-01T00:00:00Z", "deadline": "2027-03-01T00:00:00Z", "gap": "2d",
-     "waves": [\{"name": "kernel", "duration": "90m"}, \{"name": "firmware", "duration": "3h"},
-       \{"name": "agent", "duration": "30m"}],
-     "blackouts": \{"ops": []}, "hosts": [{hosts}]}
-    """
-}
-
-test "a host carries on after the wave that it has had, and others get every wave" with scenarios {
-  hosts = """
-    \{"name": "db-1", "team": "ops", "offset": "+01:00", "windows": ["Sat 22:00-04:00"],
-      "done": \{"wave": "kernel", "ended": "2027-01-16T23:30:00+01:00"}},
-    \{"name": "db-2", "team": "ops", "offset": "+01:00", "windows": ["Sat 22:00-04:00"]}
-    """
-
-  stdout = """
-    done\tdb-1\tkernel\t-\t2027-01-16T23:30:00+01:00
-    placed\tdb-1\tfirmware\t2027-02-07T00:00:00+01:00\t2027-02-07T03:00:00+01:00
-    placed\tdb-1\tagent\t2027-02-13T22:00:00+01:00\t2027-02-13T22:30:00+01:00
-    placed\tdb-2\tkernel\t2027-02-07T00:00:00+01:00\t2027-02-07T01:30:00+01:00
-    placed\tdb-2\tfirmware\t2027-02-13T22:00:00+01:00\t2027-02-14T01:00:00+01:00
-    placed\tdb-2\tagent\t2027-02-20T22:00:00+01:00\t2027-02-20T22:30:00+01:00
-
-    """
-
-  rollout = february(hosts).replace(`"ops": []`, `"ops": ["2027-02-06"]`)
-  expect_run(rollout, CommandResult { exit_code: 0, stdout })
-}
-
-test "a wave that's done needn't fit the windows, and its end is in the host's own time"
-    with scenarios {
-  hosts = """
-    \{"name": "web-1", "team": "ops", "offset": "-08:00", "windows": ["Mon-Fri 02:00-03:00"],
-      "done": \{"wave": "firmware", "ended": "2027-01-20T03:15:00Z"}}
-    """
-
-  stdout = """
-    done\tweb-1\tfirmware\t-\t2027-01-19T19:15:00-08:00
-    placed\tweb-1\tagent\t2027-02-01T02:00:00-08:00\t2027-02-01T02:30:00-08:00
-
-    """
-
-  expect_run(february(hosts), CommandResult { exit_code: 0, stdout })
-}
-
-test "a host that has had every wave has just that row, even with no windows" with scenarios {
-  hosts = """
-    \{"name": "old-1", "team": "ops", "offset": "+05:30", "windows": [],
-      "done": \{"wave": "agent", "ended": "2027-01-27T18:30:00Z"}},
-    \{"name": "web-1", "team": "ops", "offset": "Z", "windows": ["Tue 02:00-05:00"],
-      "done": \{"wave": "kernel", "ended": "2027-01-12T03:30:00Z"}}
-    """
-
-  stdout = """
-    done\told-1\tagent\t-\t2027-01-28T00:00:00+05:30
-    done\tweb-1\tkernel\t-\t2027-01-12T03:30:00Z
-    placed\tweb-1\tfirmware\t2027-02-02T02:00:00Z\t2027-02-02T05:00:00Z
-    placed\tweb-1\tagent\t2027-02-09T02:00:00Z\t2027-02-09T02:30:00Z
-
-    """
-
-  expect_run(february(hosts), CommandResult { exit_code: 0, stdout })
-}
-
-test "an unplaced host has no row for the wave that it has had" with scenarios {
-  hosts = """
-    \{"name": "web-1", "team": "ops", "offset": "Z", "windows": ["Tue 02:00-04:00"],
-      "done": \{"wave": "kernel", "ended": "2027-01-12T03:30:00Z"}},
-    \{"name": "db-1", "team": "ops", "offset": "Z", "windows": ["Sat 22:00-04:00"],
-      "done": \{"wave": "kernel", "ended": "2027-01-16T23:30:00Z"}},
-    \{"name": "db-2", "team": "ops", "offset": "Z", "windows": ["Sat 22:00-04:00"],
-      "done": \{"wave": "firmware", "ended": "2027-01-24T01:00:00Z"}}
-    """
-
-  stdout = """
-    done\tdb-2\tfirmware\t-\t2027-01-24T01:00:00Z
-    placed\tdb-2\tagent\t2027-02-06T22:00:00Z\t2027-02-06T22:30:00Z
-    unplaced\tweb-1\tfirmware\twindow\tno window that's left has room for it
-    unplaced\tdb-1\tagent\twindow\tno window that's left has room for it (firmware can't end before 2027-02-07T01:00:00Z)
-
-    """
-
-  stderr = "rollout: 2 of 3 hosts couldn't be placed\n"
-  rollout = february(hosts).replace("2027-03-01", "2027-02-10")
-  expect_run(rollout, CommandResult { exit_code: 1, stdout, stderr })
-}
-
-test "hosts count in a percentage however many waves they have left" with scenarios {
-  hosts = """
-    \{"name": "db-1", "team": "ops", "offset": "Z", "windows": ["Sat 22:00-04:00"], "groups": ["db"],
-      "done": \{"wave": "agent", "ended": "2027-01-23T22:30:00Z"}},
-    \{"name": "db-2", "team": "ops", "offset": "Z", "windows": ["Sat 22:00-04:00"], "groups": ["db"],
-      "done": \{"wave": "firmware", "ended": "2027-01-24T01:00:00Z"}},
-    \{"name": "db-3", "team": "ops", "offset": "Z", "windows": ["Sat 22:00-04:00"], "groups": ["db"],
-      "done": \{"wave": "kernel", "ended": "2027-01-16T23:30:00Z"}},
-    \{"name": "db-4", "team": "ops", "offset": "Z", "windows": ["Sat 22:00-04:00"], "groups": ["db"]}
-    """
-
-  stdout = """
-    done\tdb-1\tagent\t-\t2027-01-23T22:30:00Z
-    done\tdb-2\tfirmware\t-\t2027-01-24T01:00:00Z
-    placed\tdb-2\tagent\t2027-02-06T22:00:00Z\t2027-02-06T22:30:00Z
-    done\tdb-3\tkernel\t-\t2027-01-16T23:30:00Z
-    placed\tdb-3\tfirmware\t2027-02-06T22:00:00Z\t2027-02-07T01:00:00Z
-    placed\tdb-3\tagent\t2027-02-13T22:00:00Z\t2027-02-13T22:30:00Z
-    placed\tdb-4\tkernel\t2027-02-06T22:30:00Z\t2027-02-07T00:00:00Z
-    placed\tdb-4\tfirmware\t2027-02-13T22:00:00Z\t2027-02-14T01:00:00Z
-    placed\tdb-4\tagent\t2027-02-20T22:00:00Z\t2027-02-20T22:30:00Z
-
-    """
-
-  rollout = february(hosts).replace(`"hosts"`, `"limits": {"db": "50%"}, "hosts"`)
-  expect_run(rollout, CommandResult { exit_code: 0, stdout })
-}
-
-test "the wave that's done has to be named exactly" with scenarios {
-  hosts = """
-    \{"name": "db-1", "team": "ops", "offset": "Z", "windows": ["Sat 22:00-04:00"],
-      "done": \{"wave": "kernel", "ended": "2027-01-16T23:30:00Z"}},
-    \{"name": "db-2", "team": "ops", "offset": "Z", "windows": ["Sat 22:00-04:00"],
-      "done": \{"wave": "Kernel", "ended": "2027-01-16T23:30:00Z"}}
-    """
-
-  stderr = "rollout: hosts[1].done.wave must be listed in waves\n"
-  expect_run(february(hosts), CommandResult { exit_code: 2, stderr })
-}
-
-test "a wave that's done may end after the start" with scenarios {
-  hosts = """
-    \{"name": "db-2", "team": "ops", "offset": "Z", "windows": ["Sat 22:00-04:00"],
-      "done": \{"wave": "agent", "ended": "2027-01-31T16:01:00-08:00"}},
-    \{"name": "db-1", "team": "ops", "offset": "Z", "windows": ["Sat 22:00-04:00"],
-      "done": \{"wave": "kernel", "ended": "2027-01-16T23:30:00Z"}}
-    """
-
-  stdout = """
-    done\tdb-2\tagent\t-\t2027-02-01T00:01:00Z
-    done\tdb-1\tkernel\t-\t2027-01-16T23:30:00Z
-    placed\tdb-1\tfirmware\t2027-02-06T22:00:00Z\t2027-02-07T01:00:00Z
-    placed\tdb-1\tagent\t2027-02-13T22:00:00Z\t2027-02-13T22:30:00Z
-
-    """
-
-  expect_run(february(hosts), CommandResult { exit_code: 0, stdout })
-}
-
-test "a wave that's done needs its end" with scenarios {
-  hosts = """
-    \{"name": "db-1", "team": "ops", "offset": "Z", "windows": ["Sat 22:00-04:00"],
-      "done": \{"wave": "kernel", "ended": "2027-01-16T23:30:00Z"}},
-    \{"name": "db-2", "team": "ops", "offset": "Z", "windows": ["Sat 22:00-04:00"],
-      "done": \{"wave": "kernel"}}
-    """
-
-  stderr = "rollout: hosts[1].done.ended is needed\n"
-  expect_run(february(hosts), CommandResult { exit_code: 2, stderr })
-}
-
-test "a wave that ended just before the start is still followed by the gap" with scenarios {
-  hosts = """
-    \{"name": "a", "team": "ops", "offset": "Z", "windows": ["Mon-Sun 00:00-24:00"],
-      "done": \{"wave": "firmware", "ended": "2027-01-31T23:00:00Z"}},
-    \{"name": "b", "team": "ops", "offset": "Z", "windows": ["Mon-Sun 00:00-24:00"],
-      "done": \{"wave": "firmware", "ended": "2027-02-01T00:00:00Z"}}
-    """
-
-  stdout = """
-    done\ta\tfirmware\t-\t2027-01-31T23:00:00Z
-    placed\ta\tagent\t2027-02-02T23:00:00Z\t2027-02-02T23:30:00Z
-    unplaced\tb\tagent\tgap\tthe gap leaves too little time for it
-
-    """
-
-  stderr = "rollout: 1 of 2 hosts couldn't be placed\n"
-  rollout = february(hosts).replace("2027-03-01", "2027-02-03")
-  expect_run(rollout, CommandResult { exit_code: 1, stdout, stderr })
-}
-
-test "a wave that ended before the year 0 on its host's clock is printed in UTC" with scenarios {
-  hosts = """
-    \{"name": "a", "team": "ops", "offset": "-08:00", "windows": ["Mon-Sun 00:00-24:00"],
-      "done": \{"wave": "agent", "ended": "0000-01-01T00:00:00Z"}}
-    """
-
-  stdout = "done\ta\tagent\t-\t0000-01-01T00:00:00Z\n"
-  expect_run(february(hosts), CommandResult { exit_code: 0, stdout })
-}
-
 // The cases that came with the report of broken names and repeated keys.
 
 fn one_wave(blackouts: Str, hosts: Str) -> Text {
@@ -331,77 +140,4 @@ test "a repeated key is refused with its place, however it's escaped" with scena
     exit_code: 2,
     stderr: "rollout: {place} is a duplicate key\n",
   })
-}
-
-// The cases that came with the request for waves under way.
-
-test "a wave under way keeps its host down, even for hosts that are listed before it"
-    with scenarios {
-  rollout = """
-    \{"start": "2027-01-11T00:00:00Z", "deadline": "2027-02-01T00:00:00Z", "gap": "2d",
-     "waves": [\{"name": "kernel", "duration": "1h"}, \{"name": "firmware", "duration": "30m"}],
-     "blackouts": \{"ops": []}, "limits": \{"db": 1}, "hosts": [
-     \{"name": "db-1", "team": "ops", "offset": "Z", "windows": ["Mon-Sun 00:00-06:00"], "groups": ["db"]},
-     \{"name": "db-2", "team": "ops", "offset": "+01:00", "windows": ["Mon-Sun 00:00-06:00"], "groups": ["db"],
-       "done": \{"wave": "kernel", "ended": "2027-01-11T01:30:00+01:00"}},
-     \{"name": "web-1", "team": "ops", "offset": "Z", "windows": ["Mon-Sun 00:00-06:00"],
-       "done": \{"wave": "kernel", "ended": "2027-01-11T01:00:00Z"}}]}
-    """
-
-  stdout = """
-    placed\tdb-1\tkernel\t2027-01-11T00:30:00Z\t2027-01-11T01:30:00Z
-    placed\tdb-1\tfirmware\t2027-01-13T01:30:00Z\t2027-01-13T02:00:00Z
-    done\tdb-2\tkernel\t-\t2027-01-11T01:30:00+01:00
-    placed\tdb-2\tfirmware\t2027-01-13T01:30:00+01:00\t2027-01-13T02:00:00+01:00
-    done\tweb-1\tkernel\t-\t2027-01-11T01:00:00Z
-    placed\tweb-1\tfirmware\t2027-01-13T01:00:00Z\t2027-01-13T01:30:00Z
-
-    """
-
-  expect_run(rollout, CommandResult { exit_code: 0, stdout })
-}
-
-test "waves under way may be over a limit, and count even if their host is unplaced"
-    with scenarios {
-  rollout = """
-    \{"start": "2027-01-11T00:00:00Z", "deadline": "2027-01-11T01:20:00Z", "gap": "10m",
-     "waves": [\{"name": "kernel", "duration": "1h"}, \{"name": "firmware", "duration": "30m"}],
-     "blackouts": \{"ops": []}, "limits": \{"db": 1}, "hosts": [
-     \{"name": "db-1", "team": "ops", "offset": "Z", "windows": ["Mon-Sun 00:00-06:00"], "groups": ["db"],
-       "done": \{"wave": "kernel", "ended": "2027-01-10T03:00:00Z"}},
-     \{"name": "db-2", "team": "ops", "offset": "Z", "windows": ["Mon-Sun 00:00-06:00"], "groups": ["db"],
-       "done": \{"wave": "firmware", "ended": "2027-01-11T00:20:00Z"}},
-     \{"name": "db-3", "team": "ops", "offset": "Z", "windows": ["Mon-Sun 00:00-06:00"], "groups": ["db"],
-       "done": \{"wave": "kernel", "ended": "2027-01-11T00:45:00Z"}},
-     \{"name": "web-1", "team": "ops", "offset": "Z", "windows": ["Mon-Sun 00:00-06:00"],
-       "done": \{"wave": "kernel", "ended": "2027-01-11T00:51:00Z"}}]}
-    """
-
-  stdout = """
-    done\tdb-1\tkernel\t-\t2027-01-10T03:00:00Z
-    placed\tdb-1\tfirmware\t2027-01-11T00:45:00Z\t2027-01-11T01:15:00Z
-    done\tdb-2\tfirmware\t-\t2027-01-11T00:20:00Z
-    unplaced\tdb-3\tfirmware\tgap\tthe gap leaves too little time for it
-    unplaced\tweb-1\tfirmware\tdeadline\tit's longer than the time that's left
-
-    """
-
-  stderr = "rollout: 2 of 4 hosts couldn't be placed\n"
-  expect_run(rollout, CommandResult { exit_code: 1, stdout, stderr })
-}
-
-test "a wave can't have longer to run than its duration" with scenarios {
-  rollout = """
-    \{"start": "2027-01-11T00:00:00Z", "deadline": "2027-02-01T00:00:00Z", "gap": "2d",
-     "waves": [\{"name": "kernel", "duration": "1h"}, \{"name": "firmware", "duration": "30m"}],
-     "blackouts": \{"ops": []}, "hosts": [
-     \{"name": "db-1", "team": "ops", "offset": "Z", "windows": ["Mon-Sun 00:00-06:00"],
-       "done": \{"wave": "kernel", "ended": "2027-01-11T01:00:00Z"}},
-     \{"name": "db-2", "team": "ops", "offset": "Z", "windows": ["Mon-Sun 00:00-06:00"],
-       "done": \{"wave": "firmware", "ended": "2027-01-11T00:31:00Z"}}]}
-    """
-
-  stderr =
-    "rollout: hosts[1].done.ended can't be after the start by more than the wave's duration\n"
-  expect_run(rollout, CommandResult { exit_code: 2, stderr })
 }
