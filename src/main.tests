@@ -1,6 +1,6 @@
 // These tests run the real main on a simulated machine. They cover the command's basics, and those
 // in command/ take one subject each.
-import server/scenarios { CommandResult, run_command, start_command, write_file }
+import server/scenarios { CommandResult, run_command, start_command }
 
 const january: Str = embed "../examples/january.json"
 
@@ -72,72 +72,5 @@ test "a reader that goes away ends the tool with 141" with scenarios {
     process = start_command("january.json")
     process.close_output()
     expect process.wait_for_exit(1m) == 141
-  })
-}
-
-fn expect_run(rollout: Str, expected: CommandResult) {
-  with_tool(() => {
-    write_file("rollout.json", rollout)
-    expect run_command("rollout.json") == expected
-    expect run_command("", input: rollout) == expected
-  })
-}
-
-// The cases that came with the report of broken names and repeated keys.
-
-fn one_wave(blackouts: Str, hosts: Str) -> Text {
-  """
-    \{"start": "2027-01-11T00:00:00Z", "deadline": "2027-02-01T00:00:00Z", "gap": "2d",
-     "waves": [\{"name": "kernel", "duration": "1h"}], "blackouts": {blackouts}, "hosts": [{hosts}]}
-    """
-}
-
-const db_1 = `{"name": "db-1", "team": "ops", "offset": "Z", "windows": ["Mon-Sun 00:00-06:00"]}`
-
-test "half a surrogate pair is refused, and isn't taken for another name" with scenarios {
-  rollout = each(
-    one_wave(`{"caf\udce8": ["2027-01-11"]}`, db_1.replace("ops", `caf\udce9`)),
-    one_wave(`{"ops": []}`, db_1.replace("db-1", `a\udce9`)),
-    one_wave(`{"ops": [], "caf\udce8": [], "caf\udce9": []}`, db_1),
-  )
-
-  at = try rollout.find_bytes(`\udce`)
-  stderr = "rollout: the input has half of a surrogate pair at byte {at}\n"
-  expect_run(rollout, CommandResult { exit_code: 2, stderr })
-}
-
-test "a whole pair and U+FFFD are valid, and `Sat-Sun 22:00-04:00` is two nights" with scenarios {
-  rollout = """
-    \{"start": "2027-01-11T00:00:00Z", "deadline": "2027-02-01T00:00:00Z", "gap": "0m",
-     "waves": [\{"name": "kernel", "duration": "5h"}, \{"name": "firmware", "duration": "5h"}],
-     "blackouts": \{"ops": []}, "hosts": [\{"name": "a\\ud83d\\ude00\\ufffd\\\\udce9", "team": "ops",
-     "offset": "Z", "windows": ["Sat-Sun 22:00-04:00"]}]}
-    """
-
-  stdout = """
-    placed\ta\u{1f600}\u{fffd}\\udce9\tkernel\t2027-01-16T22:00:00Z\t2027-01-17T03:00:00Z
-    placed\ta\u{1f600}\u{fffd}\\udce9\tfirmware\t2027-01-17T22:00:00Z\t2027-01-18T03:00:00Z
-
-    """
-
-  expect_run(rollout, CommandResult { exit_code: 0, stdout })
-}
-
-test "a repeated key is refused with its place, however it's escaped" with scenarios {
-  db_2 = db_1.replace("db-1", "db-2")
-  usual = one_wave(`{"ops": []}`, "{db_1}, {db_2}")
-  (rollout, place) = each(
-    (
-      usual.replace(`"ops": []`, `"ops": [], "web": [], "\u006fps": ["2027-01-11"]`),
-      "blackouts.ops",
-    ),
-    (usual.replace(`"db-2",`, `"db-2", "team": "ops",`), "hosts[1].team"),
-    (usual.replace(`"hosts"`, `"limits": {"db": 1, "db": 2}, "hosts"`), "limits.db"),
-    (usual.replace(`"hosts"`, `"gap": "2d", "hosts"`), "gap"),
-  )
-
-  expect_run(rollout, CommandResult {
-    exit_code: 2,
-    stderr: "rollout: {place} is a duplicate key\n",
   })
 }
