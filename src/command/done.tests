@@ -180,6 +180,27 @@ test "a wave that's done may end after the start" with scenarios {
   expect_plan(rollout.json(), rows)
 }
 
+test "`done` counts even if its key is escaped and comes first, and the hosts come first too"
+    with scenarios {
+  nightly = ["Mon-Sun 02:00-04:00"]
+  done = `"\u0064one": {"ended": "2027-01-10T03:00:00Z", "wave": "kernel"}`
+  hosts = [host("a", nightly), host("b", nightly).replace(`"name"`, done + `, "name"`)]
+  rest = Rollout { gap: "2d", waves: [("kernel", "1h"), ("firmware", "30m")] }
+  json = rest.json()
+    .replace(`, "hosts": []`, "")
+    .replace(`"start"`, "\"hosts\": [{hosts.join(", ")}], \"start\"")
+
+  rows = """
+    placed\ta\tkernel\t2027-01-11T02:00:00Z\t2027-01-11T03:00:00Z
+    placed\ta\tfirmware\t2027-01-13T03:00:00Z\t2027-01-13T03:30:00Z
+    done\tb\tkernel\t-\t2027-01-10T03:00:00Z
+    placed\tb\tfirmware\t2027-01-12T03:00:00Z\t2027-01-12T03:30:00Z
+
+    """
+
+  expect_plan(json, rows)
+}
+
 test "the wave that's done has to be named exactly" with scenarios {
   rollout = Rollout {
     ..three_waves,
@@ -202,4 +223,13 @@ test "a wave that's done needs its end" with scenarios {
   }
 
   expect_refusal(rollout.json(), "hosts[1].done.ended is needed")
+}
+
+test "`done` can't be null" with scenarios {
+  monday = ["Mon 02:00-04:00"]
+  rollout = Rollout {
+    hosts: [host("a", monday), host("b", monday).replace("}", `, "done": null}`)],
+  }
+
+  expect_refusal(rollout.json(), "hosts[1].done must be an object, or be left out")
 }

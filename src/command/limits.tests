@@ -200,6 +200,50 @@ test "hosts that share a site's full windows still go by their own team, offset 
   expect_plan(rollout.json(), rows, unplaced: "1 of 5")
 }
 
+test "the night that a full site has left in one team's blackout goes to another team"
+    with scenarios {
+  rollout = Rollout {
+    deadline: "2027-03-02T00:00:00Z",
+    blackouts: `{"ops": ["2027-02-10"], "web": []}`,
+    limits: `{"site": 1}`,
+    hosts: List.filled_by(52, number => {
+      team = if number == 50 { "web" } else { "ops" }
+      host("h{number}", ["Mon-Sun 02:00-03:00"], groups: ["site"], team: team)
+    }),
+  }
+
+  // The first 49 hosts take each night in turn, but for the blackout.
+  var nights = List<Text>(), rows = ""
+  for day in 11..=31 { nights.push("2027-01-{day}") }
+  for day in 1..=28 {
+    if day != 10 { nights.push("2027-02-{day.zero_pad(2)}") }
+  }
+
+  nights.push("2027-03-01")
+  for number, night in nights {
+    rows.add("placed\th{number}\tkernel\t{night}T02:00:00Z\t{night}T03:00:00Z\n")
+  }
+
+  rows += """
+    placed\th50\tkernel\t2027-02-10T02:00:00Z\t2027-02-10T03:00:00Z
+    unplaced\th49\tkernel\tlimit\ttoo many hosts of site would be down at once
+    unplaced\th51\tkernel\tlimit\ttoo many hosts of site would be down at once
+
+    """
+
+  expect_plan(rollout.json(), rows, unplaced: "2 of 52")
+}
+
+test "a rollout may have limits and no hosts, and its limits may come last" with scenarios {
+  expect_plan(Rollout {}.json().replace(`"hosts": []`, `"hosts": [], "limits": {"db": "50%"}`), "")
+}
+
+test "a host can't be in a group if there are no limits" with scenarios {
+  monday = ["Mon 02:00-04:00"]
+  rollout = Rollout { hosts: [host("a", monday), host("b", monday, groups: ["db"])] }
+  expect_refusal(rollout.json(), "hosts[1].groups[0] must be listed in limits")
+}
+
 test "a host's group has to be in the limits, exactly" with scenarios {
   monday = ["Mon 01:00-06:00"]
   rollout = Rollout {

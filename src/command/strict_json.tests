@@ -16,6 +16,15 @@ test "half a surrogate pair is refused, and isn't taken for another name" with s
   expect_refusal(json, "the input has half of a surrogate pair at byte {at}")
 }
 
+test "half a surrogate pair is reported before a mistake in an earlier host" with scenarios {
+  rollout = Rollout {
+    hosts: [host("a", ["Mon 02:00-02:00"]), host(`b\udce9`, ["Mon 02:00-04:00"])],
+  }
+
+  at = try rollout.json().find_bytes(`\udce9`)
+  expect_refusal(rollout.json(), "the input has half of a surrogate pair at byte {at}")
+}
+
 test "a whole pair and U+FFFD are valid, and `Sat-Sun 22:00-04:00` is two nights" with scenarios {
   rollout = Rollout {
     waves: [("kernel", "5h"), ("firmware", "5h")],
