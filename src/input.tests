@@ -18,28 +18,32 @@ test "each host gets its own windows and its team's blackouts" {
   expect input.hosts.map(host => host.calendar.blackouts.items.size) == [2, 0]
 }
 
-// Where the sample is refused, once some of its text is replaced.
-fn refused_at(text: Str, replacement: Str) -> Text {
-  _ = parse(sample.replace(text, replacement)) catch e { return e.path }
-  "nowhere"
+fn refusal(rollout: Str) -> json.Error? {
+  _ = parse(rollout) catch e { return e }
+  none
+}
+
+// Where a rollout is refused, once some of its text is replaced.
+fn refused_at(rollout: Str, text: Str, replacement: Str) -> Text {
+  refusal(rollout.replace(text, replacement))?.path else "nowhere"
 }
 
 test refused_at {
-  "2027-02-01", "2027-01-11"                        => "deadline"
-  "11T00:00:00", "11T00:00:30"                      => "start"
-  "12h", "-12h"                                     => "gap"
-  `"gap": "12h",`, ""                               => "gap"
-  "90m", "0m"                                       => "waves[0].duration"
-  "firmware", "kernel"                              => "waves[1].name"
-  `"blackouts"`, `"blackout"`                       => "blackout"
-  "2027-01-22", "2027-01-19"                        => "blackouts.pay[1]"
-  `"team": "pay"`, `"team": "Pay"`                  => "hosts[0].team"
-  "+01:00", "CET"                                   => "hosts[0].offset"
-  "Mon-Fri", "Weekdays"                             => "hosts[0].windows[0]"
-  `"windows": []`, `"windows": [], "blackouts": []` => "hosts[1].blackouts"
-  "web-1", "db-1"                                   => "hosts[1].name"
-  "web-1", " "                                      => "hosts[1].name"
-  "web-1", `web\t1`                                 => "hosts[1].name"
+  sample, "2027-02-01", "2027-01-11"                        => "deadline"
+  sample, "11T00:00:00", "11T00:00:30"                      => "start"
+  sample, "12h", "-12h"                                     => "gap"
+  sample, `"gap": "12h",`, ""                               => "gap"
+  sample, "90m", "0m"                                       => "waves[0].duration"
+  sample, "firmware", "kernel"                              => "waves[1].name"
+  sample, `"blackouts"`, `"blackout"`                       => "blackout"
+  sample, "2027-01-22", "2027-01-19"                        => "blackouts.pay[1]"
+  sample, `"team": "pay"`, `"team": "Pay"`                  => "hosts[0].team"
+  sample, "+01:00", "CET"                                   => "hosts[0].offset"
+  sample, "Mon-Fri", "Weekdays"                             => "hosts[0].windows[0]"
+  sample, `"windows": []`, `"windows": [], "blackouts": []` => "hosts[1].blackouts"
+  sample, "web-1", "db-1"                                   => "hosts[1].name"
+  sample, "web-1", " "                                      => "hosts[1].name"
+  sample, "web-1", `web\t1`                                 => "hosts[1].name"
 }
 
 test "a team can't be listed twice, which would lose some of its blackouts" {
@@ -73,47 +77,37 @@ test "a host's groups keep its order, and nothing is kept for a host that has no
   expect groups.of_host(0).is_empty() and groups.of_host(1) == [1, 0] and groups.by_host.size == 1
 }
 
-fn groups_refused_at(text: Str, replacement: Str) -> Text {
-  _ = parse(with_groups.replace(text, replacement)) catch e { return e.path }
-  "nowhere"
-}
-
-test groups_refused_at {
-  `"db": 1`, `"db": 1, "spare": 1`              => "nowhere"
-  `"db": 1`, `"db": 1, " ": 1`                  => "limits. "
-  `"db": 1`, `"db": 1, "": 1`                   => "limits."
-  `"db": 1`, `"db": 1, "a\tb": 1`               => "limits.a\u{fffd}b"
-  `{"db": 1, "site": "25%"}`, "null"            => "limits"
-  `{"db": 1, "site": "25%"}`, "[]"              => "limits"
-  `"limits": {"db": 1, "site": "25%"},`, ""     => "hosts[1].groups[0]"
-  `["site", "db"]`, `["site", "DB"]`            => "hosts[1].groups[1]"
-  `["site", "db"]`, `["site", "web"]`           => "hosts[1].groups[1]"
-  `["site", "db"]`, `["db", "site", "\u0064b"]` => "hosts[1].groups[2]"
-  `["site", "db"]`, `[1]`                       => "hosts[1].groups[0]"
-  `["site", "db"]`, `"db"`                      => "hosts[1].groups"
-  `["site", "db"]`, "null"                      => "hosts[1].groups"
+test refused_at {
+  with_groups, `"db": 1`, `"db": 1, "spare": 1`              => "nowhere"
+  with_groups, `"db": 1`, `"db": 1, " ": 1`                  => "limits. "
+  with_groups, `"db": 1`, `"db": 1, "": 1`                   => "limits."
+  with_groups, `"db": 1`, `"db": 1, "a\tb": 1`               => "limits.a\u{fffd}b"
+  with_groups, `{"db": 1, "site": "25%"}`, "null"            => "limits"
+  with_groups, `{"db": 1, "site": "25%"}`, "[]"              => "limits"
+  with_groups, `"limits": {"db": 1, "site": "25%"},`, ""     => "hosts[1].groups[0]"
+  with_groups, `["site", "db"]`, `["site", "DB"]`            => "hosts[1].groups[1]"
+  with_groups, `["site", "db"]`, `["site", "web"]`           => "hosts[1].groups[1]"
+  with_groups, `["site", "db"]`, `["db", "site", "\u0064b"]` => "hosts[1].groups[2]"
+  with_groups, `["site", "db"]`, `[1]`                       => "hosts[1].groups[0]"
+  with_groups, `["site", "db"]`, `"db"`                      => "hosts[1].groups"
+  with_groups, `["site", "db"]`, "null"                      => "hosts[1].groups"
 }
 
 test "a limit is a whole number from 1 up, or a whole percentage" {
   for limit in `1 7 99999999999999999999999 "1%" "100%"`.words() {
-    expect groups_refused_at(`"25%"`, limit) == "nowhere"
+    expect refused_at(with_groups, `"25%"`, limit) == "nowhere"
   }
 
   numbers = `0 -0 -1 1.5 2.0 2e0 "2" "9007199254740993" null true [1] {}`
   percentages = `"0%" "101%" "2.5%" "-5%" "+5%" "%" "5%%" "5\u0020%" "" "99999999999999999999%"`
   for limit in (numbers + " " + percentages).words() {
-    expect groups_refused_at(`"25%"`, limit) == "limits.site"
+    expect refused_at(with_groups, `"25%"`, limit) == "limits.site"
   }
-}
-
-fn reason_for_refusing(text: Str) -> Text {
-  _ = parse(text) catch e { return "{e.reason}" }
-  "none"
 }
 
 test "a null isn't reported as if the field were required" {
   text = with_groups.replace(each(`{"db": 1, "site": "25%"}`, `["site", "db"]`), "null")
-  expect reason_for_refusing(text).ends_with("or be left out")
+  expect "{(try refusal(text)).reason}".ends_with("or be left out")
 }
 
 const last_wave = `{"wave": "firmware", "ended": "2027-01-11T01:00:00+01:00"}`
@@ -124,28 +118,23 @@ test "a wave may have ended at the start, and nothing is kept for a host that ha
   expect input.done == Map.of_pairs([(Size(1), Done { wave: 1, ended: input.rollout.start })])
 }
 
-fn done_refused_at(text: Str, replacement: Str) -> Text {
-  _ = parse(with_done.replace(text, replacement)) catch e { return e.path }
-  "nowhere"
-}
-
-test done_refused_at {
-  `"wave": "firmware"`, `"wave": "\u006bernel"`          => "nowhere"
-  `"wave": "firmware"`, `"wave": "Firmware"`             => "hosts[1].done.wave"
-  `"wave": "firmware"`, `"wave": "firmware "`            => "hosts[1].done.wave"
-  `"wave": "firmware"`, `"wave": 1`                      => "hosts[1].done.wave"
-  `"wave": "firmware", `, ""                             => "hosts[1].done.wave"
-  `"wave": "firmware"`, `"wave": "firmware", "by": "me"` => "hosts[1].done.by"
-  "2027-01-11T01", "0000-01-01T01"                       => "nowhere"
-  "T01:00:00+01:00", "T01:01:00+01:00"                   => "nowhere"
-  "T01:00:00+01:00", "T03:00:00+01:00"                   => "nowhere"
-  "T01:00:00+01:00", "T03:01:00+01:00"                   => "hosts[1].done.ended"
-  "T01:00:00+01:00", "T02:00:00-00:01"                   => "hosts[1].done.ended"
-  "T01:00:00+01:00", "T00:00:30+01:00"                   => "hosts[1].done.ended"
-  "T01:00:00+01:00", ""                                  => "hosts[1].done.ended"
-  `, "ended": "2027-01-11T01:00:00+01:00"`, ""           => "hosts[1].done.ended"
-  last_wave, "\{}"                                       => "hosts[1].done.wave"
-  last_wave, "null"                                      => "hosts[1].done"
-  last_wave, `"firmware"`                                => "hosts[1].done"
-  last_wave, "[{last_wave}]"                             => "hosts[1].done"
+test refused_at {
+  with_done, `"wave": "firmware"`, `"wave": "\u006bernel"`          => "nowhere"
+  with_done, `"wave": "firmware"`, `"wave": "Firmware"`             => "hosts[1].done.wave"
+  with_done, `"wave": "firmware"`, `"wave": "firmware "`            => "hosts[1].done.wave"
+  with_done, `"wave": "firmware"`, `"wave": 1`                      => "hosts[1].done.wave"
+  with_done, `"wave": "firmware", `, ""                             => "hosts[1].done.wave"
+  with_done, `"wave": "firmware"`, `"wave": "firmware", "by": "me"` => "hosts[1].done.by"
+  with_done, "2027-01-11T01", "0000-01-01T01"                       => "nowhere"
+  with_done, "T01:00:00+01:00", "T01:01:00+01:00"                   => "nowhere"
+  with_done, "T01:00:00+01:00", "T03:00:00+01:00"                   => "nowhere"
+  with_done, "T01:00:00+01:00", "T03:01:00+01:00"                   => "hosts[1].done.ended"
+  with_done, "T01:00:00+01:00", "T02:00:00-00:01"                   => "hosts[1].done.ended"
+  with_done, "T01:00:00+01:00", "T00:00:30+01:00"                   => "hosts[1].done.ended"
+  with_done, "T01:00:00+01:00", ""                                  => "hosts[1].done.ended"
+  with_done, `, "ended": "2027-01-11T01:00:00+01:00"`, ""           => "hosts[1].done.ended"
+  with_done, last_wave, "\{}"                                       => "hosts[1].done.wave"
+  with_done, last_wave, "null"                                      => "hosts[1].done"
+  with_done, last_wave, `"firmware"`                                => "hosts[1].done"
+  with_done, last_wave, "[{last_wave}]"                             => "hosts[1].done"
 }
