@@ -41,7 +41,7 @@ test "it exits with 0 when every host is placed" with scenarios {
   })
 }
 
-test "the deadline and the gap are explained too" with scenarios {
+test "a host that the deadline or the gap blocks is told which" with scenarios {
   with_tool(() => {
     expect run_command("", input: january.replace("90m", "22d")).stdout.lines()[0]
       == "unplaced\tdb-1\tkernel\tdeadline\tit's longer than the time that's left"

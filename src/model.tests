@@ -5,6 +5,7 @@ import time
 import ./fleet
 import ./input
 import ./output as quick_output
+import ./printed { Output, Printed }
 import ./report
 import ./source { Source }
 
@@ -345,14 +346,6 @@ fn World.rows(self, number: Int, edit down: [List<u8>]) -> List<Text> {
   rows
 }
 
-locked port Printed = Output { add, text }
-
-type Output { bytes: List<u8> = [] }
-
-fn Output.add(edit self, rows: [u8]) { @bytes.extend(rows) }
-
-fn Output.text(self) -> Text { @bytes.utf8_lossy() }
-
 // Returns what the plain path prints, and how many hosts it leaves unplaced.
 fn expect_the_models_plan(world: World) -> (Text, Size) {
   source = world.json()
@@ -382,13 +375,13 @@ test "the plan matches a minute-by-minute model" (_seed: u64) {
   // The quick path prints what the plain one did, whether or not each host is in its own piece.
   bytes = Source.memory(world.json().bytes)
   checked = try fleet.check(bytes, sim.one_of([fleet.Sizes {}, fleet.Sizes { rows_per_piece: 1 }]))
-  with Printed = Output {} {
+  with Printed = Output() {
     expect quick_output.write_plan(bytes, checked, 2, rows => Printed.add(rows)) == unplaced
     expect Printed.text() == printed
   }
 }
 
-test "a plan with limits matches the model too" (_seed: u64) {
+test "a plan with limits matches the model" (_seed: u64) {
   set_time_limit(120s)
   _ = expect_the_models_plan(any_world_with_groups())
 }
@@ -397,12 +390,14 @@ test "a plan that carries on from earlier waves matches the model" (_seed: u64) 
   _ = expect_the_models_plan(any_world().part_done())
 }
 
-test "so does one that carries on within limits" (_seed: u64) {
+test "a plan that carries on from earlier waves within limits matches the model" (_seed: u64) {
   set_time_limit(120s)
   _ = expect_the_models_plan(any_world_with_groups().part_done())
 }
 
-test "so does one whose hosts are open while other hosts' waves are under way" (_seed: u64) {
+test "a plan whose hosts are open while others' waves are under way matches the model" (
+  _seed: u64,
+) {
   set_time_limit(120s)
   world = any_world_with_groups().part_done()
   always_open = ModelWindow { first_day: 0, days: 7, opens: 0, length: day }

@@ -4,16 +4,9 @@ import sim
 import tasks
 import ./fleet { Sizes }
 import ./input
+import ./printed { Output, Printed }
 import ./quick
 import ./report
-
-locked port Printed = Output { add, text }
-
-type Output { bytes: List<u8> = [] }
-
-fn Output.add(edit self, rows: [u8]) { @bytes.extend(rows) }
-
-fn Output.text(self) -> Text { @bytes.utf8_lossy() }
 
 // A rare host has an escape or nine windows, and so goes to the plain reader and planner.
 type Kind = placed | unplaced | escaped | escaped_and_unplaced | nine_windows
@@ -55,7 +48,7 @@ fn write_slowly(rows: [u8]) {
 fn expect_every_host_once(sample: Sample, sizes: Sizes, core_count: Size) {
   source = Source.memory(sample.text.bytes)
   checked = fleet.check(source, sizes) else panic("the sample has no mistakes")
-  with Printed = Output {} {
+  with Printed = Output() {
     unplaced = write_plan(source, checked, core_count, rows => write_slowly(rows), polls: 2)
     printed = Printed.text()
     names = printed.lines().map(row => "{row.split('\t').get(1) else ""}")
