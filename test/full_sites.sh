@@ -3,6 +3,7 @@
 # the sites' windows fill up. Each run takes a second or two, and far longer than the time limit if
 # every host tries every window. The checksums are of the plans that such a search gives.
 set -eu
+. "$(dirname "$0")/helpers.sh"
 export LC_ALL=C
 
 # Prints a rollout. Its arguments are awk's, and set `limit`, `gap`, `year` and any of these:
@@ -49,15 +50,16 @@ fleet() {
   }'
 }
 
-# Plans the rollout that the other arguments describe, and expects the exit code and checksum $1.
+# Plans the rollout that the arguments after $2 describe, and expects the exit code $1 and the
+# checksum $2.
 check() {
-  expected=$1
-  shift
+  exit_code=$1
+  expected=$2
+  shift 2
   fleet "$@" > fleet.json
-  code=0
-  timeout 20 "$PROGRAM" fleet.json > plan 2> err || code=$?
-  actual="$code $(cksum < plan)"
-  [ "$actual" = "$expected" ] || { echo "$*: expected $expected, but got $actual: $(cat err)"; exit 1; }
+  expect_exit "$exit_code" timeout 20 "$PROGRAM" fleet.json > plan
+  actual=$(cksum < plan)
+  [ "$actual" = "$expected" ] || { echo "$*: expected $expected, but got $actual"; exit 1; }
 }
 
 # Prints a window for every hour of the day, from the minute $1 until $2.
@@ -71,25 +73,25 @@ hourly() {
 half_hours=$(hourly 0 30)
 nightly='"Mon-Sun 02:00-03:00"'
 
-check "1 3551629755 19257488" -v limit=2 -v gap=7d -v year=2028 -v windows="$half_hours"
-check "0 3391430027 69666680" -v limit=15 -v gap=1d -v year=2028 -v windows="$half_hours"
-check "1 203619766 36907700" -v limit=1 -v gap=7d -v year=2099 -v windows="$nightly"
+check 1 "3551629755 19257488" -v limit=2 -v gap=7d -v year=2028 -v windows="$half_hours"
+check 0 "3391430027 69666680" -v limit=15 -v gap=1d -v year=2028 -v windows="$half_hours"
+check 1 "203619766 36907700" -v limit=1 -v gap=7d -v year=2099 -v windows="$nightly"
 
 # Sites that mix offsets, teams and lists of windows, with waves of one length or several.
 zones="Z +01:00 -05:00 +05:30 +08:00"
 nights="$nightly"'|"Mon-Fri 01:00-02:30"|"Tue 02:00-04:00","Sat 22:00-23:15"'
-check "1 576302923 21898171" -v limit=2 -v gap=7d -v year=2028 \
+check 1 "576302923 21898171" -v limit=2 -v gap=7d -v year=2028 \
   -v windows="$half_hours|$(hourly 10 40)|$nightly" -v offsets="Z +01:00 -05:00" -v teams=200
-check "0 3554972033 79289600" -v limit=1 -v gap=1d -v year=2099 -v windows="$nights" \
+check 0 "3554972033 79289600" -v limit=1 -v gap=1d -v year=2099 -v windows="$nights" \
   -v offsets="$zones" -v teams=5 -v minutes="20 45 30 60"
 
 # The only room that's left is in blackouts.
-check "1 284177752 33650880" -v limit=1 -v gap=7d -v year=2099 -v windows="$nightly" \
+check 1 "284177752 33650880" -v limit=1 -v gap=7d -v year=2099 -v windows="$nightly" \
   -v teams=3 -v holidays=4
 
 # Two large groups are full in turn.
-check "1 2073304772 36907700" -v limit=1 -v gap=7d -v year=2099 -v windows="$nightly" -v roles=10
+check 1 "2073304772 36907700" -v limit=1 -v gap=7d -v year=2099 -v windows="$nightly" -v roles=10
 
 # Each wave leaves a scrap of time beside it, and later hosts fit in among the earlier ones.
-check "0 4275373456 79266680" -v limit=1 -v gap=7d -v year=2099 -v windows="$nightly" \
+check 0 "4275373456 79266680" -v limit=1 -v gap=7d -v year=2099 -v windows="$nightly" \
   -v offsets="$zones" -v minutes=40 -v is_sorted=1

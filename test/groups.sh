@@ -2,6 +2,7 @@
 # Runs $PROGRAM on a year's 12 waves for 100,000 hosts, each in a service of ten and a site of 10,000.
 # Each run takes a second or two.
 set -eu
+. "$(dirname "$0")/helpers.sh"
 export LC_ALL=C
 
 # Prints the rollout, with the limit $1 for each site. Host n is in service n / 10 and site n % 10.
@@ -46,9 +47,7 @@ most_down() {
 # Plans with the limit $1 for each site, which comes to $2 hosts, and expects the exit code $3.
 check() {
   fleet "$1" > fleet.json
-  code=0
-  timeout 30 "$PROGRAM" fleet.json > plan 2> err || code=$?
-  [ "$code" = "$3" ] || { echo "$1: expected exit code $3, but got $code: $(cat err)"; exit 1; }
+  expect_exit "$3" timeout 30 "$PROGRAM" fleet.json > plan
 
   # Every host is in the answer, and a limit is all that keeps any from being placed.
   limited=$(grep -c '^unplaced.*limit.too many hosts of site-' plan || true)

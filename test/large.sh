@@ -2,6 +2,7 @@
 # Runs $PROGRAM on a large fleet. Each run takes well under a second. With the far deadline, a search
 # that tried every minute, or even every week, would run into the time limit.
 set -eu
+. "$(dirname "$0")/helpers.sh"
 
 # Prints a rollout of 12 monthly waves for 20,000 hosts, with the deadline $1. Each of 50 teams has
 # 24 blackouts. Every tenth host has windows that are too short for any wave.
@@ -32,27 +33,13 @@ fleet() {
 
 for deadline in 2028-07-01T00:00:00Z 9999-12-31T23:59:00Z; do
   fleet "$deadline" > fleet.json
-  code=0
-  timeout 30 "$PROGRAM" fleet.json > "$deadline.out" 2> err || code=$?
-  [ "$code" = 1 ] || { echo "expected exit code 1, but got $code: $(cat err)"; exit 1; }
+  expect_failure 1 "2,000 of 20,000 hosts" timeout 30 "$PROGRAM" fleet.json > "$deadline.out"
   [ "$(grep -c '^placed' "$deadline.out")" = $((18000 * 12)) ]
   [ "$(grep -c '^unplaced.*no window' "$deadline.out")" = 2000 ]
-  grep -qF "2,000 of 20,000 hosts" err
 done
 
 # Waves go as early as they can, so a later deadline moves none of them.
 cmp ./*.out
-
-# Runs a command that has to fail with the exit code $1 and a message that has $2.
-expect_failure() {
-  expected_code=$1
-  message=$2
-  shift 2
-  code=0
-  "$@" 2> err || code=$?
-  [ "$code" = "$expected_code" ] && grep -qF -- "$message" err \
-    || { echo "expected $expected_code and '$message', but got $code: $(cat err)" >&2; exit 1; }
-}
 
 # An escape in the list's name sends the whole input to the plain reader and the proved planner.
 sed 's/"hosts"/"h\\u006fsts"/' fleet.json > plain.json
