@@ -8,7 +8,7 @@ import time
 const day_names: [Str; 7] = ["Mon", "Tue", "Wed", "Thu", "Fri", "Sat", "Sun"]
 const roles: [Str; 6] = ["db", "web", "cache", "queue", "search", "gateway"]
 const sites: [Str; 5] = ["ams1", "sfo2", "sin", "fra10", "iad3"]
-const groups: [Str; 5] = ["pay", "web", "data", "infra", "mobile"]
+const departments: [Str; 5] = ["pay", "web", "data", "infra", "mobile"]
 
 const offsets: [Str; 12] = [
   "Z", "+01:00", "+02:00", "+03:00", "+05:30", "+08:00", "+09:00", "+10:00", "-03:00", "-05:00",
@@ -48,7 +48,7 @@ fn any_windows(edit rng: random.Rng) -> Text {
 
 fn any_team(edit rng: random.Rng, number: Int) -> Team {
   Team {
-    name: "{pick(edit rng, groups)}-{number}",
+    name: "{pick(edit rng, departments)}-{number}",
     blackouts: List.filled_by(5 + rng.below(36), _ => any_blackout(edit rng)).join(", "),
     usual_windows: List.filled_by(2 + rng.below(3), _ => any_windows(edit rng)),
   }

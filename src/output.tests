@@ -1,5 +1,5 @@
 // That every host is in the answer once, where that rests on the cores. These fleets fill several
-// groups, pieces, writes and blocks.
+// cohorts, pieces, writes and blocks.
 import sim
 import tasks
 import ./fleet { Sizes }
@@ -62,8 +62,9 @@ test "every host is in the answer once, in any mix of kinds" (kinds: List<Kind>)
   expect_every_host_once(sample_of(kinds, 0), sizes, 1 + Sim.below(4))
 }
 
-test "no host is lost where a group is full, even if a rare one comes next" {
-  count = each(quick.group_size - 1, quick.group_size, quick.group_size + 1, 2 * quick.group_size)
+test "no host is lost where a cohort is full, even if a rare one comes next" {
+  count =
+    each(quick.cohort_size - 1, quick.cohort_size, quick.cohort_size + 1, 2 * quick.cohort_size)
   usual = List.filled_by(count, number => if number % 5 == 2 { Kind.unplaced } else { :placed })
   after = each(Kind.placed, :escaped)
   expect_every_host_once(sample_of(usual + [after, :unplaced], 0), Sizes {}, 1)

@@ -5,15 +5,15 @@ import ./entry { read_entry }
 import ./fleet { Fleet }
 import ./pieces { Found, Reader }
 import ./plan { Host, Instant, is_the_plan }
-import ./quick { Group, group_size }
+import ./quick { Cohort, cohort_size }
 import ./rows { Rows, Unplaced }
 import ./schedule { week_of }
 import ./unplaced { Named, Packed }
 
-// What a core uses again for each piece. `waiting` has what printing needs of the group's hosts,
+// What a core uses again for each piece. `waiting` has what printing needs of the cohort's hosts,
 // and `given` has the hosts that the reader has passed on.
 pub type Planner {
-  group: Group = Group(),
+  cohort: Cohort = Cohort(),
   waiting: List<Waiting> = [],
   pub results: Results = Results {},
   given: ProofOnly<List<Given>> = proof_only([]),
@@ -29,21 +29,21 @@ pub simd fn Planner.plan(edit self, fleet: Fleet, reader: Reader) {
   // The reader tries `read_entry` once on each host, even a rare one, and each is then added.
   claim if succeeds { Planner.add.calls.size == read_entry.calls.size }
 
-  // Each host that's added is answered once, in order, however the groups fall.
+  // Each host that's added is answered once, in order, however the cohorts fall.
   claim if succeeds { @results.answered == @given }
 
-  @group.clear()
+  @cohort.clear()
   @waiting.clear()
   @results.clear()
   @given = proof_only([])
   reader.each_host(fleet.teams, (_, host) => {
-    // Each host so far is answered, or else waits in the group.
+    // Each host so far is answered, or else waits in the cohort.
     invariant @has_lost_nobody(fleet, reader.text)
 
     @add(fleet, reader.text, host)
   })
 
-  @plan_group(fleet, reader.text)
+  @plan_cohort(fleet, reader.text)
 }
 
 inline fn Planner.add(edit self, fleet: Fleet, text: [u8], host: Found) {
@@ -53,13 +53,13 @@ inline fn Planner.add(edit self, fleet: Fleet, text: [u8], host: Found) {
 
   match host {
     :usual(entry) => {
-      if @group.size() == group_size { @plan_group(fleet, text) }
+      if @cohort.size() == cohort_size { @plan_cohort(fleet, text) }
       offset = entry.offset
-      @group.add(u32(entry.team), offset, entry.windows)
+      @cohort.add(u32(entry.team), offset, entry.windows)
       @waiting.push(Waiting { name_from: entry.name_from, name_size: entry.name_size, offset })
     }
     :rare(plain) => {
-      @plan_group(fleet, text)
+      @plan_cohort(fleet, text)
       placement = plan.place(fleet.rollout.backlog(), plain)
       @results.add(
         fleet,
@@ -75,12 +75,12 @@ inline fn Planner.add(edit self, fleet: Fleet, text: [u8], host: Found) {
   @given = proof_only(@given + [given_for(fleet, text, host)])
 }
 
-simd fn Planner.plan_group(edit self, fleet: Fleet, text: [u8]) {
+simd fn Planner.plan_cohort(edit self, fleet: Fleet, text: [u8]) {
   proved require @has_lost_nobody(fleet, text)
-  claim @results.answered == @given and @waiting.is_empty() and @group.size() == 0
+  claim @results.answered == @given and @waiting.is_empty() and @cohort.size() == 0
 
   if @waiting.is_empty() { return }
-  @group.place(fleet.rollout, fleet.blackouts)
+  @cohort.place(fleet.rollout, fleet.blackouts)
   spec done = @results.answered.size
   for number, host in @waiting {
     invariant @results.answered == @given[..done + number]
@@ -89,13 +89,13 @@ simd fn Planner.plan_group(edit self, fleet: Fleet, text: [u8]) {
       fleet,
       text[host.name_from..][..host.name_size],
       host.offset,
-      @group.starts_of(fleet.rollout, number),
-      @group.blocked_at(number)?.rule,
-      proof_only(@group.added()[number].host(fleet.blackouts)),
+      @cohort.starts_of(fleet.rollout, number),
+      @cohort.blocked_at(number)?.rule,
+      proof_only(@cohort.added()[number].host(fleet.blackouts)),
     )
   }
 
-  @group.clear()
+  @cohort.clear()
   @waiting.clear()
 }
 
@@ -180,13 +180,13 @@ spec fn name_in(text: [u8], from: Size, size: Size) -> [u8] {
   if from + size <= text.size { text[from..][..size] } else { [] }
 }
 
-// The hosts that were given are those that are answered, and then those in the group.
+// The hosts that were given are those that are answered, and then those in the cohort.
 spec fn Planner.has_lost_nobody(self, fleet: Fleet, text: [u8]) -> Bool {
   done = @results.answered.size
   @results.answered.is_prefix_of(@given)
     and @given.size == done + @waiting.size
-    and @group.added().size == @waiting.size
-    and every number, added in @group.added() {
+    and @cohort.added().size == @waiting.size
+    and every number, added in @cohort.added() {
       waiting = @waiting[number]
       0 <= added.team < fleet.blackouts.spans.size
         and added.offset == waiting.offset

@@ -1,4 +1,4 @@
-// Places waves as plan.stet does, by the same jumps, for a group of hosts at once.
+// Places waves as plan.stet does, by the same jumps, for many hosts at once.
 //
 // One host's jumps each wait for the last, and whether one meets a blackout can't be predicted. So
 // each round here makes one jump for every host that needs it, with no branch on how it went.
@@ -13,31 +13,36 @@ import ./schedule { Windows, week_of }
 import ./spans { Minute }
 import ./week { Week }
 
-// With more, their runs and starts wouldn't fit in the fastest cache.
-pub const group_size = 128
+// With more hosts, their runs and starts wouldn't fit in the fastest cache.
+pub const cohort_size = 128
 
 type Member { runs: Fortnight, team: u32, offset: time.Offset }
 
 // The wave that didn't fit, and the first rule that blocked it.
 pub data Blocked { wave: Size, rule: Rule }
 
-// Hosts are numbered as they're added.
-pub type Group { members: List<Member> = [], runs: Runs = Runs(), progress: Progress = Progress {} }
-  claim @members.size <= group_size and @runs.size() <= most_items_per_host * @members.size
+// Hosts that are placed together, just because they follow one another in the input. They're
+// numbered as they're added.
+pub type Cohort {
+  members: List<Member> = [],
+  runs: Runs = Runs(),
+  progress: Progress = Progress {},
+}
+  claim @members.size <= cohort_size and @runs.size() <= most_items_per_host * @members.size
   claim every member in @members { @runs.holds(member.runs) }
 
 // `from` is on each host's clock, and is where the search for its next start goes on. `starts` has
 // room for all of each one's waves in turn.
 type Progress {
-  from: [Minute; group_size] = [0; group_size],
-  blocked: [Blocked?; group_size] = [none; group_size],
+  from: [Minute; cohort_size] = [0; cohort_size],
+  blocked: [Blocked?; cohort_size] = [none; cohort_size],
   starts: List<Instant> = [],
 }
 
 // What was added for a host.
 pub spec data Added { team: Int, offset: time.Offset, week: Week }
 
-pub spec fn Group.added(self) -> [Added] { @members.map(member => added_for(member)) }
+pub spec fn Cohort.added(self) -> [Added] { @members.map(member => added_for(member)) }
 
 spec fn added_for(member: Member) -> Added {
   Added { team: member.team, offset: member.offset, week: member.runs.week }
@@ -55,27 +60,27 @@ pub spec fn Added.host(self, blackouts: Blackouts) -> Host {
   }
 }
 
-pub fn Group.new() -> Group {
+pub fn Cohort.new() -> Cohort {
   claim result.added().is_empty()
 
-  Group {}
+  Cohort {}
 }
 
-pub fn Group.size(self) -> Size {
+pub fn Cohort.size(self) -> Size {
   claim result == @added().size
 
   @members.size
 }
 
-pub fn Group.clear(edit self) {
+pub fn Cohort.clear(edit self) {
   claim @added().is_empty()
 
   @members.clear()
   @runs.clear()
 }
 
-pub inline fn Group.add(edit self, team: u32, offset: time.Offset, windows: Windows) {
-  proved require @size() < group_size
+pub inline fn Cohort.add(edit self, team: u32, offset: time.Offset, windows: Windows) {
+  proved require @size() < cohort_size
   claim @added() == (old self).added() + [Added { team, offset, week: week_of(windows) }]
   claim never panics
   claim terminates
@@ -84,12 +89,12 @@ pub inline fn Group.add(edit self, team: u32, offset: time.Offset, windows: Wind
   @members.push(Member { runs, team, offset })
 }
 
-// Some of a group's hosts, which are the first `count` numbers.
-data Hosts { numbers: [u8; 256] = [0; 256], count: Size = 0 } where count <= group_size
+// Some of a cohort's hosts, which are the first `count` numbers.
+data Hosts { numbers: [u8; 256] = [0; 256], count: Size = 0 } where count <= cohort_size
 
-pub fn Group.place(edit self, rollout: Rollout, blackouts: Blackouts) {
+pub fn Cohort.place(edit self, rollout: Rollout, blackouts: Blackouts) {
   proved require every host in @added() { host.team < blackouts.spans.size }
-  claim @added() == (old self).added() and @has_room_for(rollout)
+  claim @added() == (old self).added() and @is_sized_for(rollout)
 
   // Each host's waves keep the rules and are as early as they can be, or else the rule is the first
   // to block one.
@@ -170,7 +175,7 @@ fn Progress.begin(edit self, rollout: Rollout, members: [Member], job: ProofOnly
 }
 
 inline fn Progress.find_unblocked(self, host_count: Size, edit hosts: Hosts) {
-  require host_count <= group_size
+  require host_count <= cohort_size
   claim @are_the_unblocked(hosts.numbers, hosts.count, host_count)
 
   var count: Size = 0
@@ -301,24 +306,24 @@ fn first_rule(rollout: Rollout, wave: Size, from: Minute, offset: time.Offset) -
   if earliest_end > rollout.deadline { :gap } else { :window }
 }
 
-// Once the group is placed, these say what plan.place would for a host.
-pub inline fn Group.blocked_at(self, host: Size) -> Blocked? {
+// Once the cohort is placed, these say what plan.place would for a host.
+pub inline fn Cohort.blocked_at(self, host: Size) -> Blocked? {
   proved require host < @size()
   claim never panics
 
   @progress.blocked[host]
 }
 
-pub inline fn Group.starts_of(self, rollout: Rollout, host: Size) -> [Instant] {
+pub inline fn Cohort.starts_of(self, rollout: Rollout, host: Size) -> [Instant] {
   from self
-  proved require host < @size(), @has_room_for(rollout)
+  proved require host < @size(), @is_sized_for(rollout)
   claim never panics
 
   @progress.starts[host * rollout.waves.size..][..@blocked_at(host)?.wave else rollout.waves.size]
 }
 
 // Each host has a place for each of this rollout's waves.
-pub spec fn Group.has_room_for(self, rollout: Rollout) -> Bool {
+pub spec fn Cohort.is_sized_for(self, rollout: Rollout) -> Bool {
   @members.size * rollout.waves.size <= @progress.starts.size and every host in 0..@members.size {
     if @progress.blocked[host] is some(blocked) { blocked.wave < rollout.waves.size }
   }

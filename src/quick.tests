@@ -29,23 +29,23 @@ fn team_of(blackouts: [(Int, Int)]) -> Frozen<Spans> {
 fn expect_same_plans(rollout: Rollout, teams: List<Frozen<Spans>>, hosts: [Sample]) {
   blackouts = Blackouts.of(rollout, teams)
 
-  // A group is used again and again, so this one starts with another host's runs in it.
-  var group = Group(), hourly = Windows { count: most_windows }
+  // A cohort is used again and again, so this one starts with another host's runs in it.
+  var cohort = Cohort(), hourly = Windows { count: most_windows }
   for at, edit hours in hourly.items {
     hours = Hours { days: days_between(0, 6), opens: u16(at * hour), closes: u16(at * hour + 30) }
   }
 
-  group.add(0, 0, hourly)
-  group.place(rollout, blackouts)
-  group.clear()
+  cohort.add(0, 0, hourly)
+  cohort.place(rollout, blackouts)
+  cohort.clear()
 
-  for host in hosts { group.add(host.team, host.offset, host.windows) }
-  group.place(rollout, blackouts)
+  for host in hosts { cohort.add(host.team, host.offset, host.windows) }
+  cohort.place(rollout, blackouts)
   for number, host in hosts {
     calendar = calendar_for(host.windows, teams[host.team])
     expect Placement {
-      starts: group.starts_of(rollout, number),
-      blocked_by: group.blocked_at(number)?.rule,
+      starts: cohort.starts_of(rollout, number),
+      blocked_by: cohort.blocked_at(number)?.rule,
     } == plan.place(rollout.backlog(), Host { name: "db", offset: host.offset, calendar })
   }
 }

@@ -41,7 +41,7 @@ done
 # Waves go as early as they can, so a later deadline moves none of them.
 cmp ./*.out
 
-# An escape in the list's name sends the whole input to the plain reader and the proved planner.
+# An escape in the list's name sends the whole input to the plain path.
 sed 's/"hosts"/"h\\u006fsts"/' fleet.json > plain.json
 expect_failure 1 "2,000 of" "$PROGRAM" plain.json > plain
 for cores in 1 2 8; do

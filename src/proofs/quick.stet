@@ -2,8 +2,8 @@
 // window, is at one that a blackout may overlap, or is settled.
 part of quick
 
-// A rollout, and the group's hosts as the plain planner would be given them.
-spec data Job { rollout: Rollout, hosts: List<Host> } where hosts.size <= group_size
+// A rollout, and the cohort's hosts as the plain planner would be given them.
+spec data Job { rollout: Rollout, hosts: List<Host> } where hosts.size <= cohort_size
 
 spec fn Job.is_for(self, rollout: Rollout, members: [Member]) -> Bool {
   @rollout == rollout
@@ -28,12 +28,12 @@ spec data Track {
   blocked: Blocked?,
 } where starts.size == rollout.waves.size
 
-spec fn Progress.has_room_for(self, job: Job) -> Bool {
+spec fn Progress.is_sized_for(self, job: Job) -> Bool {
   job.hosts.size * job.rollout.waves.size <= @starts.size
 }
 
 spec fn Progress.track(self, job: Job, host: Int) -> Track {
-  require @has_room_for(job), 0 <= host < job.hosts.size
+  require @is_sized_for(job), 0 <= host < job.hosts.size
 
   Track {
     rollout: job.rollout,
@@ -52,7 +52,7 @@ spec fn row(starts: [Instant], size: Int, host: Int) -> [Instant] {
 }
 
 spec fn Progress.differs_only_at(self, before: Progress, job: Job, host: Int) -> Bool {
-  @has_room_for(job) and before.has_room_for(job) and every other in 0..job.hosts.size {
+  @is_sized_for(job) and before.is_sized_for(job) and every other in 0..job.hosts.size {
     other == host or @track(job, other) == before.track(job, other)
   }
 }
@@ -73,7 +73,7 @@ spec fn is_among(numbers: [u8], from: Int, until: Int, host: Int) -> Bool {
 
 // The first `count` numbers are those of the unblocked hosts below `until`, each once.
 spec fn Progress.are_the_unblocked(self, numbers: [u8], count: Int, until: Int) -> Bool {
-  require count <= numbers.size, until <= group_size
+  require count <= numbers.size, until <= cohort_size
 
   are_in_order(numbers, 0, count)
     and (every at in 0..count { numbers[at] < until and @blocked[numbers[at]] is none })
@@ -86,7 +86,7 @@ spec fn Progress.are_the_unblocked(self, numbers: [u8], count: Int, until: Int) 
 // there twice, and every host that isn't there is settled.
 spec fn Progress.is_partway(self, job: Job, waiting: Hosts, kept: Int, at: Int, wave: Int) -> Bool {
   numbers = waiting.numbers
-  @has_room_for(job)
+  @is_sized_for(job)
     and 0 <= kept <= at <= waiting.count
     and are_in_order(numbers, 0, kept)
     and are_in_order(numbers, at, waiting.count)
@@ -102,7 +102,7 @@ spec fn Progress.is_partway(self, job: Job, waiting: Hosts, kept: Int, at: Int, 
 }
 
 spec fn Progress.are_settled(self, job: Job, count: Int) -> Bool {
-  @has_room_for(job) and every host in 0..job.hosts.size { @track(job, host).is_settled(count) }
+  @is_sized_for(job) and every host in 0..job.hosts.size { @track(job, host).is_settled(count) }
 }
 
 spec fn Progress.are_searching(self, job: Job, waiting: Hosts, wave: Int, round: Int) -> Bool {
@@ -268,10 +268,10 @@ proof fn writes_one_row(
 ) {
   spec size = job.rollout.waves.size
 
-  require before.has_room_for(job), host < job.hosts.size, wave < size
+  require before.is_sized_for(job), host < job.hosts.size, wave < size
   require after.starts == before.starts.with_item_at(host * size + wave, start)
   require after.blocked == before.blocked
-  require every other in 0..group_size { other == host or after.from[other] == before.from[other] }
+  require every other in 0..cohort_size { other == host or after.from[other] == before.from[other] }
 
   claim row(after.starts, size, host) == row(before.starts, size, host).with_item_at(wave, start)
   claim after.differs_only_at(before, job, host)
