@@ -1,6 +1,7 @@
 // Reads the JSON file that describes a rollout. Every field but `limits`, `groups` and `done` is
 // required, and an unknown one is refused, since a misspelled team or list of blackouts would let a
 // wave run during a freeze.
+import error
 import json
 import ./calendar { Calendar }
 import ./downtime { Limit }
@@ -30,19 +31,23 @@ pub fn parse(source: [u8]) -> Input fails json.Error {
   rollout = read_rollout(root)
   blackouts = read_blackouts(root.at("blackouts"))
   var groups = Groups { list: read_limits(root), by_host: Map() }
-  var numbers = Map<Text, Size>()
-  for number, group in groups.list { numbers[group.name] = number }
-  wave_numbers = number_waves(rollout.waves)
+  group_numbers = number_by_name(groups.list, group => group.name)
+  wave_numbers = number_by_name(rollout.waves, wave => wave.name)
 
-  var names = Set<Text>(), done = Map<Size, Done>(), position: Size = 0
-  hosts = root.at("hosts").list(f: node => {
+  var hosts = List<Host>(), names = Set<Text>(), done = Map<Size, Done>()
+  items = root.at("hosts").items()
+  hosts.reserve_exact(items.count())
+  for position, node in items {
     node.deny_unknown_names(["name", "team", "offset", "windows", "groups", "done"])
-    host = read_host(node, blackouts, edit names)
-    if node.get("groups") is some(list) { groups.add_host(position, read_groups(list, numbers)) }
-    if node.get("done") is some(last) { done[position] = read_done(last, rollout, wave_numbers) }
-    position += 1
-    host
-  })
+    hosts.push(read_host(node, blackouts, edit names))
+    if optional(node, "groups", "a list") is some(list) {
+      groups.add_host(position, read_groups(list, group_numbers))
+    }
+
+    if optional(node, "done", "an object") is some(last) {
+      done[position] = read_done(last, rollout, wave_numbers)
+    }
+  }
 
   Input { rollout, blackouts, hosts, groups, done }
 }
@@ -55,8 +60,17 @@ pub fn parse_host(source: [u8], blackouts: BlackoutsByTeam) -> Host fails json.E
   var names = Set<Text>()
   root = document.root()
   root.deny_unknown_names(["name", "team", "offset", "windows", "groups"])
-  if root.get("groups") is some(list) { _ = read_groups(list, Map()) }
+  if optional(root, "groups", "a list") is some(list) { _ = read_groups(list, Map()) }
   read_host(root, blackouts, edit names)
+}
+
+// Returns a field that may be left out. The library would report a null as a field that's needed.
+fn optional(object: json.Node, name: Str, kind: error.Sentence) -> json.Node? {
+  from object
+
+  field = try object.get(name)
+  if not field.has_value() { fail field.error("must be {kind}, or be left out") }
+  field
 }
 
 fn read_rollout(root: json.Node) -> Rollout {
@@ -94,8 +108,7 @@ fn read_blackouts(teams: json.Node) -> BlackoutsByTeam {
 
 fn read_limits(root: json.Node) -> List<Group> {
   var groups = List<Group>()
-  limits = root.get("limits") else return groups
-  if not limits.has_value() { fail limits.error("must be an object, or be left out") }
+  limits = optional(root, "limits", "an object") else return groups
   for limit in limits.entries() {
     if not is_usable_name(limit.name) {
       fail limit.value.error("can't have a name that's blank or has control characters")
@@ -119,7 +132,6 @@ fn parse_allowance(node: json.Node) -> Allowance? {
 }
 
 fn read_groups(list: json.Node, numbers_by_name: Map<Text, Size>) -> Set<Size> {
-  if not list.has_value() { fail list.error("must be a list, or be left out") }
   var numbers = Set<Size>()
   for item in list.items() {
     number = numbers_by_name.get(item.text()) else fail item.error("must be listed in limits")
@@ -147,11 +159,11 @@ fn read_host(host: json.Node, blackouts_by_team: BlackoutsByTeam, edit names: Se
   Host { name, offset, calendar: Calendar { week: read_week(host.at("windows")), blackouts } }
 }
 
-fn number_waves(waves: [Wave]) -> Map<Text, Size> {
-  claim are_numbers_of(result, waves)
+fn number_by_name<T>(items: [T], name_of: fn(T) -> Str) -> Map<Text, Size> {
+  claim every name, number in result { number < items.size and name_of(items[number]) == name }
 
   var numbers = Map<Text, Size>()
-  for number, wave in waves { numbers[wave.name] = number }
+  for number, item in items { numbers[name_of(item)] = number }
   numbers
 }
 
@@ -169,7 +181,6 @@ fn read_done(done: json.Node, rollout: Rollout, wave_numbers: Map<Text, Size>) -
       and result.ended - rollout.waves[result.wave].duration <= rollout.start
   }
 
-  if not done.has_value() { fail done.error("must be an object, or be left out") }
   done.deny_unknown_names(["wave", "ended"])
 
   name = done.at("wave")

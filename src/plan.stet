@@ -52,13 +52,7 @@ pub fn Backlog.earliest(self) -> Int {
 pub data Placement { starts: List<Instant>, blocked_by: Rule? }
 
 pub fn place(backlog: Backlog, host: Host) -> Placement {
-  claim keeps_the_rules(backlog, host, result.starts)
-  claim wastes_no_time(backlog, host, result.starts)
-  claim match result.blocked_by {
-    some(rule) => is_first_to_block(backlog, host, result.starts, rule)
-    none => result.starts.size == backlog.waves.size
-  }
-
+  claim is_the_plan(backlog, host, result.starts, result.blocked_by)
   claim never panics
   claim terminates
 
@@ -123,7 +117,7 @@ pub spec fn is_first_to_block(backlog: Backlog, host: Host, starts: [Instant], r
   blocks(host.calendar, rule, earliest + host.offset, too_late + host.offset, wave.duration)
 }
 
-// All that `place` claims. The quick planner claims it too, and only one answer meets it.
+// What both planners claim of their answers. Only one answer meets it.
 pub spec fn is_the_plan(
   backlog: Backlog,
   host: Host,
