@@ -15,7 +15,12 @@ pub data Group { name: Text, allowance: Allowance, host_count: Size = 0 }
 
 // `by_host` has the numbers of a host's groups, in the order that it lists them, under its position
 // in the input. It leaves out a host that has none, so that those take no more memory.
-pub data Groups { list: List<Group>, by_host: Map<Size, Set<Size>> }
+pub type Groups { pub readonly list: List<Group>, pub readonly by_host: Map<Size, Set<Size>> }
+  claim every _, numbers in @by_host {
+    every number in numbers { number < @list.size }
+  }
+
+pub fn Groups.new(take list: List<Group>) -> Groups { Groups { list, by_host: Map() } }
 
 pub fn Group.limit(self) -> Limit {
   // A percentage allows as many whole hosts as fit in that share of the group, or else one.
@@ -37,7 +42,7 @@ pub fn Groups.add_host(edit self, position: Size, take numbers: Set<Size>) {
 }
 
 pub fn Groups.of_host(self, position: Size) -> List<Size> {
-  claim stagger.are_distinct(result)
+  claim stagger.are_distinct(result) and every number in result { number < @list.size }
 
   if @by_host.get(position) is some(numbers) { numbers.keys() } else { [] }
 }

@@ -30,7 +30,7 @@ pub fn parse(source: [u8]) -> Input fails json.Error {
 
   rollout = read_rollout(root)
   blackouts = read_blackouts(root.at("blackouts"))
-  var groups = Groups { list: read_limits(root), by_host: Map() }
+  var groups = Groups(read_limits(root))
   group_numbers = number_by_name(groups.list, group => group.name)
   wave_numbers = number_by_name(rollout.waves, wave => wave.name)
 

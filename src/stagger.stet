@@ -27,7 +27,7 @@ pub fn Bookings.new(take downtimes: List<Downtime>) -> Bookings {
 
 // Plans a host, and if all its waves fit, adds them to the downtime of each of its groups.
 pub fn place(backlog: Backlog, host: Host, groups: [Size], edit bookings: Bookings) -> Answer {
-  require groups.all(group => group < bookings.downtimes.size)
+  proved require every group in groups { group < bookings.downtimes.size }
   proved require are_distinct(groups)
   claim is_the_answer(backlog, host, groups, (old bookings).downtimes, result)
 
