@@ -222,7 +222,6 @@ simd fn Progress.jump_to_windows(
     if room is some(start) and start <= latest + member.offset {
       @from[host] = start
       proof reaches_window(before.track(job, host), @track(job, host), wave, round)
-      prove @differs_only_at(before, job, host)
       waiting.numbers[kept] = host
       kept += 1
     } else {

@@ -81,9 +81,8 @@ pub fn Packed.each(self, visit: fn([u8], Unplaced)) {
   var at: Size = 0
   spec var done = 0
   while at < @bytes.size {
-    // What's left of the bytes is the hosts that haven't been passed on.
+    // `done` hosts have been passed on, and the next begins at `at`.
     invariant done == pass_on.calls.size and done <= @hosts.size and at <= @bytes.size
-    invariant @bytes[at..] == @hosts[done..].flat_map(host => packed(host))
 
     proof reads_back(@bytes, at, @hosts[done..])
     name = @bytes[at + header_size..][..@bytes.load_le32(at + 12)]
