@@ -1,6 +1,7 @@
 // Reads a host straight from its JSON, with no tree. It takes any spacing and any order of fields,
-// and returns none for a mistake, and for what's rare: an escape, or over eight windows. input.stet
-// then decides.
+// and returns none for a mistake, and for a rare host. That's one with an escape, over eight
+// windows or a field that isn't in `Entry`, even `"groups": []`. input.parse_host then reads it, if
+// routing.stet lets the quick path take it.
 //
 // The text is padded with zeros, which nothing here matches, so a read stops before the text ends.
 import masks

@@ -5,8 +5,9 @@ import ./blackout_table { Blackouts }
 import ./fingerprints { Batch, Fingerprint, bucket_count, find_repeats }
 import ./outline { Outline }
 import ./padded
-import ./pieces { HostList, Piece, Reader, Unreadable }
+import ./pieces { HostList, Piece, Reader }
 import ./plan { Rollout }
+import ./routing { NeedsPlainPath }
 import ./rows { Tables, usual_write_bytes }
 import ./source { Source }
 import ./teams { Teams }
@@ -46,9 +47,9 @@ pub data Sizes {
   kept_bits: u64 = u64.max_value(),
 }
 
-// Returns none if the input has to go to the plain reader, which is nearly always for a mistake.
-pub fn check(source: Source, sizes: Sizes = Sizes {}) -> Fleet? {
-  Outline { rest, from, until, checksum } = try Outline.of(source)
+// Fails with `NeedsPlainPath` for the reasons that routing.stet lists.
+pub fn check(source: Source, sizes: Sizes = Sizes {}) -> Fleet {
+  Outline { rest, from, until, checksum } = Outline.of(source)
   rollout = rest.rollout
   tables = Tables.of(rollout)
   blackouts = Blackouts.of(rollout, rest.blackouts.values())
@@ -65,11 +66,11 @@ pub fn check(source: Source, sizes: Sizes = Sizes {}) -> Fleet? {
     pieces_per_batch: max(sizes.batch / list.piece_size, 1),
   }
 
-  (pieces, host_count) = survey.check_hosts(source) catch Unreadable(_) { return none }
+  (pieces, host_count) = survey.check_hosts(source)
 
   // The rest was read before the hosts, and is now read after them, as they will be again when
   // they're printed. So a file that's rewritten can't give its new hosts its old blackouts.
-  if not outline.is_unchanged(source, from, until, checksum) { return none }
+  if not outline.is_unchanged(source, from, until, checksum) { fail NeedsPlainPath {} }
   Fleet { rollout, teams: survey.teams, blackouts, tables, list, pieces, host_count }
 }
 
@@ -88,7 +89,7 @@ fn Survey.check_hosts(self, source: Source) -> (List<Piece>, Size) {
     batches.push(batch)
   }
 
-  if not are_end_to_end(pieces, @list) { fail Unreadable {} }
+  if not are_end_to_end(pieces, @list) { fail NeedsPlainPath {} }
 
   // Each share is a range of buckets.
   shares = min(batches.size, 16)
@@ -158,13 +159,13 @@ simd fn Survey.add_suspects(
   edit names: Set<List<u8>>,
 ) {
   each_name(reader, @teams, (text, at, size) => if suspects.has(@fingerprint(text, at, size)) {
-    if names.has(text[at..][..size]) { fail Unreadable {} }
+    if names.has(text[at..][..size]) { fail NeedsPlainPath {} }
     names.add(text[at..][..size])
   })
 }
 
 // Passes on each name in the reader's piece, as a place in padded text.
-inline fn each_name(reader: Reader, teams: Teams, add: fn([u8], Size, Size) fails Unreadable) {
+inline fn each_name(reader: Reader, teams: Teams, add: fn([u8], Size, Size) fails NeedsPlainPath) {
   reader.each_host(teams, (text, host) => match host {
     :usual(entry) => add(text, entry.name_from, entry.name_size)
     :rare(plain) => add(padded.of(plain.name), 0, plain.name.size)

@@ -28,9 +28,14 @@ test "a rollout with a host in a group is left to the plain reader, wherever its
   if each(true, false) { fields.push(`"limits": {"db": 1}`) }
   rng.shuffle(edit fields)
   text = "\{{fields.join(",")}}"
-  expect check(:memory(text.bytes)) is none
-  expect check(:memory(text.replace(`["db"]`, "[]").bytes))?.host_count
-    == if fields.size == 4 { some(1) } else { none }
+  expect check(:memory(text.bytes)) fails NeedsPlainPath {}
+
+  in_no_group = Source.memory(text.replace(`["db"]`, "[]").bytes)
+  if fields.size == 4 {
+    expect check(in_no_group).host_count == 1
+  } else {
+    expect check(in_no_group) fails NeedsPlainPath {}
+  }
 }
 
 // With few bits kept, many different names share a fingerprint.
@@ -44,13 +49,13 @@ fn each_size() -> Sizes {
 
 test "names that only share a fingerprint are accepted" {
   names = List.filled_by(20, number => "{"long-".repeat(number)}{number % 2}")
-  expect check(fleet_of(names), each_size())?.host_count == 20
+  expect check(fleet_of(names), each_size()).host_count == 20
 }
 
 test "a name that's used twice is refused, however it's spelled" {
   var names = List.filled_by(20, number => "a-{number}")
   names[each(0, 8, 19)] = each("a-7", `\u0061-7`)
-  expect check(fleet_of(names), each_size()) is none
+  expect check(fleet_of(names), each_size()) fails NeedsPlainPath {}
 }
 
 test "a rollout with `done` is left to the plain reader, wherever the list is cut" {
@@ -64,6 +69,6 @@ test "a rollout with `done` is left to the plain reader, wherever the list is cu
   for size in 1..200 {
     text = fleet_of(["a".repeat(size), "b"]).read_all().utf8_lossy()
     with_done = text.replace(field, "{field}, \"{key}\": {done}")
-    expect check(:memory(with_done.bytes), Sizes { rows_per_piece: 1 }) is none
+    expect check(:memory(with_done.bytes), Sizes { rows_per_piece: 1 }) fails NeedsPlainPath {}
   }
 }

@@ -8,6 +8,7 @@ import ./downtime { Limit }
 import ./groups { Allowance, Group, Groups, Percent }
 import ./notation
 import ./plan { Done, Host, Instant, Length, Rollout, Wave }
+import ./routing { NeedsPlainPath }
 import ./spans { Spans }
 import ./strict_json
 import ./week { Week, Window }
@@ -26,7 +27,7 @@ pub type BlackoutsByTeam = Map<Text, Frozen<Spans>>
 pub fn parse(source: [u8]) -> Input fails json.Error {
   document = strict_json.parse(source)
   root = document.root()
-  root.deny_unknown_names(["start", "deadline", "gap", "waves", "blackouts", "limits", "hosts"])
+  root.deny_unknown_names(routing.rollout_keys)
 
   rollout = read_rollout(root)
   blackouts = read_blackouts(root.at("blackouts"))
@@ -38,7 +39,7 @@ pub fn parse(source: [u8]) -> Input fails json.Error {
   items = root.at("hosts").items()
   hosts.reserve_exact(items.count())
   for position, node in items {
-    node.deny_unknown_names(["name", "team", "offset", "windows", "groups", "done"])
+    node.deny_unknown_names(routing.host_keys)
     hosts.push(read_host(node, blackouts, edit names))
     if optional(node, "groups", "a list") is some(list) {
       groups.add_host(position, read_groups(list, group_numbers))
@@ -52,15 +53,15 @@ pub fn parse(source: [u8]) -> Input fails json.Error {
   Input { rollout, blackouts, hosts, groups, done }
 }
 
-// Reads one item of the list of hosts. Whether another has the same name is left to the caller.
-// A host that's in any group is refused, since it can't be planned apart from the others. So is
-// one with `done`, since the quick path would give it every wave.
-pub fn parse_host(source: [u8], blackouts: BlackoutsByTeam) -> Host fails json.Error {
+// Reads one item of the list of hosts, for the quick path. Whether another has the same name is
+// left to the caller.
+pub fn parse_host(source: [u8], blackouts: BlackoutsByTeam) -> Host
+    fails json.Error | NeedsPlainPath {
   document = strict_json.parse(source)
-  var names = Set<Text>()
   root = document.root()
-  root.deny_unknown_names(["name", "team", "offset", "windows", "groups"])
-  if optional(root, "groups", "a list") is some(list) { _ = read_groups(list, Map()) }
+  for field in root.entries() { routing.check_host_field(field.name, field.value) }
+
+  var names = Set<Text>()
   read_host(root, blackouts, edit names)
 }
 

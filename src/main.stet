@@ -9,6 +9,7 @@ import ./fleet
 import ./input
 import ./output
 import ./report
+import ./routing { NeedsPlainPath }
 import ./source { Source }
 
 // No input is read whole without a limit, since it may be larger than memory or have no end.
@@ -38,7 +39,7 @@ fn main() -> u8 {
 // Fails only before anything is printed.
 fn run(file: cli.File?) -> u8 {
   source = Source.open(file?.path())
-  checked = fleet.check(source) else return run_plainly(source.read_all())
+  checked = fleet.check(source) catch NeedsPlainPath(_) { return run_plainly(source.read_all()) }
   unplaced = output.write_plan(
     source,
     checked,
@@ -51,8 +52,7 @@ fn run(file: cli.File?) -> u8 {
   summarize(unplaced, checked.host_count)
 }
 
-// The plain reader says what the first mistake is, and takes any input that the quick one doesn't,
-// such as a rollout with limits, whose hosts have to be planned one after another, or with `done`.
+// Reads the input whole, and either says what its first mistake is or plans its hosts in order.
 fn run_plainly(text: [u8]) -> u8 {
   given = input.parse(text)
   var unplaced = 0

@@ -374,7 +374,7 @@ test "the plan matches a minute-by-minute model" (_seed: u64) {
 
   // The quick path prints what the plain one did, whether or not each host is in its own piece.
   bytes = Source.memory(world.json().bytes)
-  checked = try fleet.check(bytes, sim.one_of([fleet.Sizes {}, fleet.Sizes { rows_per_piece: 1 }]))
+  checked = fleet.check(bytes, sim.one_of([fleet.Sizes {}, fleet.Sizes { rows_per_piece: 1 }]))
   with Printed = Output() {
     expect quick_output.write_plan(bytes, checked, 2, rows => Printed.add(rows)) == unplaced
     expect Printed.text() == printed

@@ -5,30 +5,29 @@
 import crc
 import json
 import ./input { Input }
+import ./routing { NeedsPlainPath, quick_field_count }
 import ./source { Source }
+import ./strict_json
 
 // `rest` has no hosts. They're between `from` and `until`, inside the list's brackets. `checksum`
 // is that of the text that `rest` was read from.
 pub data Outline { rest: Input, from: Size, until: Size, checksum: u32 }
 
-// This leaves out `limits`, so a rollout that has them gets no outline.
-const field_count = 6
-
-// Returns none if there's a mistake outside the list, or if its name is written with an escape.
-// Each end of the input is read `first_look` bytes deep, and then further until the list is seen.
-pub fn Outline.of(source: Source, first_look: Size = 128 * 1024) -> Outline? {
+// Fails with `NeedsPlainPath` if anything outside the list needs that path. Each end of the input
+// is read `first_look` bytes deep, and then further until the list is seen.
+pub fn Outline.of(source: Source, first_look: Size = 128 * 1024) -> Outline {
   require first_look > 0
 
   size = source.size()
-  (from, fields_before) = try look(size, first_look, depth => find_opening(source.read(0, depth)))
-  if fields_before >= field_count { return none }
-  tail_size = try look(size - from, first_look, depth => {
-    depth - (try find_closing(source.read(size - depth, size), field_count - 1 - fields_before))
+  (from, fields_before) = look(size, first_look, depth => find_opening(source.read(0, depth)))
+  fields_after = Size.of(quick_field_count - 1 - fields_before) else fail NeedsPlainPath {}
+  tail_size = look(size - from, first_look, depth => {
+    depth - (try find_closing(source.read(size - depth, size), fields_after))
   })
 
   until = size - tail_size
   outside = read_outside(source, from, until)
-  rest = input.parse(outside) catch json.Error(_) { return none }
+  rest = input.parse(outside) catch json.Error(_) { fail NeedsPlainPath {} }
   Outline { rest, from, until, checksum: crc.crc32c(0, outside) }
 }
 
@@ -41,11 +40,11 @@ fn read_outside(source: Source, from: Size, until: Size) -> List<u8> {
   source.read(0, from) + source.read(until, source.size())
 }
 
-fn look<T: Plain, E>(size: Size, first_look: Size, find: fn(Size) -> T? fails E) -> T? {
+fn look<T: Plain, E>(size: Size, first_look: Size, find: fn(Size) -> T? fails E) -> T {
   var depth = min(first_look, size)
   loop {
     if find(depth) is some(found) { return found }
-    if depth == size { return none }
+    if depth == size { fail NeedsPlainPath {} }
     depth = min(2 * depth, size)
   }
 }
@@ -60,9 +59,15 @@ fn find_opening(head: [u8]) -> (Size, Size)? {
         at = try closing_quote(head, at)
       }
       '[' if depth == 1 and is_hosts => return (at + 1, commas)
-      '[' | '{' => depth += 1
+      '[' | '{' => {
+        depth += 1
+        if depth == 1 { check_next_key(head, at) }
+      }
       ']' | '}' => depth -= 1
-      ',' if depth == 1 => commas += 1
+      ',' if depth == 1 => {
+        commas += 1
+        check_next_key(head, at)
+      }
       else => {}
     }
 
@@ -73,7 +78,7 @@ fn find_opening(head: [u8]) -> (Size, Size)? {
 }
 
 // Returns where the list's closing bracket is, by going back over the fields that follow it.
-fn find_closing(tail: [u8], fields_after: Int) -> Size? {
+fn find_closing(tail: [u8], fields_after: Size) -> Size? {
   var depth = 0, commas = 0, is_in_string = false
   for at, byte in reverse tail {
     if byte == '"' {
@@ -84,13 +89,25 @@ fn find_closing(tail: [u8], fields_after: Int) -> Size? {
         ']' if depth == 1 and commas == fields_after => return at
         ']' | '}' => depth += 1
         '[' | '{' => depth -= 1
-        ',' if depth == 1 => commas += 1
+        ',' if depth == 1 => {
+          commas += 1
+          check_next_key(tail, at)
+        }
         else => {}
       }
     }
   }
 
   none
+}
+
+// Checks the rollout's key that follows a brace or a comma, unless the text ends first.
+fn check_next_key(text: [u8], separator: Size) fails NeedsPlainPath {
+  opening = text.skip(separator + 1, space)
+  if text.get(opening) != '"' { return }
+  closing = closing_quote(text, opening) else return
+  key = strict_json.parse(text[opening..=closing]).root().text() catch _ { fail NeedsPlainPath {} }
+  routing.check_rollout_key(key)
 }
 
 fn closing_quote(text: [u8], opening: Size) -> Size? {
@@ -103,14 +120,19 @@ fn closing_quote(text: [u8], opening: Size) -> Size? {
   none
 }
 
-// Returns where the host that begins at `from` ends. One with `done` is cut short at that object's
-// end, and so is left to the plain reader.
+// Returns where the host that begins at `from` ends.
 pub fn find_host_end(text: [u8], from: Size) -> Size? {
   if text.get(from) != '{' { return none }
-  var at = from + 1
+  var at = from + 1, depth = 1
   while at < text.size {
-    if text[at] == '}' { return at + 1 }
-    if text[at] == '"' { at = try closing_quote(text, at) }
+    match text[at] {
+      '"' => at = try closing_quote(text, at)
+      '{' => depth += 1
+      '}' if depth == 1 => return at + 1
+      '}' => depth -= 1
+      else => {}
+    }
+
     at += 1
   }
 
@@ -122,8 +144,8 @@ const space = ascii_set(" \t\r\n")
 // Returns where the first host from `from` on begins, in text from anywhere inside the list.
 //
 // That's a brace, a quote and the start of a field's name. If the brace were in a string, the quote
-// would end that string, and no letter or backslash could follow it. A host's `done` looks the
-// same, but a piece that begins or ends there can't be read, and so the plain reader takes over.
+// would end that string, and no letter or backslash could follow it. An object inside a host looks
+// the same, and a piece that's cut there can't be read, so routing.stet allows none.
 pub fn find_host(text: [u8], from: Size) -> Size? {
   var at = from
   loop {

@@ -16,7 +16,7 @@ test "the list is found wherever it is among the fields" (seed: u64, first_look:
   var shuffled = fields, rng = random.new(seed)
   rng.shuffle(edit shuffled)
   text = "\{{shuffled.map(field => "{field}").join(",")}}\n"
-  found = try Outline.of(:memory(text.bytes), Int(first_look) + 1)
+  found = Outline.of(:memory(text.bytes), Int(first_look) + 1)
   expect text.bytes[found.from..found.until] == hosts.bytes
   expect found.rest.rollout.waves.size == 2 and found.rest.blackouts.size == 2
 }
@@ -24,8 +24,32 @@ test "the list is found wherever it is among the fields" (seed: u64, first_look:
 test "there's no outline if a field is missing, repeated or wrong" {
   text = "\{{fields.map(field => "{field}").join(",")}}"
   wrong = each("", `"gap":"1h","gap":"1h",`, `"gap":"1",`, `"gap":"1h","hosts":[],`)
-  expect Outline.of(:memory(text.replace(`"gap":"1h",`, wrong).bytes)) is none
-  expect Outline.of(:memory(each("", "[]", `{"hosts":[`).bytes)) is none
+  expect Outline.of(:memory(text.replace(`"gap":"1h",`, wrong).bytes)) fails NeedsPlainPath {}
+  expect Outline.of(:memory(each("", "[]", `{"hosts":[`).bytes)) fails NeedsPlainPath {}
+}
+
+fn search_both_ends(text: Str) -> Size? {
+  (_, fields_before) = try find_opening(text)
+  find_closing(text, quick_field_count - 1 - fields_before)
+}
+
+test "limits are noticed on either side of the list, however their key is written" (seed: u64) {
+  var shuffled = fields.map(field => "{field}"), rng = random.new(seed)
+  shuffled.push(each(`"limits": {}`, `"\u006cimits" : {"hosts": 1}`))
+  rng.shuffle(edit shuffled)
+  text = "\{ {shuffled.join(" , ")}}"
+  expect search_both_ends(text) fails NeedsPlainPath {}
+}
+
+test "a key other than the list's may be written with an escape" {
+  text = "\{{fields.map(field => "{field}").join(",")}}".replace(`"gap"`, `"\u0067ap"`)
+  expect Outline.of(:memory(text.bytes)).rest.rollout.gap == 60
+}
+
+test "a host ends after any object that's in it" {
+  host = `{"done": {"wave": "}"}, "name": "{"}`
+  expect find_host_end(host + `, {}`, 0) == host.size
+  expect find_host_end(host[..host.size - 1], 0) is none
 }
 
 test "a search from any byte finds the next host, and its end" {

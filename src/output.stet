@@ -1,8 +1,9 @@
 // Reads the hosts again, plans them and prints their rows, a piece at a time and on several cores.
 import io
 import ./fleet { Fleet }
-import ./pieces { Reader, Unreadable }
+import ./pieces { Reader }
 import ./planner { Planner }
+import ./routing { NeedsPlainPath }
 import ./rows { Rows }
 import ./source { Source }
 import ./turns
@@ -23,7 +24,7 @@ pub fn write_plan(
       () => (Reader(), Planner()),
       (edit state, number) => {
         state.0.load(source, fleet.list, fleet.pieces[number])
-        state.1.plan(fleet, state.0) catch Unreadable(_) { fail source.changed() }
+        state.1.plan(fleet, state.0) catch NeedsPlainPath(_) { fail source.changed() }
       },
       (edit state) => {
         edit results = state.1.results

@@ -47,7 +47,7 @@ fn write_slowly(rows: [u8]) {
 
 fn expect_every_host_once(sample: Sample, sizes: Sizes, core_count: Size) {
   source = Source.memory(sample.text.bytes)
-  checked = fleet.check(source, sizes) else panic("the sample has no mistakes")
+  checked = fleet.check(source, sizes)
   with Printed = Output() {
     unplaced = write_plan(source, checked, core_count, rows => write_slowly(rows), polls: 2)
     printed = Printed.text()

@@ -6,6 +6,7 @@ import ./input
 import ./outline { find_host, find_host_end }
 import ./padded { padding }
 import ./plan { Host }
+import ./routing { NeedsPlainPath }
 import ./source { Source }
 import ./teams { Teams }
 
@@ -17,9 +18,6 @@ pub fn HostList.piece_count(self) -> Size { (@until - @from).ceil_div(@piece_siz
 
 // Where a piece is in the source. Its checksum shows whether a second read has the same bytes.
 pub data Piece { from: Size, size: Size, checksum: u32 }
-
-// There's a mistake in the hosts. The plain reader will say what it is.
-pub data Unreadable {}
 
 // Holds one piece at a time, from `start` up to `end` in `text`, with zeros after it.
 pub type Reader {
@@ -91,7 +89,7 @@ fn Reader.checksum(self) -> u32 { crc.crc32c(0, @text[@start..@end]) }
 pub type Found = usual(read Entry) | rare(read Host)
 
 // Passes on each host of the piece, with the padded text that an entry's name is in.
-pub inline fn Reader.each_host(self, teams: Teams, add: fn([u8], Found) fails Unreadable) {
+pub inline fn Reader.each_host(self, teams: Teams, add: fn([u8], Found) fails NeedsPlainPath) {
   text = @text[..@end + padding]
   var entry = Entry {}, at = skip_space(text, @start)
 
@@ -101,7 +99,7 @@ pub inline fn Reader.each_host(self, teams: Teams, add: fn([u8], Found) fails Un
       add(text, :usual(entry))
       at = end
     } else {
-      end = find_host_end(text[..@end], at) else fail Unreadable {}
+      end = find_host_end(text[..@end], at) else fail NeedsPlainPath {}
       host = read_rare_host(text[at..end], teams)
       add(text, :rare(host))
       at = end
@@ -109,12 +107,12 @@ pub inline fn Reader.each_host(self, teams: Teams, add: fn([u8], Found) fails Un
 
     at = skip_space(text, at)
     if at == @end and @is_last { return }
-    if text[at] != ',' { fail Unreadable {} }
+    if text[at] != ',' { fail NeedsPlainPath {} }
     at = skip_space(text, at + 1)
-    if at == @end and @is_last { fail Unreadable {} }
+    if at == @end and @is_last { fail NeedsPlainPath {} }
   }
 }
 
 fn read_rare_host(text: [u8], teams: Teams) -> Host {
-  input.parse_host(text, teams.by_name) catch json.Error(_) { fail Unreadable {} }
+  input.parse_host(text, teams.by_name) catch json.Error(_) { fail NeedsPlainPath {} }
 }

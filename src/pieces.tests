@@ -13,7 +13,7 @@ fn host(name: Str, space: Str = "") -> Text {
 // again.
 fn names_in(hosts: Str, piece_size: Size) -> List<Text> {
   source = Source.memory("{before}{hosts}]}".bytes)
-  found = Outline.of(source) else panic("only the hosts can be wrong")
+  found = Outline.of(source) catch _ { panic("only the hosts can be wrong") }
   teams = Teams.of(found.rest.blackouts, 0)
   list = HostList { from: found.from, until: found.until, piece_size }
   var reader = Reader(), names = List<Text>(), bytes = 0
@@ -46,5 +46,5 @@ test "a missing or extra comma, or anything but a host, is refused wherever the 
   (a, b) = (host("a"), host("b"))
   hosts =
     each("{a}{b}", "{a},,{b}", "{a},{b}, ", ",{a}", ",", "{a},1,{b}", "{a}],[{b}", "{a},\{}", "\0")
-  expect names_in(hosts, each(1, 5, 62, 1000)) fails Unreadable {}
+  expect names_in(hosts, each(1, 5, 62, 1000)) fails NeedsPlainPath {}
 }

@@ -2,6 +2,7 @@
 import sim
 import ./fleet
 import ./input
+import ./routing { NeedsPlainPath }
 
 const quick_rollout = """
   \{"start": "2027-01-11T00:00:00Z", "deadline": "2027-02-01T00:00:00Z", "gap": "12h",
@@ -21,7 +22,7 @@ const plain_rollout = quick_rollout
 // Returns the plain reader's complaint, and expects that the quick one leaves it to that.
 fn refusal(rollout: Str) -> Text? {
   _ = input.parse(rollout) catch e {
-    expect fleet.check(:memory(rollout.bytes)) is none
+    expect fleet.check(:memory(rollout.bytes)) fails NeedsPlainPath {}
     return "{e.path} {e.reason}"
   }
 
