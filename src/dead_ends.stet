@@ -271,8 +271,8 @@ spec fn is_filled(start: Int, week: Week, offset: Int, downtime: Downtime, durat
 pub proof fn still_hold(dead_ends: DeadEnds, before: [Downtime], after: [Downtime]) {
   require dead_ends.hold_for(before), after.size == before.size
   require every group, downtime in after {
-    downtime.limit == before[group].limit and every minute: Int {
-      down_at(downtime.outages, minute) >= down_at(before[group].outages, minute)
+    downtime.limit() == before[group].limit() and every minute: Int {
+      down_at(downtime.outages(), minute) >= down_at(before[group].outages(), minute)
     }
   }
 

@@ -8,44 +8,47 @@ pub type Limit = Size where it >= 1
 
 type PageLength = Minute where it >= 1
 
+// A page this long has every minute that a plan can reach.
+const one_page: PageLength = 1 << 40
+
 const pages_per_chapter = 128
 
-// `full` has the minutes at which the group is at or over its limit, and is all that a search looks
-// at. Adding to a sorted list moves all that's later in it, so each page of time has its own tally,
-// and each chapter of pages has its own part of `full`.
 pub type Downtime {
-  pub readonly limit: Limit,
   pub readonly host_count: Size,
-  full: Map<Int, Spans>,
-  pages: Map<Int, Tally>,
-  page_length: PageLength,
-  pub readonly outages: ProofOnly<List<Span>>,
+  counts: Counts,
   pub readonly under_way: ProofOnly<List<Span>>,
 }
   // Wherever more of the group's hosts are down than its limit, all their waves were under way.
   claim every minute: Int {
-    down_at(@outages, minute) <= @limit or down_at(@outages, minute) == down_at(@under_way, minute)
+    down_at(@counts.outages, minute) <= @counts.limit
+      or down_at(@counts.outages, minute) == down_at(@under_way, minute)
   }
-  claim agree(@full, @pages, @page_length, @limit, @outages)
 
-// `full` and the pages agree with the outages.
-spec fn agree(
-  full: Map<Int, Spans>,
-  pages: Map<Int, Tally>,
-  page_length: PageLength,
+pub spec fn Downtime.limit(self) -> Limit { @counts.limit }
+
+// Every wave of the group's hosts so far, whether it's planned or under way.
+pub spec fn Downtime.outages(self) -> [Span] { @counts.outages }
+
+// `full` has the minutes at which the group is at or over its limit, and is all that a search looks
+// at. Adding to a sorted list moves all that's later in it, so each page of time has its own tally,
+// and each chapter of pages has its own part of `full`.
+type Counts {
   limit: Limit,
-  outages: [Span],
-) -> Bool {
-  (every chapter: Int {
-    every minute: Int {
-      is_full_in(full, chapter, minute)
-        == (is_in(chapter, page_length, minute) and down_at(outages, minute) >= limit)
-    }
-  })
-    and every minute: Int {
-      down_in(pages, minute.floor_div(page_length), minute) == down_at(outages, minute)
-    }
+  page_length: PageLength,
+  pages: Map<Int, Tally> = Map(),
+  full: Map<Int, Spans> = Map(),
+  outages: ProofOnly<List<Span>> = proof_only([]),
 }
+  // The pages and `full` agree with the outages.
+  claim every minute: Int {
+    down_in(@pages, minute.floor_div(@page_length), minute) == down_at(@outages, minute)
+  }
+  claim every chapter: Int {
+    every minute: Int {
+      is_full_in(@full, chapter, minute)
+        == (is_in(chapter, @page_length, minute) and down_at(@outages, minute) >= @limit)
+    }
+  }
 
 spec fn is_in(chapter: Int, page_length: PageLength, minute: Int) -> Bool {
   minute.floor_div(pages_per_chapter * page_length) == chapter
@@ -61,7 +64,7 @@ spec fn down_in(pages: Map<Int, Tally>, page: Int, minute: Int) -> Int {
 
 // One more host could be down for all this time.
 pub spec fn Downtime.has_room(self, start: Int, duration: Int) -> Bool {
-  every minute in start..start + duration { down_at(@outages, minute) < @limit }
+  every minute in start..start + duration { down_at(@counts.outages, minute) < @counts.limit }
 }
 
 pub spec fn have_room(groups: [Size], downtimes: [Downtime], start: Int, duration: Int) -> Bool {
@@ -81,27 +84,15 @@ pub fn Downtime.new(
   host_count: Size,
   under_way: [Span] = [],
 ) -> Downtime {
-  claim result.limit == limit and result.outages == under_way and result.under_way == under_way
+  claim result.limit() == limit and result.outages() == under_way and result.under_way == under_way
 
-  page_length = page_length_for(rollout, host_count)
-  var full = Map<Int, Spans>(), pages = Map<Int, Tally>()
-  for at, outage in under_way {
-    count(outage, edit full, edit pages, page_length, limit, proof_only(under_way[..at]))
-  }
-
-  Downtime {
-    limit,
-    host_count,
-    full,
-    pages,
-    page_length,
-    outages: proof_only(under_way),
-    under_way: proof_only(under_way),
-  }
+  var counts = Counts { limit, page_length: page_length_for(rollout, host_count) }
+  for outage in under_way { counts.add(outage) }
+  Downtime { host_count, counts, under_way: proof_only(under_way) }
 }
 
 fn page_length_for(rollout: Rollout, host_count: Size) -> PageLength {
-  if host_count * rollout.waves.size <= few_outages { return 1 << 40 }
+  if host_count * rollout.waves.size <= few_outages { return one_page }
 
   // No wave is in more than two pages.
   var length: PageLength = minutes_per_day
@@ -120,23 +111,25 @@ pub fn Downtime.skip_full(self, from: Minute, duration: Minute) -> Minute {
   claim from <= result and (result == from) == @has_room(from, duration)
   claim every earlier in from..result { not @has_room(earlier, duration) }
 
-  chapter_length = pages_per_chapter * @page_length
+  chapter_length = pages_per_chapter * @counts.page_length
   var start = from, chapter = from / chapter_length, passed = 0
   while chapter * chapter_length < start + duration {
     // No earlier start has room, and the chapters so far have nothing in this one's way.
     invariant from <= start and 0 <= chapter and 0 <= passed <= most_spans_per_skip
+    invariant start == from or not @has_room(from, duration)
     invariant every earlier in from..start { not @has_room(earlier, duration) }
     invariant every minute in start..min(start + duration, chapter * chapter_length) {
-      down_at(@outages, minute) < @limit
+      down_at(@counts.outages, minute) < @counts.limit
     }
 
     decreases (1 << 50) - chapter
 
     prove every minute in chapter * chapter_length..(chapter + 1) * chapter_length {
-      is_full_in(@full, chapter, minute) == (down_at(@outages, minute) >= @limit)
+      is_full_in(@counts.full, chapter, minute)
+        == (down_at(@counts.outages, minute) >= @counts.limit)
     }
 
-    if @full.get(chapter) is some(spans) {
+    if @counts.full.get(chapter) is some(spans) {
       start = spans.first_gap(start, duration)
       if start > from {
         passed += spans.items.size
@@ -153,48 +146,41 @@ pub fn Downtime.skip_full(self, from: Minute, duration: Minute) -> Minute {
 // Records that a host is down for a wave that's planned.
 pub fn Downtime.add(edit self, outage: Span) {
   proved require @has_room(outage.from, outage.until - outage.from)
-  claim @outages == old @outages + [outage] and @limit == old @limit
+  claim @outages() == (old self).outages() + [outage] and @limit() == (old self).limit()
 
-  count(outage, edit @full, edit @pages, @page_length, @limit, @outages)
-  @outages = proof_only(@outages + [outage])
+  @counts.add(outage)
 }
 
-fn count(
-  outage: Span,
-  edit full: Map<Int, Spans>,
-  edit pages: Map<Int, Tally>,
-  page_length: PageLength,
-  limit: Limit,
-  outages: ProofOnly<List<Span>>,
-) {
-  proved require agree(full, pages, page_length, limit, outages)
-  claim agree(full, pages, page_length, limit, outages + [outage])
+fn Counts.add(edit self, outage: Span) {
+  claim @outages == old @outages + [outage] and @limit == old @limit
 
   var from = outage.from
   while from < outage.until {
     invariant outage.from <= from <= outage.until
     invariant every minute: Int {
-      down_in(pages, minute.floor_div(page_length), minute)
-        == down_at(outages, minute) + if outage.from <= minute < from { 1 } else { 0 }
+      down_in(@pages, minute.floor_div(@page_length), minute)
+        == down_at(@outages, minute) + if outage.from <= minute < from { 1 } else { 0 }
     }
 
     invariant every chapter: Int {
       every minute: Int {
-        is_full_in(full, chapter, minute)
-          == (is_in(chapter, page_length, minute)
-            and down_at(outages, minute) + (if outage.from <= minute < from { 1 } else { 0 })
-              >= limit)
+        is_full_in(@full, chapter, minute)
+          == (is_in(chapter, @page_length, minute)
+            and down_at(@outages, minute) + (if outage.from <= minute < from { 1 } else { 0 })
+              >= @limit)
       }
     }
 
     decreases outage.until - from
 
-    page = from / page_length
-    until = min((page + 1) * page_length, outage.until)
-    prove every minute in from..until { minute.floor_div(page_length) == page }
-    prove every minute in from..until { is_in(page / pages_per_chapter, page_length, minute) }
-    edit spans = full.get_or_insert_by(page / pages_per_chapter, () => Spans.of([]))
-    pages.get_or_insert(page, Tally()).add(Span { from, until }, limit, edit spans)
+    page = from / @page_length
+    until = min((page + 1) * @page_length, outage.until)
+    prove every minute in from..until { minute.floor_div(@page_length) == page }
+    prove every minute in from..until { is_in(page / pages_per_chapter, @page_length, minute) }
+    edit spans = @full.get_or_insert_by(page / pages_per_chapter, () => Spans.of([]))
+    @pages.get_or_insert(page, Tally()).add(Span { from, until }, @limit, edit spans)
     from = until
   }
+
+  @outages = proof_only(@outages + [outage])
 }

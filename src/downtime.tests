@@ -3,15 +3,7 @@ import ./plan { Wave }
 import ./samples { day }
 
 fn downtime_of(limit: Limit, page_length: PageLength) -> Downtime {
-  Downtime {
-    limit,
-    host_count: 0,
-    full: Map(),
-    pages: Map(),
-    page_length,
-    outages: proof_only([]),
-    under_way: proof_only([]),
-  }
+  Downtime { host_count: 0, counts: Counts { limit, page_length }, under_way: proof_only([]) }
 }
 
 test "there's no room only where the limit is reached, and there is as soon as an outage ends" {
@@ -43,7 +35,7 @@ test "a wave of a thousand years takes no more pages than a short one" {
   rollout = Rollout { start: day, deadline: 3 * duration, gap: 0, waves }
   var downtime = Downtime(1, rollout, host_count: each(1, 10_000))
   downtime.add(Span { from: day, until: day + duration })
-  expect downtime.pages.size <= 2 and downtime.skip_full(day, 1) == day + duration
+  expect downtime.counts.pages.size <= 2 and downtime.skip_full(day, 1) == day + duration
 }
 
 test "waves under way may be over the limit, and there's room once enough have ended" {

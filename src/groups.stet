@@ -52,8 +52,8 @@ pub fn Groups.of_host(self, position: Size) -> List<Size> {
 pub fn Groups.downtimes(self, rollout: Rollout, done: Map<Size, Done>) -> List<Downtime> {
   // A host is down in all its groups from the start until its wave ends, and no other is.
   claim result.size == @list.size and every number, downtime in result {
-    downtime.outages == downtime.under_way and every minute: Int {
-      down_at(downtime.outages, minute) == @still_down(number, rollout, done.entry_list(), minute)
+    downtime.outages() == downtime.under_way and every minute: Int {
+      down_at(downtime.outages(), minute) == @still_down(number, rollout, done.entry_list(), minute)
     }
   }
 

@@ -34,9 +34,9 @@ pub fn place(backlog: Backlog, host: Host, groups: [Size], edit bookings: Bookin
   // A placed host's waves are added to each of its groups, and nothing else changes.
   claim every group, downtime in bookings.downtimes {
     is_added = result.blocked_by is none and groups.has(group)
-    downtime.limit == (old bookings).downtimes[group].limit
-      and downtime.outages
-        == (old bookings).downtimes[group].outages
+    downtime.limit() == (old bookings).downtimes[group].limit()
+      and downtime.outages()
+        == (old bookings).downtimes[group].outages()
           + if is_added { outages_of(backlog, result.starts) } else { [] }
   }
 
@@ -46,9 +46,9 @@ pub fn place(backlog: Backlog, host: Host, groups: [Size], edit bookings: Bookin
   if answer.blocked_by is none {
     for at, group in groups {
       invariant every other, downtime in bookings.downtimes {
-        downtime.limit == (old bookings).downtimes[other].limit
-          and downtime.outages
-            == (old bookings).downtimes[other].outages
+        downtime.limit() == (old bookings).downtimes[other].limit()
+          and downtime.outages()
+            == (old bookings).downtimes[other].outages()
               + if groups[..at].has(other) { outages_of(backlog, answer.starts) } else { [] }
       }
 
@@ -210,15 +210,15 @@ fn add_waves(backlog: Backlog, starts: [Instant], edit downtime: Downtime) {
       and (index == 0 or starts[index - 1] + backlog.waves[index - 1].duration <= start)
   }
 
-  claim downtime.outages == old downtime.outages + outages_of(backlog, starts)
-  claim downtime.limit == old downtime.limit
+  claim downtime.outages() == (old downtime).outages() + outages_of(backlog, starts)
+  claim downtime.limit() == (old downtime).limit()
 
   for index, start in starts {
     // The host's earlier waves have ended, so they take none of this one's room.
     invariant if index < starts.size {
       every minute: Int {
         if minute >= starts[index] {
-          down_at(downtime.outages, minute) == down_at(old downtime.outages, minute)
+          down_at(downtime.outages(), minute) == down_at((old downtime).outages(), minute)
         }
       }
     }
