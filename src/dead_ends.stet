@@ -2,16 +2,13 @@
 // window that its groups have filled. A group only gets fuller, so none of this goes out of date.
 // Times here are in UTC.
 import time
-import ./calendar { Calendar, Search, allows, is_within_windows }
-import ./downtime { Downtime, have_room }
-import ./jump
-import ./plan { Host, Instant, Length }
+import ./calendar { Calendar, is_within_windows }
+import ./downtime { Downtime }
+import ./plan { Host, Length }
+import ./room { Request, Start, may_start }
 import ./spans { Span, Spans, covers }
 import ./tally { down_at }
-import ./week { Week, minutes_per_day }
-
-// A search's position, to which any offset can be added.
-type Start = Int where minutes_per_day <= it <= 1 << 40
+import ./week { Week }
 
 pub type DeadEnds { by_week: Map<(Week, time.Offset), RuledOut> }
 
@@ -41,171 +38,132 @@ const blackouts_per_jump = 16
 
 // Passes over starts that the host's calendar and its large groups rule out. `jumps` is how many
 // the search has made so far, and only affects the speed.
-pub fn DeadEnds.skip(
-  edit self,
-  host: Host,
-  groups: [Size],
-  downtimes: [Downtime],
-  from: Start,
-  deadline: Instant,
-  duration: Length,
-  jumps: Size,
-) -> Start {
-  proved require @hold_for(downtimes), duration >= 1
-  proved require every group in groups { group < downtimes.size }
-  claim @hold_for(downtimes) and from <= result
-  claim every start in from..result {
-    not may_start(host.calendar, host.offset, groups, downtimes, start, duration)
-  }
+pub fn DeadEnds.skip(edit self, request: Request, from: Start, jumps: Size) -> Start {
+  proved require request.has_its_groups(), @hold_for(request.downtimes)
+  claim @hold_for(request.downtimes)
+  claim from <= result and request.rules_out(from, result)
 
   var large = List<Size>()
-  for group in groups {
-    invariant every kept in large { groups.has(kept) }
+  for group in request.groups {
+    invariant every kept in large { request.groups.has(kept) }
 
-    if downtimes[group].host_count >= large_group { large.push(group) }
+    if request.downtimes[group].host_count >= large_group { large.push(group) }
   }
 
   if large.is_empty() { return from }
 
+  host = request.host
   empty = RuledOut { by_group: Map(), by_team: Map() }
   edit ruled_out = @by_week.get_or_insert((host.calendar.week, host.offset), empty)
   if host.calendar.blackouts.items.size > jumps * blackouts_per_jump {
     var at = from
     for group in large {
-      edit filled = ruled_out.by_group.get_or_insert((group, duration), Spans.of([]))
-      at = skip_filled(edit filled, host, downtimes[group], at, deadline, duration)
+      at = skip_by_group(edit ruled_out.by_group, request, group, at)
     }
 
     return at
   }
 
-  edit known =
-    ruled_out.by_team.get_or_insert((host.calendar.blackouts, large, duration), Spans.of([]))
-  skip_for_team(
-    edit known,
-    edit ruled_out.by_group,
-    host,
-    large,
-    downtimes,
+  skip_by_team(edit ruled_out, Request { ..request, groups: large }, from)
+}
+
+// Passes over the starts that the host's calendar and groups rule out, and remembers them.
+fn skip_by_team(edit ruled_out: RuledOut, request: Request, from: Start) -> Start {
+  spec week = request.host.calendar.week
+  spec offset = request.host.offset
+  proved require request.has_its_groups(), ruled_out.hold_for(week, offset, request.downtimes)
+  claim ruled_out.hold_for(week, offset, request.downtimes)
+  claim from <= result and request.rules_out(from, result)
+
+  key = (request.host.calendar.blackouts, copy request.groups, request.duration)
+  edit known = ruled_out.by_team.get_or_insert(key, Spans.of([]))
+  var last_full: Size? = none
+  spec var reached: Int = from
+  until = request.jump_to_room(
     from,
-    deadline,
-    duration,
+    at => {
+      invariant from <= reached and request.rules_out(from, reached)
+      invariant are_all_filled(ruled_out.by_group, week, offset, request.downtimes)
+
+      request.next_in_calendar(known.first_gap(at, 1))
+    },
+    start => {
+      later = skip_full_groups(edit ruled_out.by_group, request, start, edit last_full)
+      spec reached = later
+      later
+    },
   )
+
+  if from < until { known.add(Span { from, until }) }
+  until
 }
 
-// Passes over the starts that the host's calendar and these groups rule out, and adds them to
-// `known`.
-fn skip_for_team(
-  edit known: Spans,
+// Moves on as `request.skip_full` does. A group's own record is no help while others are full in
+// turn, so it's only used if that group was also the last to be full.
+inline fn skip_full_groups(
   edit by_group: ByGroup,
-  host: Host,
-  groups: [Size],
-  downtimes: [Downtime],
-  from: Start,
-  deadline: Instant,
-  duration: Length,
+  request: Request,
+  start: Start,
+  edit last_full: Size?,
 ) -> Start {
-  proved require every group in groups { group < downtimes.size }
-  proved require duration >= 1
-  proved require are_dead_ends(known, host.calendar, host.offset, groups, downtimes, duration)
-  proved require are_all_filled(by_group, host.calendar.week, host.offset, downtimes)
-  claim are_dead_ends(known, host.calendar, host.offset, groups, downtimes, duration)
-  claim are_all_filled(by_group, host.calendar.week, host.offset, downtimes)
-  claim from <= result and every start in from..result {
-    not may_start(host.calendar, host.offset, groups, downtimes, start, duration)
+  spec week = request.host.calendar.week
+  spec offset = request.host.offset
+  proved require request.has_its_groups()
+  proved require are_all_filled(by_group, week, offset, request.downtimes)
+  claim are_all_filled(by_group, week, offset, request.downtimes)
+  claim start <= result and request.rules_out(start, result)
+
+  var at = start
+  for group in request.groups {
+    invariant start <= at and request.rules_out(start, at)
+    invariant are_all_filled(by_group, week, offset, request.downtimes)
+
+    later = request.downtimes[group].skip_full(at, request.duration)
+    if later == at { continue }
+    at = if last_full == group {
+      skip_by_group(edit by_group, request, group, later)
+    } else {
+      later
+    }
+
+    last_full = group
   }
 
-  var at = from, last_full: Size? = none
-  loop {
-    invariant from <= at and every start in from..at {
-      not may_start(host.calendar, host.offset, groups, downtimes, start, duration)
-    }
-
-    invariant are_all_filled(by_group, host.calendar.week, host.offset, downtimes)
-    decreases max(deadline - at, 0)
-
-    at = known.first_gap(at, 1)
-    if at + duration > deadline { break }
-
-    search = Search { from: at + host.offset, deadline: deadline + host.offset, duration }
-    :starts(local) = jump.first_slot(host.calendar, search) else {
-      at = deadline - duration + 1
-      break
-    }
-
-    start = local - host.offset
-    at = start
-    for group in groups {
-      invariant start <= at and every earlier in from..at {
-        not may_start(host.calendar, host.offset, groups, downtimes, earlier, duration)
-      }
-
-      invariant are_all_filled(by_group, host.calendar.week, host.offset, downtimes)
-
-      room = downtimes[group].skip_full(at, duration)
-      if room == at { continue }
-      at = room
-
-      // A group's own record is no help while others are full in turn.
-      if last_full == group {
-        edit filled = by_group.get_or_insert((group, duration), Spans.of([]))
-        at = skip_filled(edit filled, host, downtimes[group], room, deadline, duration)
-      }
-
-      last_full = group
-    }
-
-    if at == start { break }
-  }
-
-  if from < at { known.add(Span { from, until: at }) }
   at
 }
 
-// Passes over the starts that the host's windows and one group rule out, and adds them to `known`.
-fn skip_filled(
-  edit known: Spans,
-  host: Host,
-  downtime: Downtime,
-  from: Start,
-  deadline: Instant,
-  duration: Length,
-) -> Start {
-  proved require duration >= 1
-  proved require are_filled(known, host.calendar.week, host.offset, downtime, duration)
-  claim are_filled(known, host.calendar.week, host.offset, downtime, duration)
-  claim from <= result and every start in from..result {
-    is_filled(start, host.calendar.week, host.offset, downtime, duration)
-  }
+// Passes over the starts that the host's windows and one group rule out, and remembers them.
+fn skip_by_group(edit by_group: ByGroup, request: Request, group: Size, from: Start) -> Start {
+  spec week = request.host.calendar.week
+  spec offset = request.host.offset
+  proved require request.has_its_groups(), request.groups.has(group)
+  proved require are_all_filled(by_group, week, offset, request.downtimes)
+  claim are_all_filled(by_group, week, offset, request.downtimes)
+  claim from <= result and request.rules_out(from, result)
 
-  var at = from
-  loop {
-    invariant from <= at and every start in from..at {
-      is_filled(start, host.calendar.week, host.offset, downtime, duration)
-    }
+  downtime = request.downtimes[group]
+  edit known = by_group.get_or_insert((group, request.duration), Spans.of([]))
+  prove are_filled(known, week, offset, downtime, request.duration)
+  spec var reached: Int = from
+  until = request.jump_to_room(
+    from,
+    at => {
+      invariant from <= reached and every start in from..reached {
+        is_filled(start, week, offset, downtime, request.duration)
+      }
 
-    decreases max(deadline - at, 0)
+      prove at == reached
+      request.next_in_windows(known.first_gap(at, 1))
+    },
+    start => {
+      later = downtime.skip_full(start, request.duration)
+      spec reached = later
+      later
+    },
+  )
 
-    at = known.first_gap(at, 1)
-    if at + duration > deadline { break }
-
-    local = jump.first_room(
-      host.calendar.week,
-      at + host.offset,
-      deadline + host.offset,
-      duration,
-    ) else {
-      at = deadline - duration + 1
-      break
-    }
-
-    start = local - host.offset
-    at = downtime.skip_full(start, duration)
-    if at == start { break }
-  }
-
-  if from < at { known.add(Span { from, until: at }) }
-  at
+  if from < until { known.add(Span { from, until }) }
+  until
 }
 
 // No start that's remembered could be used by a host that it's remembered for.
@@ -213,36 +171,13 @@ pub spec fn DeadEnds.hold_for(self, downtimes: [Downtime]) -> Bool {
   every key, ruled_out in @by_week { ruled_out.hold_for(key.0, key.1, downtimes) }
 }
 
-spec fn RuledOut.hold_for(self, week: Week, offset: Int, downtimes: [Downtime]) -> Bool {
+spec fn RuledOut.hold_for(self, week: Week, offset: time.Offset, downtimes: [Downtime]) -> Bool {
   are_all_filled(@by_group, week, offset, downtimes) and every key, starts in @by_team {
-    are_dead_ends(starts, Calendar { week, blackouts: key.0 }, offset, key.1, downtimes, key.2)
-  }
-}
-
-spec fn are_dead_ends(
-  starts: Spans,
-  calendar: Calendar,
-  offset: Int,
-  groups: [Size],
-  downtimes: [Downtime],
-  duration: Int,
-) -> Bool {
-  every start: Int {
-    if covers(starts.items, start) {
-      not may_start(calendar, offset, groups, downtimes, start, duration)
+    host = Host { name: "", offset, calendar: Calendar { week, blackouts: key.0 } }
+    every start: Int {
+      if covers(starts.items, start) { not may_start(host, key.1, downtimes, start, key.2) }
     }
   }
-}
-
-spec fn may_start(
-  calendar: Calendar,
-  offset: Int,
-  groups: [Size],
-  downtimes: [Downtime],
-  start: Int,
-  duration: Int,
-) -> Bool {
-  allows(calendar, start + offset, duration) and have_room(groups, downtimes, start, duration)
 }
 
 spec fn are_all_filled(by_group: ByGroup, week: Week, offset: Int, downtimes: [Downtime]) -> Bool {

@@ -1,4 +1,6 @@
 import sim
+import ./calendar { Search }
+import ./jump
 import ./plan { Rollout, Wave }
 import ./samples { calendar_of, day, hour }
 import ./spans { Minute }
@@ -35,13 +37,15 @@ test "whoever has searched before, a host is taken to the first start that it ca
       start += 1
     }
 
+    request = Request { host, groups, downtimes, deadline, duration }
+
     // A search that's too short to look at its team's record may stop sooner.
     if Sim.below(2) == 0 {
-      sooner = dead_ends.skip(host, groups, downtimes, from, deadline, duration, jumps: 0)
+      sooner = dead_ends.skip(request, from, jumps: 0)
       expect min(sooner, deadline - duration + 1) <= start
     }
 
-    skipped_to = dead_ends.skip(host, groups, downtimes, from, deadline, duration, jumps: 1)
+    skipped_to = dead_ends.skip(request, from, jumps: 1)
     expect min(skipped_to, deadline - duration + 1) == start
     if start + duration > deadline { continue }
     for group in groups {

@@ -1,13 +1,12 @@
 // Places hosts one at a time, each around those before it, so that no group has too many down.
 // Times here are in UTC.
-import ./calendar { Rule, Search, allows }
+import ./calendar { Rule }
 import ./dead_ends { DeadEnds, still_hold }
 import ./downtime { Downtime, have_room }
-import ./jump
-import ./plan { Backlog, Host, Instant, Length, earliest_for, is_the_plan, keeps_the_rules }
+import ./plan { Backlog, Host, Instant, earliest_for, is_the_plan, keeps_the_rules }
+import ./room { Request, Start, may_start }
 import ./spans { Span }
 import ./tally { down_at }
-import ./week { minutes_per_day }
 
 // Groups are known by their numbers.
 pub type Obstacle = rule(Rule) | limit(group: Size)
@@ -125,15 +124,15 @@ fn earliest_starts(
   for index, wave in backlog.waves {
     invariant starts.size == index and earliest == earliest_for(backlog, starts, index)
 
-    start = first_start(
+    request = Request {
       host,
       groups,
       downtimes,
-      edit dead_ends,
-      earliest,
-      backlog.deadline,
-      wave.duration,
-    ) else break
+      deadline: backlog.deadline,
+      duration: wave.duration,
+    }
+
+    start = first_start(request, earliest, edit dead_ends) else break
     starts.push(start)
     earliest = start + wave.duration + backlog.gap
   }
@@ -145,62 +144,39 @@ fn earliest_starts(
 // each time that it has made twice as many, in case that's for a reason that isn't remembered.
 const few_jumps = 16
 
-// Jumps to where the host's calendar has room, and then to where each group has, until none of
-// them moves the start.
-fn first_start(
-  host: Host,
-  groups: [Size],
-  downtimes: [Downtime],
-  edit dead_ends: DeadEnds,
-  earliest: Int,
-  deadline: Instant,
-  duration: Length,
-) -> Instant? {
-  proved require every group in groups { group < downtimes.size }
-  proved require duration >= 1, minutes_per_day <= earliest <= 1 << 40
-  proved require dead_ends.hold_for(downtimes)
-  claim dead_ends.hold_for(downtimes)
-  claim if result is some(found) {
-    earliest <= found <= deadline - duration and may_start(host, groups, downtimes, found, duration)
+inline fn first_start(request: Request, earliest: Start, edit dead_ends: DeadEnds) -> Instant? {
+  proved require request.has_its_groups(), dead_ends.hold_for(request.downtimes)
+  claim dead_ends.hold_for(request.downtimes)
+  claim request.rules_out(earliest, result else request.too_late())
+  claim if result is some(start) {
+    earliest <= start < request.too_late()
+      and may_start(request.host, request.groups, request.downtimes, start, request.duration)
   }
 
-  claim every earlier in earliest..(result else deadline - duration + 1) {
-    not may_start(host, groups, downtimes, earlier, duration)
-  }
+  var jumps = 0, next_look = few_jumps
+  spec var reached: Int = earliest
+  found = request.jump_to_room(
+    earliest,
+    from => {
+      invariant earliest <= reached and request.rules_out(earliest, reached)
+      invariant 0 <= jumps <= reached and next_look <= 2 * jumps + few_jumps and jumps < next_look
 
-  var from = earliest, jumps = 0, next_look = few_jumps
-  while from + duration <= deadline {
-    invariant earliest <= from <= 1 << 40
-    invariant every earlier in earliest..from {
-      not may_start(host, groups, downtimes, earlier, duration)
-    }
+      request.next_in_calendar(from)
+    },
+    start => {
+      var later = request.skip_full(start)
+      if later > start { jumps += 1 }
+      if jumps == next_look {
+        later = dead_ends.skip(request, later, jumps)
+        next_look *= 2
+      }
 
-    invariant 0 <= jumps <= from and next_look <= 2 * jumps + few_jumps and jumps < next_look
-    decreases max(deadline - from, 0)
+      spec reached = later
+      later
+    },
+  )
 
-    search = Search { from: from + host.offset, deadline: deadline + host.offset, duration }
-    :starts(local) = jump.first_slot(host.calendar, search) else return none
-    start = local - host.offset
-    from = start
-    for at, group in groups {
-      // Some group has no room at each start that's passed over.
-      invariant every earlier in start..from { not have_room(groups, downtimes, earlier, duration) }
-      invariant start <= from <= 1 << 40
-      invariant if from == start { have_room(groups[..at], downtimes, start, duration) }
-
-      from = downtimes[group].skip_full(from, duration)
-    }
-
-    if from == start { return start }
-
-    jumps += 1
-    if jumps == next_look {
-      from = dead_ends.skip(host, groups, downtimes, from, deadline, duration, jumps)
-      next_look *= 2
-    }
-  }
-
-  none
+  if found < request.too_late() { found } else { none }
 }
 
 fn add_waves(backlog: Backlog, starts: [Instant], edit downtime: Downtime) {
@@ -325,17 +301,6 @@ spec fn skips_no_start(
       not may_start(host, groups, downtimes, earlier, backlog.waves[index].duration)
     }
   }
-}
-
-spec fn may_start(
-  host: Host,
-  groups: [Size],
-  downtimes: [Downtime],
-  start: Int,
-  duration: Int,
-) -> Bool {
-  allows(host.calendar, start + host.offset, duration)
-    and have_room(groups, downtimes, start, duration)
 }
 
 // If there's any way to fit a host's waves around those before it, they're all placed, and none of
