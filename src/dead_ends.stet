@@ -8,6 +8,7 @@ import ./plan { Host, Length }
 import ./room { Request, Start, may_start }
 import ./spans { Span, Spans, covers }
 import ./tally { down_at }
+import ./tuning { Record, large_group }
 import ./week { Week }
 
 pub type DeadEnds { by_week: Map<(Week, time.Offset), RuledOut> }
@@ -23,22 +24,14 @@ type ByGroup = Map<(Size, Length), Spans>
 // The key is a team's blackouts, the numbers of a host's large groups, and a wave's duration.
 type ByTeam = Map<(Frozen<Spans>, List<Size>, Length), Spans>
 
-// A smaller group, such as a service, can't fill many windows. It's left out, so that hosts which
-// differ only in that share what they find.
-const large_group = 50
-
 pub fn DeadEnds.new() -> DeadEnds {
   claim every downtimes: List<Downtime> { result.hold_for(downtimes) }
 
   DeadEnds { by_week: Map() }
 }
 
-// Finding a team's record means hashing its blackouts, and this many cost about as much as a jump.
-const blackouts_per_jump = 16
-
-// Passes over starts that the host's calendar and its large groups rule out. `jumps` is how many
-// the search has made so far, and only affects the speed.
-pub fn DeadEnds.skip(edit self, request: Request, from: Start, jumps: Size) -> Start {
+// Passes over starts that are ruled out for hosts like this one, by its large groups.
+pub fn DeadEnds.skip(edit self, request: Request, from: Start, record: Record) -> Start {
   proved require request.has_its_groups(), @hold_for(request.downtimes)
   claim @hold_for(request.downtimes)
   claim from <= result and request.rules_out(from, result)
@@ -52,19 +45,13 @@ pub fn DeadEnds.skip(edit self, request: Request, from: Start, jumps: Size) -> S
 
   if large.is_empty() { return from }
 
-  host = request.host
   empty = RuledOut { by_group: Map(), by_team: Map() }
-  edit ruled_out = @by_week.get_or_insert((host.calendar.week, host.offset), empty)
-  if host.calendar.blackouts.items.size > jumps * blackouts_per_jump {
-    var at = from
-    for group in large {
-      at = skip_by_group(edit ruled_out.by_group, request, group, at)
-    }
-
-    return at
+  edit ruled_out = @by_week.get_or_insert((request.host.calendar.week, request.host.offset), empty)
+  for_large = Request { ..request, groups: large }
+  match record {
+    :by_team => skip_by_team(edit ruled_out, for_large, from)
+    :by_group => skip_by_each_group(edit ruled_out.by_group, for_large, from)
   }
-
-  skip_by_team(edit ruled_out, Request { ..request, groups: large }, from)
 }
 
 // Passes over the starts that the host's calendar and groups rule out, and remembers them.
@@ -83,7 +70,7 @@ fn skip_by_team(edit ruled_out: RuledOut, request: Request, from: Start) -> Star
     from,
     at => {
       invariant from <= reached and request.rules_out(from, reached)
-      invariant are_all_filled(ruled_out.by_group, week, offset, request.downtimes)
+      invariant hold_for_host(ruled_out.by_group, request)
 
       request.next_in_calendar(known.first_gap(at, 1))
     },
@@ -106,17 +93,14 @@ inline fn skip_full_groups(
   start: Start,
   edit last_full: Size?,
 ) -> Start {
-  spec week = request.host.calendar.week
-  spec offset = request.host.offset
-  proved require request.has_its_groups()
-  proved require are_all_filled(by_group, week, offset, request.downtimes)
-  claim are_all_filled(by_group, week, offset, request.downtimes)
+  proved require request.has_its_groups(), hold_for_host(by_group, request)
+  claim hold_for_host(by_group, request)
   claim start <= result and request.rules_out(start, result)
 
   var at = start
   for group in request.groups {
     invariant start <= at and request.rules_out(start, at)
-    invariant are_all_filled(by_group, week, offset, request.downtimes)
+    invariant hold_for_host(by_group, request)
 
     later = request.downtimes[group].skip_full(at, request.duration)
     if later == at { continue }
@@ -132,13 +116,24 @@ inline fn skip_full_groups(
   at
 }
 
+// Uses each group's record once, so it may stop where an earlier group is full.
+inline fn skip_by_each_group(edit by_group: ByGroup, request: Request, from: Start) -> Start {
+  proved require request.has_its_groups(), hold_for_host(by_group, request)
+  claim hold_for_host(by_group, request)
+  claim from <= result and request.rules_out(from, result)
+
+  var at = from
+  for group in request.groups { at = skip_by_group(edit by_group, request, group, at) }
+  at
+}
+
 // Passes over the starts that the host's windows and one group rule out, and remembers them.
 fn skip_by_group(edit by_group: ByGroup, request: Request, group: Size, from: Start) -> Start {
   spec week = request.host.calendar.week
   spec offset = request.host.offset
   proved require request.has_its_groups(), request.groups.has(group)
-  proved require are_all_filled(by_group, week, offset, request.downtimes)
-  claim are_all_filled(by_group, week, offset, request.downtimes)
+  proved require hold_for_host(by_group, request)
+  claim hold_for_host(by_group, request)
   claim from <= result and request.rules_out(from, result)
 
   downtime = request.downtimes[group]
@@ -178,6 +173,11 @@ spec fn RuledOut.hold_for(self, week: Week, offset: time.Offset, downtimes: [Dow
       if covers(starts.items, start) { not may_start(host, key.1, downtimes, start, key.2) }
     }
   }
+}
+
+// The groups' records are right for the windows and offset of this request's host.
+spec fn hold_for_host(by_group: ByGroup, request: Request) -> Bool {
+  are_all_filled(by_group, request.host.calendar.week, request.host.offset, request.downtimes)
 }
 
 spec fn are_all_filled(by_group: ByGroup, week: Week, offset: Int, downtimes: [Downtime]) -> Bool {

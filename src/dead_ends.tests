@@ -39,13 +39,13 @@ test "whoever has searched before, a host is taken to the first start that it ca
 
     request = Request { host, groups, downtimes, deadline, duration }
 
-    // A search that's too short to look at its team's record may stop sooner.
+    // A search that only uses its groups' records may stop sooner.
     if Sim.below(2) == 0 {
-      sooner = dead_ends.skip(request, from, jumps: 0)
+      sooner = dead_ends.skip(request, from, :by_group)
       expect min(sooner, deadline - duration + 1) <= start
     }
 
-    skipped_to = dead_ends.skip(request, from, jumps: 1)
+    skipped_to = dead_ends.skip(request, from, :by_team)
     expect min(skipped_to, deadline - duration + 1) == start
     if start + duration > deadline { continue }
     for group in groups {

@@ -2,6 +2,7 @@
 import ./plan { Rollout }
 import ./spans { Minute, Span, Spans, covers }
 import ./tally { Tally, down_at }
+import ./tuning { most_spans_per_skip }
 import ./week { minutes_per_day }
 
 pub type Limit = Size where it >= 1
@@ -99,10 +100,6 @@ fn page_length_for(rollout: Rollout, host_count: Size) -> PageLength {
   for wave in rollout.waves { length = max(length, wave.duration) }
   length
 }
-
-// A group can have a great many scraps of room that are too short for a wave. A search stops after
-// about this many, so that its caller sees that it's a long one, and looks at the dead ends.
-const most_spans_per_skip = 2000
 
 // Moves on from this start, unless another host may then be down for this long. It nearly always
 // gets to the first start with room, and never goes past it.

@@ -6,7 +6,7 @@
 // - dead_ends.skip_by_group runs ahead of either, by just the host's windows and one large group.
 //
 // The last two remember what they pass over. Each leaves out some of the rules, so that what it
-// finds holds for more hosts.
+// finds holds for more hosts. tuning.stet says when they're used.
 import ./calendar { Search, allows, is_within_windows }
 import ./downtime { Downtime, have_room }
 import ./jump

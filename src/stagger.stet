@@ -7,6 +7,7 @@ import ./plan { Backlog, Host, Instant, earliest_for, is_the_plan, keeps_the_rul
 import ./room { Request, Start, may_start }
 import ./spans { Span }
 import ./tally { down_at }
+import ./tuning
 
 // Groups are known by their numbers.
 pub type Obstacle = rule(Rule) | limit(group: Size)
@@ -140,10 +141,7 @@ fn earliest_starts(
   starts
 }
 
-// Looking up the dead ends costs several jumps, so a search first makes this many. It looks again
-// each time that it has made twice as many, in case that's for a reason that isn't remembered.
-const few_jumps = 16
-
+// Returns the first start from `earliest` on that the host's calendar and all its groups allow.
 inline fn first_start(request: Request, earliest: Start, edit dead_ends: DeadEnds) -> Instant? {
   proved require request.has_its_groups(), dead_ends.hold_for(request.downtimes)
   claim dead_ends.hold_for(request.downtimes)
@@ -153,22 +151,24 @@ inline fn first_start(request: Request, earliest: Start, edit dead_ends: DeadEnd
       and may_start(request.host, request.groups, request.downtimes, start, request.duration)
   }
 
-  var jumps = 0, next_look = few_jumps
+  blackout_count = request.host.calendar.blackouts.items.size
+  var jumps: Size = 0
   spec var reached: Int = earliest
   found = request.jump_to_room(
     earliest,
     from => {
       invariant earliest <= reached and request.rules_out(earliest, reached)
-      invariant 0 <= jumps <= reached and next_look <= 2 * jumps + few_jumps and jumps < next_look
+      invariant jumps <= reached
 
       request.next_in_calendar(from)
     },
     start => {
       var later = request.skip_full(start)
-      if later > start { jumps += 1 }
-      if jumps == next_look {
-        later = dead_ends.skip(request, later, jumps)
-        next_look *= 2
+      if later > start {
+        jumps += 1
+        if tuning.record_to_use(jumps, blackout_count) is some(record) {
+          later = dead_ends.skip(request, later, record)
+        }
       }
 
       spec reached = later
