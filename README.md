@@ -1,9 +1,36 @@
 # rollout
 
-Places patch waves in each host's weekly maintenance windows, around its team's blackout dates and with a gap between waves. It can also limit how many hosts of a group are down at once, and carry on from the waves that a host has already had. Each wave starts as early as it can. Hosts that don't fit before the deadline are listed, with the rule that blocked them.
+`rollout` plans when to patch each host of a fleet. You give it the waves of patches, each host's weekly maintenance windows and each team's blackout dates, and it gives every wave on every host the earliest start that it can have. It lists the hosts that don't fit before the deadline, and says why. It can also limit how many hosts of a group are down at once, and plan again partway through a rollout.
+
+## Plan a rollout
+Describe the rollout in a JSON file, such as [examples/january.json](examples/january.json):
+
+```json
+{
+  "start": "2027-01-11T00:00:00Z",
+  "deadline": "2027-02-01T00:00:00Z",
+  "gap": "36h",
+  "waves": [
+    {"name": "kernel", "duration": "90m"},
+    {"name": "firmware", "duration": "3h"}
+  ],
+  "blackouts": {
+    "payments": ["2027-01-17", "2027-01-29..2027-02-02"],
+    "web": []
+  },
+  "hosts": [
+    {"name": "db-1", "team": "payments", "offset": "+01:00", "windows": ["Sat 22:00-04:00"]},
+    {"name": "db-2", "team": "payments", "offset": "+05:30", "windows": ["Sun 01:00-05:00"]},
+    {"name": "web-1", "team": "web", "offset": "-08:00", "windows": ["Mon-Fri 02:00-05:00"]},
+    {"name": "web-2", "team": "web", "offset": "Z", "windows": ["Tue 03:00-05:00", "Thu 03:00-05:00"]}
+  ]
+}
+```
+
+Build the program, and give it the file by name or on standard input:
 
     stet build -o tmp/rollout
-    tmp/rollout examples/january.json    # or give it the JSON on standard input
+    tmp/rollout examples/january.json
 
 ```
 placed	db-1	kernel	2027-01-16T22:00:00+01:00	2027-01-16T23:30:00+01:00
@@ -15,159 +42,152 @@ unplaced	web-2	firmware	window	no window that's left has room for it (kernel can
 rollout: 2 of 4 hosts couldn't be placed
 ```
 
-## Input
-See [examples/january.json](examples/january.json). Every field but `limits`, `groups` and `done` is required, and an unknown one is refused. So is a key that's repeated, and half of a surrogate pair, such as `\udce9`, in any key or string.
+Two of these hosts get both waves. The other two get neither, so that nobody leaves them half patched.
+
+### The input
+Every field but `limits`, `groups` and `done` is required, and an unknown one is refused. So is a key that's repeated, and half of a surrogate pair, such as `\udce9`, in any key or string.
 
 | Field | What it holds |
 |-|-|
-| `start`, `deadline` | RFC 3339 times on a whole minute. No wave begins before the start or ends after the deadline. |
-| `gap` | The least time from one wave's end to the next one's start on a host, such as `90m`, `36h` or `2d`. |
-| `waves` | Each wave's `name` and `duration`, in order. Every host gets every wave that it hasn't had. |
-| `blackouts` | Each team's dates, such as `2027-01-17` or `2027-01-29..2027-02-02`, which includes both ends. List a team that has none with `[]`. |
-| `limits` | The most hosts of each group that may be down at once, as in `{"db": 1, "site-a": "25%"}`. A percentage is of all the group's hosts, rounded down, but is at least one. |
-| `hosts` | Each host's `name`, `team`, UTC `offset` (`+05:30`, `-08:00` or `Z`) and weekly `windows`, any `groups` that it's in, as in `["db", "site-a"]`, and what it has `done`. |
+| `start`, `deadline` | These are RFC 3339 times on a whole minute. No wave begins before the start or ends after the deadline. |
+| `gap` | This is the least time from one wave's end to the next one's start on a host, such as `90m`, `36h` or `2d`. |
+| `waves` | Each wave has a `name` and a `duration`. Every host gets them in this order. |
+| `blackouts` | Each team has a list of dates, which may be empty. A range such as `2027-01-29..2027-02-02` includes both ends. |
+| `hosts` | Each host has a `name`, a `team`, a UTC `offset` (`+05:30`, `-08:00` or `Z`) and its weekly `windows`. |
 
-A window is written as `Sat 22:00-04:00`, which closes on Sunday, or as `Mon-Fri 02:00-05:00` or `Sat-Sun 00:00-24:00`. With a range of days, it opens on each of them, so `Sat-Sun 22:00-04:00` is two nights, and ends on Monday morning. Windows that touch count as one. Windows and blackout dates go by the host's own clock, whose offset is fixed, so there's no daylight saving time.
+A window is written as `Sat 22:00-04:00`, which closes on Sunday, or as `Mon-Fri 02:00-05:00` or `Sat-Sun 00:00-24:00`. With a range of days, it opens on each of them, so `Sat-Sun 22:00-04:00` is two nights, and ends on Monday morning. Windows that touch or overlap count as one.
 
-A host is down from a wave's start until its end. Hosts are planned one at a time, each around those before it, so list the most urgent first. An unplaced host takes up no room in its groups, but for a wave that's under way.
+Windows and blackout dates go by the host's own clock. **Its offset is fixed, so there's no daylight saving time.** A Berlin host with `+01:00` and `Sat 02:00-04:00` may be patched until 05:00 by its real clock in April, with no warning.
 
-To plan again from a new `start`, give each host the last wave that it has had and when that ended:
-
-    "done": {"wave": "kernel", "ended": "2027-01-16T23:30:00+01:00"}
-
-Only the waves after that one are planned, and the first of them still waits for the gap after `ended`. The host counts in its groups' percentages however many waves it has left.
-
-For a wave that's still under way, give the time that it will end, which may be after the start by up to the wave's duration. Its host is down in all its groups from the start until then, wherever it's listed and even if it's unplaced. Such waves may put a group over its limit, and the group's other waves then wait until there's room.
-
-## Output
-Columns are separated by tabs, and times are the host's own. A `placed` row has the host, the wave, its start and its end. If the host has `done`, a `done` row comes just before those, with the host, that wave, `-` and when it ended. A host that has had every wave gets only that row, and counts as placed. An unplaced host has just one row, after all those, with the wave that didn't fit and the first of these rules that left it no start:
+### The plan
+Columns are separated by tabs, and times are the host's own. A `placed` row has the host, the wave, its start and its end. An unplaced host has just one row, after all the others. It names the wave that didn't fit, and the first of these rules that left it no start:
 
 1. `deadline`: it would end too late, even if it began at the start or right after the wave before, which may be under way.
 2. `gap`: it would end too late once the gap has passed.
 3. `window`: from then until the deadline, no window has room for it.
 4. `blackout`: wherever a window has room, it would overlap a blackout.
 
-Those are for a host that wouldn't fit even without its groups. Any other gets the rule `limit`, with a reason such as `too many hosts of db would be down at once`. The host is tried with its first group, then its first two, and so on. The row has the group that was added when it stopped fitting, and the wave that had no start in that try.
+The exit code is 0 if every host is placed, and 1 if any isn't, in which case their count goes to standard error. It's 2 for input that can't be used. It's 3 if the plan is incomplete, because output was lost or the file changed while the plan was being printed, and 141 if the output's reader goes away, as `head` does.
 
-The exit code is 0 if every host is placed, 1 if any isn't, 2 for input that can't be used, and 3 if the plan is incomplete, because output was lost or the file changed while the plan was being printed. It's 141 if the output's reader goes away, as `head` does. The count of unplaced hosts goes to standard error.
+## Limit how many hosts are down at once
+A host is down from a wave's start until its end. Give each group a limit in `limits`, and list each host's `groups`. In [examples/limits.json](examples/limits.json), three databases take turns:
+
+```json
+{
+  "start": "2027-01-11T00:00:00Z",
+  "deadline": "2027-02-01T00:00:00Z",
+  "gap": "36h",
+  "waves": [{"name": "kernel", "duration": "90m"}, {"name": "firmware", "duration": "3h"}],
+  "blackouts": {"ops": []},
+  "limits": {"db": 1},
+  "hosts": [
+    {"name": "db-1", "team": "ops", "offset": "Z", "windows": ["Sat 22:00-04:00"], "groups": ["db"]},
+    {"name": "db-2", "team": "ops", "offset": "Z", "windows": ["Sat 22:00-04:00"], "groups": ["db"]},
+    {"name": "db-3", "team": "ops", "offset": "Z", "windows": ["Sat 22:00-04:00"], "groups": ["db"]}
+  ]
+}
+```
+
+    tmp/rollout examples/limits.json
+
+```
+placed	db-1	kernel	2027-01-16T22:00:00Z	2027-01-16T23:30:00Z
+placed	db-1	firmware	2027-01-23T22:00:00Z	2027-01-24T01:00:00Z
+placed	db-2	kernel	2027-01-16T23:30:00Z	2027-01-17T01:00:00Z
+placed	db-2	firmware	2027-01-24T01:00:00Z	2027-01-24T04:00:00Z
+placed	db-3	kernel	2027-01-17T01:00:00Z	2027-01-17T02:30:00Z
+placed	db-3	firmware	2027-01-30T22:00:00Z	2027-01-31T01:00:00Z
+```
+
+A limit may also be a percentage, such as `"25%"`. That's a share of all the group's hosts, whether they're placed or not and however many waves they have left. It's rounded down, but is at least one host.
+
+Hosts are planned one at a time, each around those before it, so list the most urgent first. An earlier host never moves, so another order may place more of them. An unplaced host takes up no room in its groups, but for a wave that's under way.
+
+A host that would fit without its groups, but doesn't with them, gets the rule `limit`, with a reason such as `too many hosts of db would be down at once`. The host is tried with its first group, then its first two, and so on. The row has the group that was added when it stopped fitting, and the wave that had no start in that try.
+
+## Plan again
+To plan again, move `start` to the present, and give each host that has been patched a `done`, with the last wave that it has had and when that ended. If the wave is still under way, give the time that it will end, which may be after the start by up to the wave's duration.
+
+In [examples/again.json](examples/again.json), the rollout above is running 20 minutes late. At midnight db-1 has had its first wave, and db-2 is in the middle of its own, so db-3 has to wait for it:
+
+```json
+{
+  "start": "2027-01-17T00:00:00Z",
+  "deadline": "2027-02-01T00:00:00Z",
+  "gap": "36h",
+  "waves": [{"name": "kernel", "duration": "90m"}, {"name": "firmware", "duration": "3h"}],
+  "blackouts": {"ops": []},
+  "limits": {"db": 1},
+  "hosts": [
+    {"name": "db-1", "team": "ops", "offset": "Z", "windows": ["Sat 22:00-04:00"], "groups": ["db"],
+      "done": {"wave": "kernel", "ended": "2027-01-16T23:50:00Z"}},
+    {"name": "db-2", "team": "ops", "offset": "Z", "windows": ["Sat 22:00-04:00"], "groups": ["db"],
+      "done": {"wave": "kernel", "ended": "2027-01-17T01:20:00Z"}},
+    {"name": "db-3", "team": "ops", "offset": "Z", "windows": ["Sat 22:00-04:00"], "groups": ["db"]}
+  ]
+}
+```
+
+    tmp/rollout examples/again.json
+
+```
+done	db-1	kernel	-	2027-01-16T23:50:00Z
+placed	db-1	firmware	2027-01-23T22:00:00Z	2027-01-24T01:00:00Z
+done	db-2	kernel	-	2027-01-17T01:20:00Z
+placed	db-2	firmware	2027-01-24T01:00:00Z	2027-01-24T04:00:00Z
+placed	db-3	kernel	2027-01-17T01:20:00Z	2027-01-17T02:50:00Z
+placed	db-3	firmware	2027-01-30T22:00:00Z	2027-01-31T01:00:00Z
+```
+
+Only the waves after the one that's done are planned, and the first of them still waits for the gap after `ended`. A placed host's `done` row comes just before its others. A host that has had every wave gets only that row, and counts as placed.
+
+A host with a wave under way is down in all its groups from the start until `ended`, wherever it's listed and even if it's unplaced. Such waves may put a group over its limit, and the group's other waves then wait until there's room.
 
 ## What's proved
-A rollout takes one of two paths:
-- The **plain path** takes any rollout with `limits` or `done`, or whose key `hosts` is written with an escape. It reads the input whole, and uses the plain planner (src/plan.stet).
-- The **quick path** takes the rest. It reads the hosts in pieces, and uses the quick planner (src/quick.stet) for all but a few unusual ones, which go to the plain planner.
+The proofs are about choosing the times, and hold for every host and rollout. Reading the input and printing the rows are for the most part only tested.
 
-The proofs are mostly about placing waves. On both paths, reading the input's times and windows and printing the rows are only tested. A host's clock always means its fixed offset, so nothing here allows for daylight saving time.
-
-**These are proved of both planners,** for every host and rollout, leaving groups aside:
-- Jumping to the next window gives the same start as trying every minute in order, or blames the same rule. The plain search is proved equal to src/scan.stet, and the quick planner to the plain one.
-- Every minute of a wave is inside a window and outside all blackouts. Joining windows that touch or overlap neither gains nor loses a minute, and nor does joining blackouts.
+Leaving groups aside, these are proved:
+- Jumping to the next window gives the same start as trying every minute in order, or blames the same rule.
+- Every minute of a planned wave is inside one of its host's windows, by its fixed offset, and outside all its blackouts.
+- A host's blackouts are looked up by the exact name of its team.
 - Successive waves are at least the gap apart, even if the earlier one is `done`. Those that are planned lie between the start and the deadline.
 - A placed host has one start for each wave after the one that's `done`, and none for that one or any before it.
+- A `done` that's accepted stands for the wave with exactly that name, and the time that's read for its `ended` is after the start by no more than that wave's duration.
 - If there's any way to fit a host's waves, they're all placed, and no valid plan starts any of them earlier.
 - An unplaced host's rule is the first of the four that blocks its wave.
-- Placing a host always ends, and never crashes, unless memory runs out. That doesn't cover reading it, building the table of blackouts or printing its rows.
 
-With `limits`, src/stagger.stet then fits each host around the hosts before it in its groups. These are proved, for any host and any waves that its groups already have:
-- No planned wave takes a group over its limit, counting the waves that are under way. A placed host's planned waves are all counted in each of its groups, and an unplaced one's in none.
-- Before any host is planned, a group counts each of its hosts whose `ended` is after the start as down from the start until then, and no other.
-- Each wave keeps the rules above, and starts at the first minute at which it can and all the host's groups have room until it ends. That includes the starts that are skipped because an earlier host had ruled them out.
-- If there's any way to fit a host's waves around the hosts before it, they're all placed. Those hosts never move, so listing the hosts in another order may place more.
-- A host that wouldn't fit without its groups gets the plain planner's answer. Any other unplaced host fits with the groups that it lists before the one that's blamed, and the wave that's named has no start once that one is added.
+With limits, these are proved too, for any host and any waves that its groups already have:
+- No planned wave takes a group over its limit. A group counts the waves under way on its own hosts and the planned waves of those that are placed, and no others.
+- Each wave keeps the rules above, and starts at the first minute at which it can and all the host's groups have room until it ends.
+- If there's any way to fit a host's waves around the hosts before it, they're all placed.
+- A host that wouldn't fit without its groups gets the answer that it would have had without them. Any other unplaced host fits with the groups that it lists before the one that's blamed, and the wave that's named has no start once that one is added.
 - A percentage is rounded down, but to no less than one host.
-- Finding a host's answer always ends, and never crashes, unless memory runs out. Counting its waves in its groups is only proved to end.
 
-These are proved of the code around the planners:
-- Both readers find a host's blackouts by the exact name of its team.
-- A `done` that's accepted stands for the wave with exactly that name, and the time that's read for its `ended` is after the start by no more than that wave's duration.
-- On the quick path, each host that the reader hands over is answered once and in order, with its own plan (src/planner.stet).
-- The quick path holds back unplaced hosts and some text, to write them later. Packing and unpacking a block of those hosts, or holding back that text, loses, repeats and reorders nothing.
+It's also proved that finding a host's answer always ends, and never crashes unless memory runs out. That doesn't cover reading the host, preparing its team's blackouts, counting its waves in its groups or printing its rows.
 
-### Checked on every run of the quick path
-"Every host is in the answer once" isn't proved from input to output. On the plain path, and so for any rollout with `limits` or `done`, it's only tested. On the quick path, these checks back it up:
-- The pieces have to cover each byte of the list of hosts just once, or the plain path takes over. It's proved that no other pieces pass that check.
-- A piece that's read again has to have the same checksum, or the plan stops with exit code 3.
-- The cores have to hand over and write every piece once and in order, and the placed and unplaced hosts have to add up to the number that the first reading found. Otherwise the program crashes, with exit code 101. The same reader counts both times, so this wouldn't catch a host that it always skips.
+### What's only tested
+- It's only tested that the JSON is read as it's written, with its dates, windows, limits, groups and `done`, and that mistakes are refused.
+- It's only tested that each group's hosts are counted, and that each host is planned in its turn, with its own team, windows, offset and `done`, and its own groups and their limits.
+- It's only tested that the rows say what was planned, and that the program's cores never wait for each other forever.
+- It isn't proved from input to output that every host is in the answer once, or that a plan comes from one version of a file that's being rewritten. Both are tested. When the program reads a file in pieces, as it does for most rollouts with no `limits` or `done`, it also checks on every run that the pieces haven't changed and that the hosts add up. That count wouldn't catch a host that it always skips.
+- How long a plan takes isn't proved.
 
-The rest of the file is read before and after the hosts are checked. It has to have the same checksum both times, or the plain path takes over. So new hosts aren't planned with old blackouts.
-
-The quick path also checks that blackouts are whole days. On both paths, if a bug took an index or a sum out of range, the program would crash rather than go on.
-
-### Only tested
-- Reading the JSON, its dates and its windows, finding where each host begins and ends, and finding names that are used twice, repeated keys and halves of surrogate pairs. The quick reader is compared with the plain one.
-- That the reader hands every host to a planner, with the team, offset and windows that it read for it.
-- Reading limits and groups, counting each group's hosts, and giving src/stagger.stet each host in order, with its own groups and their limits.
-- That a valid `done` is accepted, that its `ended` is read as written, that it reaches the planner with its own host, and that the quick path leaves any rollout that has one to the plain path.
-- Turning an answer into rows of text. The quick printer is compared with the plain one.
-- Passing each piece's rows and each block of unplaced hosts to the output just once, and that the cores never wait for each other forever. Simulations try different orders of the cores.
-- That the plain path's loop over all the hosts (src/report.stet) prints each once.
-
-One test compares whole plans from both paths, from JSON to rows, with a separate minute-by-minute model, and others do so for plans with limits, with `done` and with both, including waves under way and groups that fill their windows. test/groups.sh follows the printed plan for 100,000 hosts, and counts how many are down. test/done.sh plans as many again from halfway, with and without waves under way, and expects the waves that are left to stay where they were. How long a plan takes isn't proved, and test/full_sites.sh times eight fleets whose sites fill up.
+The tests compare whole plans with a separate model that looks at every minute, with and without limits and `done`. They also plan fleets of 100,000 hosts, count how many are down at once, and plan them again from halfway.
 
 ## Speed
-A file with no `limits` or `done` is read twice, in pieces and on all cores: once to check it, and once to print the plan. Between the two, nothing is kept of a host but four bytes for its name. These times are for a year's rollout of 12 waves, on four cores, with the plan written to a file:
+These times are for 12 waves, on four cores. A rollout with `limits` or `done` is read whole and planned on one core, so it takes more time and memory.
 
-    stet build bench/fleet.stet -o tmp/fleet
-    tmp/fleet 1000000 > tmp/fleet.json
-    tmp/rollout tmp/fleet.json > tmp/plan
-
-| Input | Time | Memory |
+| Rollout | Time | Memory |
 |-|-:|-:|
-| The example's four hosts | 0.6 ms | 2.5 MB |
-| 50,000 hosts | 18 ms | 6 MB |
-| A million hosts (141 MB, and a plan of 1 GB) | 0.2 to 0.25 s | 10 MB |
-| The same on one core | 0.66 s | 8 MB |
-| The same from a pipe, which has to be kept whole | 0.34 s | 150 MB |
-| The same with an escape in every host | 0.8 s | 10 MB |
-| The same with a mistake, which the plain reader then describes | 1.1 s | 720 MB |
+| A million hosts, for a year | 0.25 s | 10 MB |
+| 100,000 hosts with `done` | 0.5 s | 110 MB |
+| 100,000 hosts with limits | 0.9 s | 140 MB |
+| The same, where sites of 10,000 fill all their windows for a year | 1.3 s | 650 MB |
+| A million hosts with limits | 9 s | 1.2 GB |
 
-For the million, about three quarters of the time is the kernel writing the plan. The cores take turns to write, so if other work keeps some busy, set `STET_CORES` to the number that are free.
+Some rollouts stay slow when a large group fills its windows. These times are for 100,000 hosts in sites of 10,000, with a limit of 1 and a deadline in 2099:
+- The worst is a site whose hosts have many different lists of windows or offsets, which all fall in the same few hours. It takes 9 s with 1,000 lists, and 90 s if nearly every host has its own. Even a year can take 26 s.
+- It takes 6 s if 1,000 teams have some 1,900 blackouts each, which hold the only room that's left.
+- It takes 5 to 10 s if each host is also in three more large groups, chosen at random.
 
-A rollout with `limits` is read whole, and planned on one core. `tmp/fleet 100000 25%` puts each host in a service of ten, with a limit of 1, and a site of 10,000, with the limit that's given:
-
-| Input | Time | Memory |
-|-|-:|-:|
-| 100,000 hosts, and 25% of a site | 0.9 s | 140 MB |
-| The same with 10 of a site, which leaves most unplaced | 1 s | 130 MB |
-| A million hosts, and 25% of a site | 9 s | 1.2 GB |
-
-When a group of 50 or more hosts fills its windows, those with the same windows and offset share what they've ruled out. These times are for 100,000 hosts in such services and sites, with 12 waves of up to an hour:
-
-| Input | Time | Memory |
-|-|-:|-:|
-| A half-hour window every hour, and 2 of a site, for a year | 1.3 s | 650 MB |
-| The same with 15 of a site, and a gap of `1d` | 1.4 s | 650 MB |
-| The same with 2 of a site, which mixes 5 offsets, 5 teams and 5 lists of windows | 1.5 s | 430 MB |
-| One window a night, and 1 of a site, until 2099 | 0.4 s | 130 MB |
-| The same, mixing 5 offsets, 5 teams and 5 lists of windows | 1.1 s | 170 MB |
-| A window every hour, and 1 of a site until 2099, with waves that leave a scrap of each unused | 3.4 s | 670 MB |
-
-**A site stays slow if its hosts have many different lists of windows or offsets, which all fall in the same few hours and fill them.** Each list and offset still looks once at every window that's full:
-
-| Input | Time |
-|-|-:|
-| 100 lists within the same hour of each night, and 1 of a site, until 2099 | 2 s |
-| The same with 1,000 lists | 9 s |
-| The same where nearly every host has its own | 90 s |
-| Each host has its own 20 of the 24 half-hour windows, and 2 of a site, for a year | 26 s |
-
-To a lesser degree, so do many teams whose blackouts hold the only room that's left, and many different sets of large groups. With nightly windows, a limit of 1 and a deadline in 2099, 1,000 teams of some 1,900 blackouts each take 6 s. Putting each host in three more groups of 10,000 at random, all with that limit, takes 5 s, or 10 s with a window every hour.
-
-A rollout in which any host has `done` is also read whole, and planned on one core. With the first wave done on every host:
-
-| Input | Time | Memory |
-|-|-:|-:|
-| 100,000 hosts | 0.5 s | 110 MB |
-| The same with 25% of a site | 1 s | 175 MB |
-| A million hosts | 5 s | 1 GB |
-| Five million hosts, which is near the size limit | 24 s | 5 GB |
-
-To time one search of the plain planner against the per-minute scan:
-
-    stet build bench/main.stet -o tmp/bench
-    tmp/bench
-
-| A search with a year to its deadline | Scanning | Jumping |
-|-|-:|-:|
-| Nightly windows, after a freeze of nine months | 10 ms | 23 ns |
-| A weekly window, blacked out 50 weeks running | 1.6 ms | 1.5 µs |
-| A wave that's longer than every window | 14 ms | 81 ns |
+[bench/README.md](bench/README.md) has more times, and says how to repeat them. [NOTES.md](NOTES.md) has the finer rules, and [AGENTS.md](AGENTS.md) is a programmer's guide to the code.

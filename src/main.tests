@@ -32,6 +32,19 @@ test "the example, from a file and from standard input" with scenarios {
   })
 }
 
+const readme: Str = embed "../README.md"
+const limits: Str = embed "../examples/limits.json"
+const again: Str = embed "../examples/again.json"
+
+test "README.md shows each example as it is, and all that it prints" with scenarios {
+  example = each(january, limits, again)
+  after_it = try readme.cut_text("```json\n{example}```\n").1
+  with_tool(() => {
+    run = run_command("", input: example)
+    expect after_it.split_text("```\n").get(1) == run.stdout + run.stderr
+  })
+}
+
 test "it exits with 0 when every host is placed" with scenarios {
   with_tool(() => {
     run = run_command("", input: january.replace("3h", "2h").replace("2027-02-01", "2027-03-01"))
