@@ -65,22 +65,14 @@ fn skip_by_team(edit ruled_out: RuledOut, request: Request, from: Start) -> Star
   key = (request.host.calendar.blackouts, copy request.groups, request.duration)
   edit known = ruled_out.by_team.get_or_insert(key, Spans.of([]))
   var last_full: Size? = none
-  spec var reached: Int = from
   until = request.jump_to_room(
     from,
-    at => {
-      invariant from <= reached and request.rules_out(from, reached)
-      invariant hold_for_host(ruled_out.by_group, request)
-
-      request.next_in_calendar(known.first_gap(at, 1))
-    },
-    start => {
-      later = skip_full_groups(edit ruled_out.by_group, request, start, edit last_full)
-      spec reached = later
-      later
-    },
+    at => request.next_in_calendar(known.first_gap(at, 1)),
+    start => skip_full_groups(edit ruled_out.by_group, request, start, edit last_full),
   )
 
+  // Without this, the first claim takes a long search.
+  prove request.rules_out(from, until) and hold_for_host(ruled_out.by_group, request)
   if from < until { known.add(Span { from, until }) }
   until
 }
@@ -134,29 +126,20 @@ fn skip_by_group(edit by_group: ByGroup, request: Request, group: Size, from: St
   proved require request.has_its_groups(), request.groups.has(group)
   proved require hold_for_host(by_group, request)
   claim hold_for_host(by_group, request)
-  claim from <= result and request.rules_out(from, result)
+  claim from <= result and every start in from..result {
+    is_filled(start, week, offset, request.downtimes[group], request.duration)
+  }
 
   downtime = request.downtimes[group]
   edit known = by_group.get_or_insert((group, request.duration), Spans.of([]))
   prove are_filled(known, week, offset, downtime, request.duration)
-  spec var reached: Int = from
   until = request.jump_to_room(
     from,
-    at => {
-      invariant from <= reached and every start in from..reached {
-        is_filled(start, week, offset, downtime, request.duration)
-      }
-
-      prove at == reached
-      request.next_in_windows(known.first_gap(at, 1))
-    },
-    start => {
-      later = downtime.skip_full(start, request.duration)
-      spec reached = later
-      later
-    },
+    at => request.next_in_windows(known.first_gap(at, 1)),
+    start => downtime.skip_full(start, request.duration),
   )
 
+  prove every start in from..until { is_filled(start, week, offset, downtime, request.duration) }
   if from < until { known.add(Span { from, until }) }
   until
 }

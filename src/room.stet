@@ -103,14 +103,11 @@ pub inline fn Request.skip_full(self, start: Minute) -> Minute {
   claim every earlier in start..result { not have_room(@groups, @downtimes, earlier, @duration) }
 
   var from = start
-  for at, group in @groups {
+  for group in @groups {
     // Some group has no room at each start that's passed over.
     invariant every earlier in start..from {
       not have_room(@groups, @downtimes, earlier, @duration)
     }
-
-    invariant start <= from
-    invariant if from == start { have_room(@groups[..at], @downtimes, start, @duration) }
 
     from = @downtimes[group].skip_full(from, @duration)
   }

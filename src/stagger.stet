@@ -153,15 +153,9 @@ inline fn first_start(request: Request, earliest: Start, edit dead_ends: DeadEnd
 
   blackout_count = request.host.calendar.blackouts.items.size
   var jumps: Size = 0
-  spec var reached: Int = earliest
   found = request.jump_to_room(
     earliest,
-    from => {
-      invariant earliest <= reached and request.rules_out(earliest, reached)
-      invariant jumps <= reached
-
-      request.next_in_calendar(from)
-    },
+    from => request.next_in_calendar(from),
     start => {
       var later = request.skip_full(start)
       if later > start {
@@ -171,7 +165,6 @@ inline fn first_start(request: Request, earliest: Start, edit dead_ends: DeadEnd
         }
       }
 
-      spec reached = later
       later
     },
   )
